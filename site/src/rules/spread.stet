@@ -25,6 +25,13 @@ pub spec fn is_connected(doors: [Door], open: [Bool], sources: [Bool], room: Int
   any route: List<Int> { leads(doors, open, sources, route, room) }
 }
 
+// Every open door has the same flag on both of its sides.
+pub spec fn is_even(doors: [Door], open: [Bool], flags: [Bool]) -> Bool {
+  every i in 0..doors.size {
+    if open[i] { flags[doors[i].first_room] == flags[doors[i].second_room] }
+  }
+}
+
 // For each room, gives a shortest route to it from any of the sources, or none if there's no route.
 pub fn routes(doors: [Door], open: [Bool], sources: [Bool]) -> List<List<Int>?> {
   proved require fits(doors, open, sources.size)
@@ -75,6 +82,10 @@ pub fn reached(doors: [Door], open: [Bool], sources: [Bool]) -> List<Bool> {
   proved require fits(doors, open, sources.size)
   claim result.size == sources.size
   claim every room in 0..sources.size { result[room] == is_connected(doors, open, sources, room) }
+  claim is_even(doors, open, result)
+  claim every room in 0..sources.size {
+    if sources[room] { result[room] }
+  }
 
   routes(doors, open, sources).map(route => route is not none)
 }
