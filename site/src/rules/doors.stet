@@ -31,6 +31,19 @@ pub spec fn obeys_interlocks(doors: [Door], open: [Bool]) -> Bool {
   }
 }
 
+pub fn has_clash(doors: [Door], open: [Bool]) -> Bool {
+  require open.size == doors.size
+  claim result != obeys_interlocks(doors, open)
+
+  for i in 0..doors.size {
+    for j in 0..i {
+      if open[i] and open[j] and doors[i].shares_interlock(doors[j]) { return true }
+    }
+  }
+
+  false
+}
+
 // Returns which doors are open once the chosen one has been opened or shut.
 pub fn switched(doors: [Door], open: [Bool], chosen: Size) -> List<Bool> {
   require open.size == doors.size and chosen < doors.size
