@@ -1,0 +1,112 @@
+// Plays random bases beside a slow, plain model of the rules, which shares no code with them.
+import random
+import ./base { Base, Role }
+import ./crew { Member }
+import ./doors { Door, Interlock }
+import ./station { State, Station }
+
+const room_count = 7
+const door_count = 9
+const far = 99
+
+// The fewest open doors between each pair of rooms, by Floyd and Warshall's method.
+fn distances(base: Base, open: [Bool]) -> List<List<Int>> {
+  var steps =
+    List.filled_by(room_count, a => List.filled_by(room_count, b => if a == b { 0 } else { far }))
+  for i, door in base.doors {
+    if not open[i] { continue }
+    steps[door.first_room][door.second_room] = 1
+    steps[door.second_room][door.first_room] = 1
+  }
+
+  for via in 0..room_count {
+    for a in 0..room_count {
+      for b in 0..room_count {
+        steps[a][b] = min(steps[a][b], steps[a][via] + steps[via][b])
+      }
+    }
+  }
+
+  steps
+}
+
+// The state after a change, or none if it's refused. It leaves suit rooms to the other tests.
+fn model_switch(base: Base, before: State, chosen: Size) -> State? {
+  var after = copy before
+  if not before.open[chosen] {
+    for lock in base.doors[chosen].interlocks {
+      for i, door in base.doors {
+        if door.interlocks.has(lock) { after.open[i] = false }
+      }
+    }
+  }
+
+  after.open[chosen] = not before.open[chosen]
+  steps = distances(base, after.open)
+  rooms = List.filled_by(room_count, room => room)
+  for room in rooms {
+    zone = rooms.filter(other => steps[room][other] < far)
+    after.is_dusty[room] = zone.any(other => before.is_dusty[other])
+    after.has_air[room] = zone.all(other => before.has_air[other])
+    if zone.any(other => base.rooms[other] == :air_plant) { after.has_air[room] = true }
+    if zone.any(other => base.rooms[other] is :breached | :outdoors) { after.has_air[room] = false }
+  }
+
+  on_plan = distances(base, [true; door_count])
+  for edit member in after.crew {
+    if not member.has_suit and not after.has_air[member.room] { return none }
+    (from, post) = (member.room, member.post)
+    zone = rooms.filter(other => steps[from][other] < far)
+    member.room =
+      zone.min_by(other => (on_plan[post][other], steps[from][other])) else panic("no zone")
+  }
+
+  after
+}
+
+fn random_station(seed: u64) -> Station {
+  var rng = random.new(seed)
+  rooms: List<Role> = [
+    :ordinary, :ordinary, :ordinary, :air_plant, :greenhouse, :breached, :outdoors,
+  ]
+  var doors = List<Door>(), crew = List<Member>()
+  for _ in 0..door_count {
+    first_room = rng.below(room_count)
+    second_room = (first_room + 1 + rng.below(room_count - 1)) % room_count
+    var interlocks = List<Interlock>()
+    for _ in 0..rng.below(3) { interlocks.push(Interlock.all[rng.below(3)]) }
+    doors.push(Door { first_room, second_room, interlocks })
+  }
+
+  for _ in 0..3 {
+    crew.push(Member {
+      room: rng.below(2),
+      post: rng.below(room_count),
+      has_suit: rng.below(4) > 0,
+    })
+  }
+
+  state = State {
+    open: List.filled(door_count, false),
+    has_air: [true, true, false, true, true, false, false],
+    is_dusty: List.filled_by(room_count, _ => rng.below(5) == 0),
+    crew,
+  }
+
+  Station.start(Base { rooms, doors }, state) else panic("a bad start")
+}
+
+test "a random base behaves as the model does" (seed: u64) {
+  var station = random_station(seed), rng = random.new(seed +% 1)
+  for _ in 0..30 {
+    door = rng.below(door_count)
+    expected = model_switch(station.base, station.state, door)
+    match station.switch(door) {
+      :refused(_) => expect expected is none
+      :made(change) => {
+        expect expected == change.station.state
+        station = change.station
+      }
+    }
+  }
+}
