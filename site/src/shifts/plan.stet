@@ -1,0 +1,80 @@
+// Reads a floor plan that's drawn in text, such as this one:
+//
+//     Q a H   H
+//         b
+//         G
+//
+// A capital is a cell of a room, and a room may cover several. A small letter is a door between the
+// cells on either side of it. Plans are part of the source, so a mistake in one is a panic.
+import ./places { Place }
+
+// A cell takes this many characters across and lines down, counting the gap that its doors are in.
+const cell_width = 4
+const cell_height = 2
+
+// A room covers the cells from `left` to `right` and from `top` to `bottom`, inclusive.
+pub data Room { place: Place, left: Int, top: Int, right: Int, bottom: Int }
+
+// A doorway leads out of the cell at `column` and `row`, either to the right or downward.
+pub data Doorway {
+  letter: Text,
+  column: Int,
+  row: Int,
+  leads_down: Bool,
+  first_room: Size,
+  second_room: Size,
+}
+
+// Rooms and doorways are both in reading order.
+pub data Plan { rooms: List<Room>, doorways: List<Doorway> }
+
+pub fn read(drawing: Str) -> Plan {
+  lines = drawing.lines()
+  var plan = Plan { rooms: [], doorways: [] }
+  for y, line in lines {
+    for x, mark in line.bytes {
+      if mark is 'A'..='Z' {
+        plan.add_cell(place_of(mark), x / cell_width, y / cell_height)
+      }
+    }
+  }
+
+  for y, line in lines {
+    for x, mark in line.bytes {
+      if mark is 'a'..='z' { plan.add_doorway("{Char(mark)}", x, y) }
+    }
+  }
+
+  plan
+}
+
+fn place_of(mark: u8) -> Place {
+  Place.all.first_where(place => place.letter[0] == mark) else panic("a plan has an unknown room")
+}
+
+fn Plan.add_cell(edit self, place: Place, column: Int, row: Int) {
+  if @rooms.find_where(room => room.place == place) is some(known) {
+    @rooms[known].right = column
+    @rooms[known].bottom = row
+  } else {
+    @rooms.push(Room { place, left: column, top: row, right: column, bottom: row })
+  }
+}
+
+fn Plan.add_doorway(edit self, letter: Str, x: Int, y: Int) {
+  (column, row) = (x / cell_width, y / cell_height)
+  leads_down = y % cell_height != 0
+  first_room = @room_at(column, row)
+  second_room = if leads_down { @room_at(column, row + 1) } else { @room_at(column + 1, row) }
+  @doorways.push(Doorway { letter, column, row, leads_down, first_room, second_room })
+}
+
+fn Plan.room_at(self, column: Int, row: Int) -> Size {
+  @rooms.find_where(room => room.left <= column <= room.right and room.top <= row <= room.bottom)
+    else panic("a plan has a door that leads nowhere")
+}
+
+pub fn Plan.find(self, place: Place) -> Size {
+  @rooms.find_where(room => room.place == place)
+    else panic("a plan lacks a room that its shift names")
+}
