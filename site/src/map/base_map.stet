@@ -1,0 +1,29 @@
+// The whole base seen from above, drawn from the ground up.
+import ../play
+import ./doorways
+import ./geometry
+import ./rooms
+import ./surface
+
+pub view BaseMap() {
+  live plan = play.shift.plan
+  live state = play.station.state
+
+  <div class="stage" key={play.shift_index}>
+    <surface.Surface seed={play.shift_index}/>
+    <svg class="map" viewBox={geometry.view_box(@plan)} role="group" aria-label="Map of the base">
+      <rooms.Patterns/>
+      for i, room in @plan.rooms key i {
+        <rooms.Module
+          room={room}
+          has_air={@state.has_air[i]}
+          is_dusty={@state.is_dusty[i]}
+          is_post={@state.crew.any(member => member.post == i)}
+        />
+      }
+      for i, doorway in @plan.doorways key i { <doorways.Tunnel doorway={doorway}/> }
+      if play.eyed_door is some(door) { <doorways.Wires from={door}/> }
+      for i, doorway in @plan.doorways key i { <doorways.Hatch index={i} doorway={doorway}/> }
+    </svg>
+  </div>
+}

@@ -1,0 +1,38 @@
+// Where things are on the map, in the drawing's own units.
+import ../shifts/plan { Doorway, Plan, Room }
+
+const cell_width = 232.0
+const cell_height = 208.0
+
+// Each room stands back this far from the edge of its cells, which leaves a gap for the doors.
+const inset = 32.0
+
+pub data Point { x: F64, y: F64 }
+pub data Frame { x: F64, y: F64, width: F64, height: F64 }
+
+pub fn Point.translation(self) -> Text { "translate({@x.round()} {@y.round()})" }
+
+pub fn Frame.center(self) -> Point { Point { x: @x + @width / 2.0, y: @y + @height / 2.0 } }
+
+pub fn room_frame(room: Room) -> Frame {
+  Frame {
+    x: F64(room.left) * cell_width + inset,
+    y: F64(room.top) * cell_height + inset,
+    width: F64(room.right - room.left + 1) * cell_width - 2.0 * inset,
+    height: F64(room.bottom - room.top + 1) * cell_height - 2.0 * inset,
+  }
+}
+
+pub fn door_point(doorway: Doorway) -> Point {
+  (across, down) = if doorway.leads_down { (0.5, 1.0) } else { (1.0, 0.5) }
+  Point {
+    x: (F64(doorway.column) + across) * cell_width,
+    y: (F64(doorway.row) + down) * cell_height,
+  }
+}
+
+pub fn view_box(plan: Plan) -> Text {
+  columns = (plan.rooms.map(room => room.right).max() else 0) + 1
+  rows = (plan.rooms.map(room => room.bottom).max() else 0) + 1
+  "0 0 {F64(columns) * cell_width} {F64(rows) * cell_height}"
+}
