@@ -1,5 +1,6 @@
 @import "stet/look";
 @import "./styles/map.css";
+@import "./styles/crew.css";
 
 @palette { color: #ffb938; gray: cool }
 

@@ -1,4 +1,5 @@
-import test_tabs { css, open_tab }
+import test_tabs { css, open_blank_tab, open_tab, wait }
+import ./helpers { position, press_doors }
 
 with test_tabs
 
@@ -19,4 +20,38 @@ test "pointing at a door shows its partners, and which of them it would slam" {
   tab.hover("Door A")
   expect tab.count(css(".will-slam")) == 1
   expect tab.count(css("[aria-label='Door C'] .will-slam")) == 1
+}
+
+// In the first shift, the middle of the Quarters is at (116, 312), the Hub's is at (464, 312), the
+// Lab's is at (348, 104) and the Galley's is at (812, 312).
+const cook = "[data-person=cook]"
+const chemist = "[data-person=chemist]"
+
+test "the crew wait side by side at a shut door, and get a tick at their posts" {
+  tab = open_tab("/")
+  expect position(tab, cook) == (91, 312) and position(tab, chemist) == (141, 312)
+  press_doors(tab, "c")
+  expect position(tab, cook) == (439, 312) and position(tab, chemist) == (489, 312)
+  expect tab.count(css(".tick")) == 0
+  press_doors(tab, "a")
+  expect position(tab, cook) == (464, 312) and position(tab, chemist) == (348, 104)
+  expect tab.texts(css(".walker:has(.tick)")) == ["Nadia"]
+}
+
+test "a walk takes time, and one that's interrupted still ends in the right place" {
+  tab = open_tab("/")
+  tab.click("Door C")
+  wait(700ms)
+  expect 141 < position(tab, cook).0 < 400
+  press_doors(tab, "d")
+  expect position(tab, cook) == (812, 312) and position(tab, chemist) == (464, 312)
+  expect tab.count(css(".walking")) == 0
+}
+
+test "with reduced motion, the crew are there at once" {
+  tab = open_blank_tab()
+  tab.set_reduced_motion(true)
+  tab.visit("/")
+  tab.click("Door C")
+  expect position(tab, cook) == (439, 312)
 }

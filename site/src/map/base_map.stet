@@ -2,6 +2,7 @@
 import ../play
 import ./doorways
 import ./geometry
+import ./people
 import ./rooms
 import ./surface
 
@@ -24,6 +25,7 @@ pub view BaseMap() {
       for i, doorway in @plan.doorways key i { <doorways.Tunnel doorway={doorway}/> }
       if play.eyed_door is some(door) { <doorways.Wires from={door}/> }
       for i, doorway in @plan.doorways key i { <doorways.Hatch index={i} doorway={doorway}/> }
+      for i in 0..@state.crew.size { <people.Walker index={i}/> }
     </svg>
   </div>
 }

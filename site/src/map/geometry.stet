@@ -12,6 +12,15 @@ pub data Frame { x: F64, y: F64, width: F64, height: F64 }
 
 pub fn Point.translation(self) -> Text { "translate({@x.round()} {@y.round()})" }
 
+pub fn Point.distance_to(self, other: Point) -> F64 {
+  (across, down) = (other.x - @x, other.y - @y)
+  (across * across + down * down).sqrt()
+}
+
+pub fn Point.toward(self, other: Point, share: F64) -> Point {
+  Point { x: @x + (other.x - @x) * share, y: @y + (other.y - @y) * share }
+}
+
 pub fn Frame.center(self) -> Point { Point { x: @x + @width / 2.0, y: @y + @height / 2.0 } }
 
 pub fn room_frame(room: Room) -> Frame {

@@ -52,3 +52,11 @@ test "nobody starts with a walk that they could already have taken" {
     }
   }
 }
+
+test "no two doors join the same rooms" {
+  for shift in shifts {
+    for doorway in shift.plan.doorways {
+      expect shift.plan.doorway_between(doorway.second_room, doorway.first_room) == doorway
+    }
+  }
+}

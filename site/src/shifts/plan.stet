@@ -78,3 +78,11 @@ pub fn Plan.find(self, place: Place) -> Size {
   @rooms.find_where(room => room.place == place)
     else panic("a plan lacks a room that its shift names")
 }
+
+// Two rooms have at most one door between them, which the campaign's tests check.
+pub fn Plan.doorway_between(self, one: Int, other: Int) -> Doorway {
+  @doorways.first_where(
+    it => (it.first_room, it.second_room) == (one, other)
+      or (it.first_room, it.second_room) == (other, one)
+  ) else panic("a route goes through a wall")
+}

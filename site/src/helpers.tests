@@ -1,0 +1,19 @@
+// Steps and readings that the page tests share.
+import test_tabs { BrowserTab, css, wait }
+
+// Presses each door in turn, and lets the crew finish walking.
+pub fn press_doors(tab: BrowserTab, letters: Str) {
+  for letter in letters.upper_ascii().chars { tab.click("Door {letter}") }
+  wait(4s)
+}
+
+// Reads a transform that begins "translate(X Y)".
+pub fn position(tab: BrowserTab, selector: Str) -> (Int, Int) {
+  transform = tab.attribute(css(selector), "transform") else panic("it has no transform")
+  (numbers, _) = transform.replace("translate(", "").cut(')')
+  (x, some(y)) = numbers.cut(' ') else panic("its transform has another form")
+  (x.to_int() else panic("not a number"), y.to_int() else panic("not a number"))
+}
+
+// The rooms that the map draws with this class, such as "dusty".
+pub fn rooms(tab: BrowserTab, class: Str) -> List<Text> { tab.texts(css(".room.{class} .name")) }

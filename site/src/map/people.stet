@@ -1,0 +1,77 @@
+// The crew, each in the color of their post.
+import icons { Icon }
+import ../play
+import ../shifts/places { Person }
+import ./symbols
+import ./trail { Pose }
+
+table looks(person: Person) -> (Literal, Literal) {
+  :botanist    => ("#f1c9a5", "#23232e")
+  :cook        => ("#c98e62", "#3a2519")
+  :chemist     => ("#e0ac82", "#5a2f1d")
+  :doctor      => ("#f3d2ae", "#15161f")
+  :astronomer  => ("#f8d9c4", "#c8552b")
+  :operator    => ("#a8714a", "#1d1a20")
+  :mechanic    => ("#b9805a", "#8b8f99")
+  :pilot       => ("#f5d0b5", "#e2b84f")
+  :electrician => ("#7d4f33", "#17131a")
+}
+
+// A figure is drawn around the origin, about 34 wide and 54 tall.
+pub view Figure(person: Person, has_suit: Bool) {
+  (skin, hair) = looks(person)
+
+  <g class="figure at-{person.post.name}" class.suited={has_suit}>
+    <rect class="limb left" x="-9" y="10" width="8" height="14" rx="3.5"/>
+    <rect class="limb right" x="1" y="10" width="8" height="14" rx="3.5"/>
+    <rect class="limb" x="-17" y="-5" width="34" height="16" rx="7"/>
+    <rect class="torso" x="-11.5" y="-8" width="23" height="24" rx="7"/>
+    <Icon name={symbols.icon_of(person.post)} x="-7" y="-2" width="14" height="14"/>
+    if has_suit {
+      <circle class="helmet" cy="-17" r="14"/>
+      <rect class="visor" x="-9.5" y="-24" width="19" height="14" rx="7"/>
+      <path class="glint" d="M -5.5 -18 q 0.5 -3 4 -3"/>
+    } else {
+      <circle class="head" cy="-16" r="11" fill={skin}/>
+      <path fill={hair} d="M -11 -15 a 11 11.5 0 1 1 22 0 q -2 -5 -7 -6.5 q -6 4 -15 6.5"/>
+      <path class="face" d="M -4 -15 v 1 M 4 -15 v 1 M -2.5 -10 q 2.5 1.8 5 0"/>
+    }
+  </g>
+}
+
+pub view Walker(index: Size) {
+  live person = play.shift.crew[index].person
+  live pose = pose_of(index)
+  live is_at_work = play.station.state.crew[index].is_at_post() and not play.is_on_the_way(index)
+
+  <g
+    class="walker"
+    class.walking={@pose.is_walking}
+    data-person={@person.name}
+    transform={@pose.point.translation()}
+  >
+    <ellipse class="shadow" cy="24" rx="15" ry="4.5"/>
+    <Figure person={@person} has_suit={wears_suit(index, @pose)}/>
+    <text y="40">{@person.called}</text>
+    if @is_at_work {
+      <g class="tick" transform="translate(14 -26)">
+        <circle r="8"/>
+        <path d="M -3.5 0 l 2.5 3 l 4.5 -5.5"/>
+      </g>
+    }
+  </g>
+}
+
+fn pose_of(member: Size) -> Pose {
+  if play.trails.get(member) is some(walk) { return walk.pose_at(play.seconds) }
+  point = trail.spot(play.shift.plan, play.station.state.crew, member)
+  Pose { point, legs_done: 0, is_walking: false }
+}
+
+// A new suit shows once its wearer has crossed the suit room, and not from the start of the walk.
+fn wears_suit(member: Size, pose: Pose) -> Bool {
+  :changed(report) = play.event else return play.station.state.crew[member].has_suit
+  crossed = report.walks[member][..pose.legs_done]
+  report.before.crew[member].has_suit
+    or crossed.any(room => play.station.base.rooms[room] == :suit_room)
+}

@@ -1,0 +1,82 @@
+// Where the crew stand, and where they are partway through a walk.
+import ../rules/crew { Member }
+import ../shifts/plan { Plan }
+import ./geometry { Point }
+
+// In the drawing's units a second.
+const walking_speed = 380.0
+
+// The first person sets off once the door has opened, and the others follow in single file.
+const first_start = 0.3
+const stagger = 0.14
+
+const elbow_room = 50.0
+
+// People who share a room stand in a row across its middle.
+pub fn spot(plan: Plan, crew: [Member], member: Size) -> Point {
+  room = crew[member].room
+  frame = geometry.room_frame(plan.rooms[room])
+  count = F64(crew.count(other => other.room == room))
+  place = F64(crew[..member].count(other => other.room == room))
+  spacing = min(elbow_room, (frame.width - 8.0) / count)
+  Point { ..frame.center(), x: frame.center().x + (place - (count - 1.0) / 2.0) * spacing }
+}
+
+// The doors between each room of a route and the next.
+pub fn door_points(plan: Plan, route: [Int]) -> List<Point> {
+  List.filled_by(
+    route.size - 1,
+    i => geometry.door_point(plan.doorway_between(route[i], route[i + 1])),
+  )
+}
+
+// A walk on the map. Its legs, from each point to the next, are in the route's rooms in turn.
+pub data Trail { points: List<Point>, starts_at: F64 }
+
+pub fn Trail.new(
+  plan: Plan,
+  before: [Member],
+  after: [Member],
+  member: Size,
+  route: [Int],
+) -> Trail {
+  Trail {
+    points: [spot(plan, before, member)] + door_points(plan, route) + [spot(plan, after, member)],
+    starts_at: first_start + stagger * F64(member),
+  }
+}
+
+fn Trail.leg_seconds(self, leg: Int) -> F64 {
+  @points[leg].distance_to(@points[leg + 1]) / walking_speed
+}
+
+pub fn Trail.ends_at(self) -> F64 {
+  var seconds = @starts_at
+  for leg in 0..@points.size - 1 { seconds += @leg_seconds(leg) }
+  seconds
+}
+
+// `legs_done` counts the rooms that have been crossed.
+pub data Pose { point: Point, legs_done: Size, is_walking: Bool }
+
+pub fn Trail.pose_at(self, seconds: F64) -> Pose {
+  var left = seconds - @starts_at
+  if left <= 0.0 {
+    return Pose { point: @points[0], legs_done: 0, is_walking: false }
+  }
+
+  for leg in 0..@points.size - 1 {
+    needed = @leg_seconds(leg)
+    if left < needed {
+      return Pose {
+        point: @points[leg].toward(@points[leg + 1], left / needed),
+        legs_done: leg,
+        is_walking: true,
+      }
+    }
+
+    left -= needed
+  }
+
+  Pose { point: @points[@points.size - 1], legs_done: @points.size - 1, is_walking: false }
+}
