@@ -1,6 +1,7 @@
 @import "stet/look";
 @import "./styles/map.css";
 @import "./styles/crew.css";
+@import "./styles/panels.css";
 
 @palette { color: #ffb938; gray: cool }
 
@@ -63,4 +64,8 @@
 .board {
   display: grid;
   grid-template: minmax(0, 1fr) auto / minmax(0, 1fr);
+}
+
+@media (prefers-reduced-motion: reduce) {
+  .app * { animation: none !important; transition: none !important }
 }

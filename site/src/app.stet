@@ -1,8 +1,9 @@
 import ./map/base_map { BaseMap }
+import ./panels/message_bar { MessageBar }
 
 view Page() {
   <div class="app dark">
     <header class="top"><h1>"One Door at a Time"</h1></header>
-    <main class="board"><BaseMap/></main>
+    <main class="board"><BaseMap/><MessageBar/></main>
   </div>
 }

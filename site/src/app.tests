@@ -55,3 +55,10 @@ test "with reduced motion, the crew are there at once" {
   tab.click("Door C")
   expect position(tab, cook) == (439, 312)
 }
+
+test "the message bar says what each change did" {
+  tab = open_tab("/")
+  press_doors(tab, "ca")
+  expect tab.texts(css(".message > *"))
+    == ["Door A opened, and slammed C.", "Nadia walked to the Lab."]
+}

@@ -9,6 +9,9 @@ pub var shift_index = 0
 pub var game = Game(shifts[0].start())
 pub var event = Event.began
 
+// Counts the events, so that the map plays its animations afresh even for one that's repeated.
+pub var event_count = 0
+
 // A change takes effect at once, and the map then acts it out. This is how far that has got.
 pub var seconds = 0.0
 
@@ -41,6 +44,7 @@ pub fn press(door: Size) {
     :refused(exposure) => :refused(door, exposure)
   }
 
+  @event_count += 1
   act_out()
 }
 

@@ -93,3 +93,31 @@
 .will-slam { pointer-events: none }
 .will-slam rect { fill: var(--night); stroke: var(--chalk); stroke-width: 1.5 }
 .will-slam text { fill: var(--chalk); font-size: 13px; font-weight: 700; text-anchor: middle }
+
+.door.refused .leaf { animation: rattle 0.08s 6 alternate }
+.door.refused .tag circle { fill: #c42b2b }
+
+/* Flows */
+
+.gust, .danger-path { fill: none; stroke-linecap: round; stroke-linejoin: round; pointer-events: none }
+
+.gust {
+  stroke-width: 11;
+  stroke-dasharray: 0 17 6 21 0 16;
+  opacity: 0;
+  animation: blow 1.3s ease-out;
+}
+
+.gust.of-air { stroke: #4cb8f5 }
+.gust.of-vacuum { stroke: #39477e; stroke-width: 17 }
+.gust.of-dust { stroke: #b9772a }
+
+.danger-path .casing { stroke: #d92b35; stroke-width: 13 }
+.danger-path .dashes { stroke: #fff; stroke-width: 4; stroke-dasharray: 8 14; animation: march 0.5s linear infinite }
+.danger-path .source { fill: #d92b35; stroke: #fff; stroke-width: 3 }
+.danger-path .target { fill: #ffd9d9; stroke: #d92b35; stroke-width: 5; animation: throb 0.6s infinite alternate }
+
+@keyframes rattle { to { translate: 4px 0 } }
+@keyframes blow { 15%, 55% { opacity: 0.9 } to { stroke-dashoffset: -420 } }
+@keyframes march { to { stroke-dashoffset: -22 } }
+@keyframes throb { to { stroke-width: 9 } }

@@ -1,6 +1,7 @@
 // The whole base seen from above, drawn from the ground up.
 import ../play
 import ./doorways
+import ./flows
 import ./geometry
 import ./people
 import ./rooms
@@ -25,7 +26,19 @@ pub view BaseMap() {
       for i, doorway in @plan.doorways key i { <doorways.Tunnel doorway={doorway}/> }
       if play.eyed_door is some(door) { <doorways.Wires from={door}/> }
       for i, doorway in @plan.doorways key i { <doorways.Hatch index={i} doorway={doorway}/> }
+      <Aftermath key={play.event_count}/>
       for i in 0..@state.crew.size { <people.Walker index={i}/> }
     </svg>
   </div>
+}
+
+view Aftermath() {
+  match play.event {
+    :refused(_, exposure) => <flows.Refusal exposure={exposure}/>
+    :changed(report) => {
+      for i, flow in report.flows(play.station) key i { <flows.Gust flow={flow}/> }
+      if report.blight(play.station) is some(flow) { <flows.Blight flow={flow}/> }
+    }
+    else => {}
+  }
 }

@@ -54,6 +54,7 @@ pub view Hatch(index: Size, doorway: Doorway) {
   <g
     class="door"
     class.open={@is_open}
+    class.refused={play.event is :refused(refused, _) and refused == index}
     role="button"
     tabindex="0"
     aria-label="Door {play.shift.door_name(index)}"

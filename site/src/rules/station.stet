@@ -179,3 +179,10 @@ pub fn Station.is_sealed(self) -> Bool {
 
   true
 }
+
+// For each room, a shortest route to it through the open doors from any of the flagged rooms.
+pub fn Station.routes_from(self, sources: [Bool]) -> List<List<Int>?> {
+  require sources.size == @base.rooms.size
+
+  spread.routes(@base.doors, @state.open, sources)
+}

@@ -1,0 +1,104 @@
+// Says in words what the last change did.
+import ./events { Element, Event, Flow, Report }
+import ./rules/station { Exposure, Station }
+import ./shifts/shift { Shift }
+
+pub type Tone = calm | alarm | success
+
+pub data Message { tone: Tone = :calm, headline: Text, detail: Text }
+
+pub fn tell(shift: Shift, station: Station, event: Event) -> Message {
+  match event {
+    :began => Message {
+      headline: "Press a door to open or shut it.",
+      detail: "Get everyone to their post, with the greenhouse sealed and clean.",
+    }
+    :refused(door, exposure) => refusal(shift, door, exposure)
+    :changed(report) => match report.blight(station) {
+      some(flow) => loss(shift, flow)
+      none => Message {
+        headline: door_news(shift, station, report),
+        detail: effects(shift, station, report),
+      }
+    }
+  }
+}
+
+fn refusal(shift: Shift, door: Size, exposure: Exposure) -> Message {
+  name = shift.crew[exposure.member].person.called
+  Message {
+    tone: :alarm,
+    headline: "Door {shift.door_name(door)} refused: {name} has no suit.",
+    detail: "Vacuum would spread {route_text(shift, exposure.route)}. Nothing has changed.",
+  }
+}
+
+fn loss(shift: Shift, flow: Flow) -> Message {
+  culprit = if flow.element == :dust { "Dust" } else { "Vacuum" }
+  Message {
+    tone: :alarm,
+    headline: "The crop is lost.",
+    detail: "{culprit} spread {route_text(shift, flow.route)}.",
+  }
+}
+
+fn route_text(shift: Shift, route: [Int]) -> Text {
+  route.map(room => shift.room_name(room)).join(" → ")
+}
+
+fn door_news(shift: Shift, station: Station, report: Report) -> Text {
+  door = "Door {shift.door_name(report.door)}"
+  slammed = report.slammed(station).map(other => shift.door_name(other))
+  if not station.state.open[report.door] { return "{door} shut." }
+  if slammed.is_empty() {
+    "{door} opened."
+  } else {
+    "{door} opened, and slammed {listed(slammed)}."
+  }
+}
+
+fn effects(shift: Shift, station: Station, report: Report) -> Text {
+  flows = report.flows(station)
+  var sentences = List<Text>()
+  for element in Element.all {
+    rooms = flows
+      .filter(flow => flow.element == element)
+      .map(flow => "the {shift.room_name(flow.room())}")
+    if not rooms.is_empty() { sentences.push("{verb_for(element)} {listed(rooms)}.") }
+  }
+
+  sentences.append(crew_news(shift, station, report))
+  if station.status() == :under_way and station.state.crew.all(member => member.is_at_post()) {
+    sentences.push("Now seal the greenhouse.")
+  }
+
+  sentences.join(" ")
+}
+
+table verb_for(element: Element) -> Str {
+  :air    => "Air filled"
+  :vacuum => "Vacuum emptied"
+  :dust   => "Dust got into"
+}
+
+fn crew_news(shift: Shift, station: Station, report: Report) -> List<Text> {
+  var arrivals = Map<Int, List<Text>>(), suited = List<Text>()
+  for i, member in station.state.crew {
+    name = shift.crew[i].person.called
+    if member.room != report.before.crew[i].room {
+      arrivals.get_or_insert(member.room, []).push(name)
+    }
+
+    if member.has_suit and not report.before.crew[i].has_suit { suited.push(name) }
+  }
+
+  if arrivals.is_empty() { return ["Nobody moved."] }
+  var news = arrivals.map((room, names) => "{listed(names)} walked to the {shift.room_name(room)}.")
+  if not suited.is_empty() { news.push("{listed(suited)} suited up.") }
+  news
+}
+
+fn listed(items: [Text]) -> Text {
+  if items.size < 2 { return items.join("") }
+  "{items[..items.size - 1].join(", ")} and {items[items.size - 1]}"
+}
