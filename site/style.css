@@ -61,10 +61,20 @@
   white-space: nowrap;
 }
 
-.board {
+.layout {
   display: grid;
-  grid-template: minmax(0, 1fr) auto / minmax(0, 1fr);
+  grid-template:
+    "briefing stage" auto
+    "readouts stage" minmax(0, 1fr)
+    "readouts message" auto
+    / 20.5rem minmax(0, 1fr);
+  border-top: 1px solid var(--line);
 }
+
+.briefing { grid-area: briefing }
+.readouts { grid-area: readouts }
+.stage { grid-area: stage }
+.message-bar { grid-area: message }
 
 @media (prefers-reduced-motion: reduce) {
   .app * { animation: none !important; transition: none !important }

@@ -1,9 +1,15 @@
 import ./map/base_map { BaseMap }
+import ./panels/briefing { Briefing, Readouts }
 import ./panels/message_bar { MessageBar }
 
 view Page() {
   <div class="app dark">
     <header class="top"><h1>"One Door at a Time"</h1></header>
-    <main class="board"><BaseMap/><MessageBar/></main>
+    <main class="layout">
+      <Briefing/>
+      <BaseMap/>
+      <MessageBar/>
+      <Readouts/>
+    </main>
   </div>
 }

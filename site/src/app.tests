@@ -62,3 +62,17 @@ test "the message bar says what each change did" {
   expect tab.texts(css(".message > *"))
     == ["Door A opened, and slammed C.", "Nadia walked to the Lab."]
 }
+
+test "the panel keeps the score, and follows the crew, the greenhouse and the interlock" {
+  tab = open_tab("/")
+  expect tab.texts(css(".duties b"))
+    == ["Tomás to the Galley", "Nadia to the Lab", "Protect the greenhouse"]
+  expect tab.texts(css(".duties small"))
+    == ["Waiting: Quarters", "Waiting: Quarters", "Sealed and clean"]
+  press_doors(tab, "ca")
+  tab.click("Switch B, amber")
+  expect tab.texts(css(".score dd")) == ["3", "3"]
+  expect tab.texts(css(".duties small")) == ["Waiting: Hub", "At work", "Clean, but not sealed"]
+  expect tab.texts(css(".duties .done b")) == ["Nadia to the Lab"]
+  expect tab.texts(css(".switches [aria-pressed=true]")) == ["B"]
+}

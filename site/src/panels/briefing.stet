@@ -1,0 +1,101 @@
+// The panel beside the map: what this shift is about, and how it's going.
+import icons { Icon }
+import ../map/people
+import ../play
+import ../rules/doors { Interlock }
+import ../shifts/campaign { shifts }
+
+pub view Briefing() {
+  <section class="briefing">
+    <p class="eyebrow">"Shift {play.shift_index + 1} of {shifts.size}"</p>
+    <h2>{play.shift.title}</h2>
+    <p>{play.shift.brief}</p>
+  </section>
+}
+
+pub view Readouts() {
+  <aside class="readouts">
+    <dl class="score">
+      <div class.over={play.game.changes > play.shift.par}>
+        <dt>"Changes"</dt><dd>{play.game.changes}</dd>
+      </div>
+      <div><dt>"Par"</dt><dd>{play.shift.par}</dd></div>
+    </dl>
+    <section>
+      <h3>"To do"</h3>
+      <ul class="duties">
+        for i in 0..play.shift.crew.size { <Duty index={i}/> }
+        <CropDuty/>
+      </ul>
+    </section>
+    <section>
+      <h3>"Interlocks"</h3>
+      for lock in Interlock.all[..play.shift.interlocks.size] { <Switches lock={lock}/> }
+    </section>
+  </aside>
+}
+
+view Duty(index: Size) {
+  person = play.shift.crew[index].person
+  member = play.station.state.crew[index]
+
+  <li class.done={member.is_at_post()}>
+    <svg class="portrait" viewBox="-22 -33 44 60" aria-hidden="true">
+      <people.Figure person={person} has_suit={member.has_suit}/>
+    </svg>
+    <div>
+      <b>"{person.called} to the {person.post.title}"</b>
+      <small>
+        if member.is_at_post() { "At work" } else { "Waiting: {play.shift.room_name(member.room)}" }
+        if member.has_suit { ", in a suit" }
+      </small>
+    </div>
+    <Icon class="mark" name={if member.is_at_post() { icons.circle_check } else { icons.circle }}/>
+  </li>
+}
+
+view CropDuty() {
+  is_lost = play.station.status() is :spoiled(_, _)
+  is_safe = not is_lost and play.station.is_sealed()
+
+  <li class.done={is_safe} class.failed={is_lost}>
+    <Icon class="portrait crop" name={icons.sprout}/>
+    <div>
+      <b>"Protect the greenhouse"</b>
+      <small>
+        if is_lost {
+          "The crop is lost"
+        } else if is_safe {
+          "Sealed and clean"
+        } else {
+          "Clean, but not sealed"
+        }
+      </small>
+    </div>
+    <Icon
+      class="mark"
+      name={
+        if is_lost { icons.circle_x } else if is_safe { icons.circle_check } else { icons.circle }
+      }
+    />
+  </li>
+}
+
+// One interlock's doors. Its name is spelled out, for anyone who can't tell the colors apart.
+view Switches(lock: Interlock) {
+  <div class="switches wired-{lock.name}" role="group" aria-label="{lock.name} interlock">
+    <span>{lock.name}</span>
+    for i, door in play.station.base.doors if door.interlocks.has(lock) key i {
+      <button
+        class="plain"
+        aria-label="Switch {play.shift.door_name(i)}, {lock.name}"
+        aria-pressed={play.station.state.open[i]}
+        on.click={play.press(i)}
+        on.pointerenter={play.eye(i)}
+        on.pointerleave={play.eye(none)}
+      >
+        {play.shift.door_name(i)}
+      </button>
+    }
+  </div>
+}
