@@ -1,4 +1,4 @@
-import test_tabs { css, open_blank_tab, open_tab, wait }
+import test_tabs { BrowserTab, css, open_blank_tab, open_tab, wait }
 import ./helpers { position, press_doors }
 
 with test_tabs
@@ -75,4 +75,56 @@ test "the panel keeps the score, and follows the crew, the greenhouse and the in
   expect tab.texts(css(".duties small")) == ["Waiting: Hub", "At work", "Clean, but not sealed"]
   expect tab.texts(css(".duties .done b")) == ["Nadia to the Lab"]
   expect tab.texts(css(".switches [aria-pressed=true]")) == ["B"]
+}
+
+fn changes(tab: BrowserTab) -> Text { tab.texts(css(".score dd"))[0] }
+
+test "Undo and Redo move the doors, the crew and the score together" {
+  tab = open_tab("/")
+  expect tab.is_disabled("Undo") and tab.is_disabled("Redo") and tab.is_disabled("Restart")
+  press_doors(tab, "ca")
+  tab.click("Undo")
+  expect tab.texts(css(".door.open .tag")) == ["C"] and changes(tab) == "1"
+  expect position(tab, chemist) == (489, 312)
+  expect tab.texts(css(".message > *")) == ["Undone.", "At work: 0 of 2."]
+  tab.click("Redo")
+  wait(4s)
+  expect tab.texts(css(".door.open .tag")) == ["A"] and changes(tab) == "2"
+  expect position(tab, chemist) == (348, 104)
+}
+
+test "Undo in the middle of a walk puts the walker back for good" {
+  tab = open_tab("/")
+  tab.click("Door C")
+  wait(600ms)
+  tab.click("Undo")
+  wait(4s)
+  expect position(tab, cook) == (91, 312)
+}
+
+test "a new change after Undo leaves nothing to redo, and a restart can be undone" {
+  tab = open_tab("/")
+  press_doors(tab, "ca")
+  tab.click("Undo")
+  press_doors(tab, "d")
+  expect tab.is_disabled("Redo")
+  tab.click("Restart")
+  expect changes(tab) == "0" and tab.count(css(".door.open")) == 0
+  tab.click("Undo")
+  expect changes(tab) == "2" and position(tab, cook) == (812, 312)
+}
+
+test "the keyboard presses doors and takes changes back, and a held key counts once" {
+  tab = open_tab("/")
+  tab.key_down("c")
+  tab.key_repeat("c")
+  tab.key_up("c")
+  tab.press("k")
+  expect tab.texts(css(".door.open .tag")) == ["C"] and changes(tab) == "1"
+  tab.press("z")
+  expect changes(tab) == "0"
+  tab.press("y")
+  expect changes(tab) == "1"
+  tab.press("r")
+  expect changes(tab) == "0"
 }

@@ -1,12 +1,17 @@
 // The shift that's being played, and all that the player can do to it.
+import extra/undo
 import ./events { Event, Report }
 import ./map/trail { Trail }
 import ./rules/doors
 import ./rules/game { Game }
 import ./shifts/campaign { shifts }
 
+// A position, along with the event that led to it, so that Redo can act that out again.
+data Turn { game: Game, cause: Event = :began }
+
 pub var shift_index = 0
-pub var game = Game(shifts[0].start())
+var turn = Turn { game: Game(shifts[0].start()) }
+var history = undo.History<Turn>.new()
 pub var event = Event.began
 
 // Counts the events, so that the map plays its animations afresh even for one that's repeated.
@@ -19,7 +24,10 @@ pub var seconds = 0.0
 pub var eyed_door: Size? = none
 
 pub live shift = shifts[@shift_index]
+pub live game = @turn.game
 pub live station = @game.station
+pub live can_undo = @history.can_undo()
+pub live can_redo = @history.can_redo()
 
 pub live trails = match @event {
   :changed(report) => List.filled_by(
@@ -37,13 +45,41 @@ pub fn is_on_the_way(member: Size) -> Bool {
 }
 
 pub fn press(door: Size) {
-  before = copy @game.station.state
-  outcome = @game.switch(door) else return
-  @event = match outcome {
-    :made(change) => :changed(Report { door, before, walks: change.walks })
-    :refused(exposure) => :refused(door, exposure)
+  var next = copy @game
+  outcome = next.switch(door) else return
+  match outcome {
+    :refused(exposure) => announce(:refused(door, exposure))
+    :made(change) => advance(Turn {
+      game: next,
+      cause: :changed(Report { door, before: @station.state, walks: change.walks }),
+    })
   }
+}
 
+// Starting over is a step like any other, so Undo takes it back.
+pub fn start_over() {
+  if @game.changes > 0 { advance(Turn { game: Game(@shift.start()) }) }
+}
+
+fn advance(take next: Turn) {
+  @history.record(@turn)
+  @turn = next
+  announce(@turn.cause)
+}
+
+pub fn step_back() {
+  if not @history.undo(edit @turn) { return }
+
+  // Undoing a restart can bring back a game that's over, which needs its ending told again.
+  announce(if @game.is_over() { @turn.cause } else { :undone })
+}
+
+pub fn step_forward() {
+  if @history.redo(edit @turn) { announce(@turn.cause) }
+}
+
+fn announce(take news: Event) {
+  @event = news
   @event_count += 1
   act_out()
 }

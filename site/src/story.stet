@@ -13,6 +13,7 @@ pub fn tell(shift: Shift, station: Station, event: Event) -> Message {
       headline: "Press a door to open or shut it.",
       detail: "Get everyone to their post, with the greenhouse sealed and clean.",
     }
+    :undone => Message { headline: "Undone.", detail: standing(station) }
     :refused(door, exposure) => refusal(shift, door, exposure)
     :changed(report) => match report.blight(station) {
       some(flow) => loss(shift, flow)
@@ -22,6 +23,11 @@ pub fn tell(shift: Shift, station: Station, event: Event) -> Message {
       }
     }
   }
+}
+
+fn standing(station: Station) -> Text {
+  crew = station.state.crew
+  "At work: {crew.count(member => member.is_at_post())} of {crew.size}."
 }
 
 fn refusal(shift: Shift, door: Size, exposure: Exposure) -> Message {

@@ -71,6 +71,7 @@
 .tunnel .sill.airless.dusty { fill: #3d3435 }
 
 .door { cursor: pointer; outline: none; -webkit-tap-highlight-color: transparent }
+.door[aria-disabled="true"] { cursor: not-allowed }
 .door .reach { fill: transparent }
 .door:hover .reach { fill: #ffffff14 }
 .door:focus-visible .reach { stroke: var(--chalk); stroke-width: 2.5 }

@@ -18,6 +18,8 @@
 .message strong { font-size: 1.1rem }
 .message span { color: #c2cbdc; font-size: 0.95rem; line-height: 1.35 }
 
+.controls { display: flex; gap: 0.4rem }
+
 /* The side panel */
 
 .briefing { padding: 1rem 1.25rem 0.75rem }

@@ -60,6 +60,7 @@ pub view Hatch(index: Size, doorway: Doorway) {
     aria-label="Door {play.shift.door_name(index)}"
     aria-description={@rooms}
     aria-pressed={@is_open}
+    aria-disabled={play.game.is_over()}
     on.click={play.press(index)}
     on.keydown.enter={play.press(index)}
     on.keydown.space.prevent={play.press(index)}

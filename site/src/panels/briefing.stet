@@ -90,6 +90,7 @@ view Switches(lock: Interlock) {
         class="plain"
         aria-label="Switch {play.shift.door_name(i)}, {lock.name}"
         aria-pressed={play.station.state.open[i]}
+        aria-disabled={play.game.is_over()}
         on.click={play.press(i)}
         on.pointerenter={play.eye(i)}
         on.pointerleave={play.eye(none)}

@@ -1,6 +1,7 @@
 // The strip under the map, which says what just happened.
 import ../play
 import ../story
+import ./controls { Controls }
 
 pub view MessageBar() {
   live message = story.tell(play.shift, play.station, play.event)
@@ -10,5 +11,6 @@ pub view MessageBar() {
       <strong>{@message.headline}</strong>
       <span>{@message.detail}</span>
     </p>
+    <Controls/>
   </div>
 }
