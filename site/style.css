@@ -2,6 +2,7 @@
 @import "./styles/map.css";
 @import "./styles/crew.css";
 @import "./styles/panels.css";
+@import "./styles/ratings.css";
 
 @palette { color: #ffb938; gray: cool }
 
@@ -73,7 +74,7 @@
 
 .briefing { grid-area: briefing }
 .readouts { grid-area: readouts }
-.stage { grid-area: stage }
+.stage, .result { grid-area: stage }
 .message-bar { grid-area: message }
 
 @media (prefers-reduced-motion: reduce) {

@@ -1,5 +1,5 @@
 // Steps and readings that the page tests share.
-import test_tabs { BrowserTab, css, wait }
+import test_tabs { BrowserTab, css, open_tab, wait }
 
 // Presses each door in turn, and lets the crew finish walking.
 pub fn press_doors(tab: BrowserTab, letters: Str) {
@@ -17,3 +17,9 @@ pub fn position(tab: BrowserTab, selector: Str) -> (Int, Int) {
 
 // The rooms that the map draws with this class, such as "dusty".
 pub fn rooms(tab: BrowserTab, class: Str) -> List<Text> { tab.texts(css(".room.{class} .name")) }
+
+pub fn open_shift(number: Int) -> BrowserTab {
+  tab = open_tab("/")
+  tab.click("Shift {number}")
+  tab
+}

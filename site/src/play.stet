@@ -2,6 +2,7 @@
 import extra/undo
 import ./events { Event, Report }
 import ./map/trail { Trail }
+import ./progress
 import ./rules/doors
 import ./rules/game { Game }
 import ./shifts/campaign { shifts }
@@ -9,8 +10,8 @@ import ./shifts/campaign { shifts }
 // A position, along with the event that led to it, so that Redo can act that out again.
 data Turn { game: Game, cause: Event = :began }
 
-pub var shift_index = 0
-var turn = Turn { game: Game(shifts[0].start()) }
+pub var shift_index = progress.last_shift_index()
+var turn = Turn { game: Game(shifts[@shift_index].start()) }
 var history = undo.History<Turn>.new()
 pub var event = Event.began
 
@@ -39,9 +40,29 @@ pub live trails = match @event {
 
 live ends_at = @trails.map(walk => walk.ends_at()).max() else 0.0
 
+pub live has_won = @station.status() == :complete
+pub live is_settled = @seconds >= @ends_at
+
+// The shift after this one. After the last, it's the first that hasn't been completed, if any.
+pub live next_shift = if @shift_index + 1 < shifts.size {
+  some(@shift_index + 1)
+} else {
+  shifts.find_where(other => progress.best_of(other) is none)
+}
+
 pub fn is_on_the_way(member: Size) -> Bool {
   walk = @trails.get(member) else return false
   walk.points.size > 2 and @seconds < walk.ends_at()
+}
+
+pub fn go_to(index: Size) {
+  if index == @shift_index { return }
+  @shift_index = index
+  @turn = Turn { game: Game(@shift.start()) }
+  @history.clear()
+  @eyed_door = none
+  progress.remember_playing(@shift)
+  announce(:began)
 }
 
 pub fn press(door: Size) {
@@ -64,6 +85,7 @@ pub fn start_over() {
 fn advance(take next: Turn) {
   @history.record(@turn)
   @turn = next
+  if @has_won { progress.record(@shift, @game.changes) }
   announce(@turn.cause)
 }
 

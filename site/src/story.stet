@@ -18,6 +18,7 @@ pub fn tell(shift: Shift, station: Station, event: Event) -> Message {
     :changed(report) => match report.blight(station) {
       some(flow) => loss(shift, flow)
       none => Message {
+        tone: if station.status() == :complete { :success } else { :calm },
         headline: door_news(shift, station, report),
         detail: effects(shift, station, report),
       }
@@ -74,7 +75,9 @@ fn effects(shift: Shift, station: Station, report: Report) -> Text {
   }
 
   sentences.append(crew_news(shift, station, report))
-  if station.status() == :under_way and station.state.crew.all(member => member.is_at_post()) {
+  if station.status() == :complete {
+    sentences.push("The shift is complete.")
+  } else if station.state.crew.all(member => member.is_at_post()) {
     sentences.push("Now seal the greenhouse.")
   }
 

@@ -33,7 +33,7 @@ expect told(4, "c")
   == "Door C refused: Ume has no suit. Vacuum would spread Landing Pad → Airlock. Nothing has changed."
 
 expect told(4, "badefbc")
-  == "Door C opened, and slammed B. Vacuum emptied the Airlock. Dust got into the Airlock. Petra walked to the Landing Pad."
+  == "Door C opened, and slammed B. Vacuum emptied the Airlock. Dust got into the Airlock. Petra walked to the Landing Pad. The shift is complete."
 
 expect told(5, "b")
   == "Door B refused: Wen has no suit. Vacuum would spread Medbay → Hub. Nothing has changed."

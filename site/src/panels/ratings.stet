@@ -1,0 +1,67 @@
+// Stars, and the two places that show them: the list of shifts and the card at the end of one.
+import icons { Icon }
+import ../play
+import ../progress
+import ../rules/stars
+import ../shifts/campaign { shifts }
+
+view Stars(count: Int) {
+  <span class="stars" role="img" aria-label={count.with_noun("star", "stars")}>
+    for i in 0..stars.most { <Icon name={icons.star} class.earned={i < count}/> }
+  </span>
+}
+
+pub view ShiftPicker() {
+  <nav class="picker" aria-label="Shifts">
+    for i, shift in shifts key i {
+      <button
+        class="plain"
+        aria-label="Shift {i + 1}"
+        aria-description={progress.stars_of(shift).with_noun("star", "stars")}
+        aria-current={if i == play.shift_index { "step" }}
+        data-tip={tip(i)}
+        on.click={play.go_to(i)}
+      >
+        <b>{i + 1}</b>
+        <Stars count={progress.stars_of(shift)}/>
+      </button>
+    }
+  </nav>
+}
+
+fn tip(index: Size) -> Text {
+  shift = shifts[index]
+  best = progress.best_of(shift) else return shift.title
+  "{shift.title}: best {best}, par {shift.par}"
+}
+
+pub view ResultCard() {
+  (changes, par) = (play.game.changes, play.shift.par)
+
+  <section class="result" aria-label="Result">
+    <Stars count={stars.earned(changes, par)}/>
+    <h2>"Everyone's at work"</h2>
+    <p>
+      if changes > par {
+        "That took {changes} changes. It can be done in {par}."
+      } else {
+        "That took {changes} changes, and it can't be done in fewer."
+      }
+    </p>
+    if play.next_shift is none {
+      <p class="finale">
+        "Every shift is done. You have {progress.total_stars} of {shifts.size * stars.most} stars."
+      </p>
+    }
+    <footer>
+      <button on.click={play.start_over()}>
+        if changes > par { "Try for par" } else { "Play again" }
+      </button>
+      if play.next_shift is some(next) {
+        <button class="primary" autofocus on.click={play.go_to(next)}>
+          "Next shift"<Icon name={icons.arrow_right}/>
+        </button>
+      }
+    </footer>
+  </section>
+}

@@ -1,0 +1,83 @@
+import test_tabs { BrowserTab, css, open_blank_tab, open_tab, wait }
+import ./helpers { open_shift, press_doors }
+import ./shifts/campaign { solutions }
+
+with test_tabs
+
+fn stars_for(tab: BrowserTab, number: Int) -> Int {
+  tab.count(css("[aria-label='Shift {number}'] .earned"))
+}
+
+test "a shift done in par gets three stars, once the crew have arrived" {
+  tab = open_tab("/")
+  press_doors(tab, "ca")
+  tab.click("Door D")
+  expect tab.count(css(".result")) == 0
+  wait(4s)
+  expect tab.texts(css(".result p")) == ["That took 3 changes, and it can't be done in fewer."]
+  expect tab.count(css(".result .earned")) == 3 and stars_for(tab, 1) == 3
+  tab.click("Next shift")
+  expect tab.texts(css("h2")) == ["Shut It Behind You"]
+  expect tab.texts(css(".score dd")) == ["0", "6"] and tab.is_disabled("Undo")
+}
+
+test "the best score is the one that's kept" {
+  tab = open_tab("/")
+  press_doors(tab, "bcad")
+  expect tab.texts(css(".result p")) == ["That took 4 changes. It can be done in 3."]
+  expect stars_for(tab, 1) == 2
+  tab.click("Try for par")
+  press_doors(tab, "cad")
+  tab.click("Play again")
+  press_doors(tab, "bbbcad")
+  expect tab.count(css(".result .earned")) == 1 and stars_for(tab, 1) == 3
+  expect tab.attribute("Shift 1", "data-tip") == "First Light: best 3, par 3"
+}
+
+test "a reload keeps the stars and the shift" {
+  tab = open_tab("/")
+  press_doors(tab, "cad")
+  tab.click("Shift 3")
+  tab.reload()
+  expect tab.texts(css("h2")) == ["Dirty Boots"]
+  expect stars_for(tab, 1) == 3 and stars_for(tab, 3) == 0
+}
+
+test "pressing the current shift's number doesn't throw the game away" {
+  tab = open_tab("/")
+  press_doors(tab, "c")
+  tab.click("Shift 1")
+  expect tab.texts(css(".score dd")) == ["1", "3"]
+}
+
+test "saved text that makes no sense gives a fresh start" {
+  tab = open_tab("/")
+  tab.store(:local, "scores", "[nonsense")
+  tab.store(:local, "last-played", `"No Such Shift"`)
+  tab.reload()
+  expect tab.texts(css("h2")) == ["First Light"] and stars_for(tab, 1) == 0
+}
+
+test "after the last shift comes the first that was skipped" {
+  tab = open_tab("/")
+  press_doors(tab, "cad")
+  tab.click("Shift {shifts.size}")
+  press_doors(tab, solutions[shifts.size - 1])
+  tab.click("Next shift")
+  expect tab.texts(css("h2")) == ["Shut It Behind You"]
+}
+
+test "the whole campaign can be played through the page" {
+  set_time_limit(120s)
+  tab = open_tab("/")
+  tab.set_frame_rate(4)
+  for i, solution in solutions {
+    if i > 0 { tab.click("Next shift") }
+    press_doors(tab, solution)
+    expect stars_for(tab, i + 1) == 3
+  }
+
+  all = 3 * shifts.size
+  expect tab.texts(css(".finale")) == ["Every shift is done. You have {all} of {all} stars."]
+  expect not tab.is_visible("Next shift")
+}
