@@ -59,8 +59,8 @@ pub const shifts: List<Shift> = [
     brief: "Petra is suited up for the landing pad, and nobody else is. The base refuses any change that would let vacuum reach them.",
     plan: plan.read("""
       R a H b A c X
-          d       X
-      G e C f K
+          d
+      G e C f K   X
       """),
     interlocks: ["abcd", "ef"],
     crew: [
@@ -94,8 +94,8 @@ pub const shifts: List<Shift> = [
     brief: "Zuri works outside, and has no suit yet. Anyone who walks through the suit room puts one on, but nobody goes out of their way for it.",
     plan: plan.read("""
       K a H b A c Z
-          d   e   Z
-      G f C g S
+          d   e
+      G f C g S   Z
       """),
     interlocks: ["adf", "be", "cg"],
     open: "bf",
@@ -105,5 +105,146 @@ pub const shifts: List<Shift> = [
       Hand { person: :botanist, starts_in: :galley },
     ],
     par: 7,
+  },
+  Shift {
+    title: "Crossed Wires",
+    brief: "A door with two colors is on two interlocks. It slams its partners on both, and a partner on either slams it.",
+    plan: plan.read("""
+          O   G
+          a   b
+      R c H d C e L
+              f
+              T
+      """),
+    interlocks: ["abde", "bc", "ef"],
+    open: "d",
+    dusty: [:stores],
+    crew: [
+      Hand { person: :astronomer, starts_in: :stores },
+      Hand { person: :botanist, starts_in: :observatory },
+      Hand { person: :chemist, starts_in: :stores },
+      Hand { person: :operator, starts_in: :lab },
+    ],
+    par: 8,
+  },
+  Shift {
+    title: "Mind the Gap",
+    brief: "A meteor has holed the module on the way to the radio room. A breach drains every room that it's connected to, and the air plant can't keep up.",
+    plan: plan.read("""
+      Q a H b B c R
+      d   e   f
+      G g C h P i M
+      """),
+    interlocks: ["ade", "bcfg", "ghi"],
+    open: "i",
+    crew: [
+      Hand { person: :operator, starts_in: :air_plant, has_suit: true },
+      Hand { person: :doctor, starts_in: :quarters },
+      Hand { person: :botanist, starts_in: :air_plant },
+    ],
+    par: 7,
+  },
+  Shift {
+    title: "Homecoming",
+    brief: "Tomás and Wen are back from a survey. Letting them in will leave the airlock empty, and there's no keeping the dust out with it.",
+    plan: plan.read("""
+      X a A b H c K
+          d   e
+      X   P   C f M
+              g
+              G
+      """),
+    interlocks: ["aef", "bc", "dfg"],
+    open: "b",
+    crew: [
+      Hand { person: :cook, starts_in: :landing_pad, has_suit: true },
+      Hand { person: :doctor, starts_in: :landing_pad, has_suit: true },
+      Hand { person: :botanist, starts_in: :galley },
+    ],
+    par: 8,
+  },
+  Shift {
+    title: "Road Trip",
+    brief: "Petra needs a suit and a way out through the garage, and she's starting in the dustiest room on the Moon. The gray door is on no interlock.",
+    plan: plan.read("""
+      W a T b V c X
+          d   e
+      L f H g S   X
+          h
+          G
+      """),
+    interlocks: ["ad", "cefh", "gh"],
+    open: "beg",
+    dusty: [:workshop],
+    crew: [
+      Hand { person: :pilot, starts_in: :workshop },
+      Hand { person: :mechanic, starts_in: :lab },
+      Hand { person: :botanist, starts_in: :lab },
+      Hand { person: :chemist, starts_in: :workshop },
+    ],
+    par: 9,
+  },
+  Shift {
+    title: "Rush Hour",
+    brief: "Everyone woke up at the wrong end of the base, and there's only one way through. Make each open door carry as many as it can.",
+    plan: plan.read("""
+      R a Q b H c L
+              d
+      W e T f C g G
+      """),
+    interlocks: ["ace", "bdf", "dg"],
+    open: "cf",
+    dusty: [:workshop],
+    crew: [
+      Hand { person: :operator, starts_in: :workshop },
+      Hand { person: :mechanic, starts_in: :stores },
+      Hand { person: :botanist, starts_in: :radio_room },
+      Hand { person: :chemist, starts_in: :workshop },
+    ],
+    par: 10,
+  },
+  Shift {
+    title: "Changing of the Guard",
+    brief: "Oona is coming in as Zuri goes out, and there's a breach in both of their paths. The other three would like to keep breathing.",
+    plan: plan.read("""
+      O a B b M c P
+          d   e
+      Z f A   H g K
+              h
+              G
+      """),
+    interlocks: ["acef", "bcd", "bgh"],
+    open: "eh",
+    crew: [
+      Hand { person: :astronomer, starts_in: :solar_field, has_suit: true },
+      Hand { person: :electrician, starts_in: :air_plant, has_suit: true },
+      Hand { person: :doctor, starts_in: :galley },
+      Hand { person: :cook, starts_in: :air_plant },
+      Hand { person: :botanist, starts_in: :galley },
+    ],
+    par: 10,
+  },
+  Shift {
+    title: "Lucky Thirteen",
+    brief: "Five people, one suit, a dusty lab, an empty radio room and a hole in the roof. It can be done. Take it one door at a time.",
+    plan: plan.read("""
+      O a B b R c P
+              d
+      L e H   H f M
+          g
+          G
+      """),
+    interlocks: ["adg", "bf", "cdef"],
+    open: "b",
+    dusty: [:lab],
+    airless: [:radio_room],
+    crew: [
+      Hand { person: :astronomer, starts_in: :lab, has_suit: true },
+      Hand { person: :operator, starts_in: :medbay },
+      Hand { person: :botanist, starts_in: :air_plant },
+      Hand { person: :chemist, starts_in: :medbay },
+      Hand { person: :doctor, starts_in: :lab },
+    ],
+    par: 13,
   },
 ]

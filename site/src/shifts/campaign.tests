@@ -2,7 +2,10 @@ import ../rules/solver
 import ../rules/station { Station }
 
 // A best way through each shift, found by a separate program.
-pub const solutions: List<Text> = ["cad", "aedbce", "acebde", "badefbc", "fgabec", "eadgcfa"]
+pub const solutions: List<Text> = [
+  "cad", "aedbce", "acebde", "badefbc", "fgabec", "eadgcfa", "adbcfeda", "aehigfc", "caegdbcf",
+  "fhegbadcf", "beadgdfdbc", "cefghbdace", "bcdgaedabfcde",
+]
 
 fn played(shift: Shift, letters: Str) -> Station {
   var station = shift.start()
