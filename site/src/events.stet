@@ -5,7 +5,14 @@ import ./rules/station { Exposure, State, Station }
 // `walks` has the rooms that each member of the crew went through.
 pub data Report { door: Size, before: State, walks: List<List<Int>> }
 
-pub type Event = began | undone | changed(Report) | refused(door: Size, exposure: Exposure)
+pub type Event =
+  | began
+  | undone
+  | changed(Report)
+  | refused(door: Size, exposure: Exposure)
+  | thinking
+  | hinted(door: Size, changes_left: Int)
+  | stuck
 
 pub type Element = air | vacuum | dust
 

@@ -2,12 +2,13 @@
 import widgets/shortcuts { Command }
 import ./play
 
-pub type Order = press(door: Size) | undo | redo | start_over
+pub type Order = press(door: Size) | undo | redo | start_over | hint
 
 pub const general: List<Command<Order>> = [
   Command { id: :undo, label: "Undo", keys: "z" },
   Command { id: :redo, label: "Redo", keys: "y" },
   Command { id: :start_over, label: "Restart", keys: "r" },
+  Command { id: :hint, label: "Hint", keys: "t" },
 ]
 
 // These work too, from habit, and aren't worth listing.
@@ -31,5 +32,6 @@ pub fn hear(event: KeyEvent) {
     :undo => play.step_back()
     :redo => play.step_forward()
     :start_over => play.start_over()
+    :hint => play.ask_for_hint()
   }
 }

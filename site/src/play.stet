@@ -5,7 +5,11 @@ import ./map/trail { Trail }
 import ./progress
 import ./rules/doors
 import ./rules/game { Game }
+import ./rules/solver
 import ./shifts/campaign { shifts }
+
+// A hint's search looks at this many positions before it lets the page draw.
+const positions_per_slice = 40
 
 // A position, along with the event that led to it, so that Redo can act that out again.
 data Turn { game: Game, cause: Event = :began }
@@ -98,6 +102,28 @@ pub fn step_back() {
 
 pub fn step_forward() {
   if @history.redo(edit @turn) { announce(@turn.cause) }
+}
+
+pub fn ask_for_hint() {
+  if not @game.is_over() and @event != :thinking { announce(:thinking) }
+}
+
+// Any other event ends the search, so a hint never arrives for a position that has been left.
+task find_hint {
+  run while @event == :thinking
+
+  var search = solver.Search(@station)
+  loop {
+    for _ in 0..positions_per_slice {
+      answer = search.advance() else continue
+      return announce(match answer {
+        :solved(way) => :hinted(way[0], way.size)
+        :hopeless => :stuck
+      })
+    }
+
+    await sleep(1ms)
+  }
 }
 
 fn announce(take news: Event) {

@@ -14,6 +14,16 @@ pub fn tell(shift: Shift, station: Station, event: Event) -> Message {
       detail: "Get everyone to their post, with the greenhouse sealed and clean.",
     }
     :undone => Message { headline: "Undone.", detail: standing(station) }
+    :thinking => Message { headline: "Thinking…", detail: "Mission control is trying every door." }
+    :hinted(door, changes_left) => Message {
+      headline: "Try door {shift.door_name(door)}.",
+      detail: "The best way from here takes {changes_left.with_noun("more change", "more changes")}.",
+    }
+    :stuck => Message {
+      tone: :alarm,
+      headline: "There's no way to finish from here.",
+      detail: "Undo a change or two, and ask again.",
+    }
     :refused(door, exposure) => refusal(shift, door, exposure)
     :changed(report) => match report.blight(station) {
       some(flow) => loss(shift, flow)

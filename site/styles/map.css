@@ -95,6 +95,7 @@
 .will-slam rect { fill: var(--night); stroke: var(--chalk); stroke-width: 1.5 }
 .will-slam text { fill: var(--chalk); font-size: 13px; font-weight: 700; text-anchor: middle }
 
+.door.hinted .reach { fill: #ffffff26; stroke: #fff; stroke-width: 3; animation: throb 0.6s infinite alternate }
 .door.refused .leaf { animation: rattle 0.08s 6 alternate }
 .door.refused .tag circle { fill: #c42b2b }
 

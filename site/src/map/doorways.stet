@@ -55,6 +55,7 @@ pub view Hatch(index: Size, doorway: Doorway) {
     class="door"
     class.open={@is_open}
     class.refused={play.event is :refused(refused, _) and refused == index}
+    class.hinted={play.event is :hinted(hinted, _) and hinted == index}
     role="button"
     tabindex="0"
     aria-label="Door {play.shift.door_name(index)}"

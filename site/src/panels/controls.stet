@@ -1,4 +1,4 @@
-// The buttons that take changes back.
+// The buttons that take changes back, or ask for help with the next.
 import icons { Icon }
 import ../play
 
@@ -16,6 +16,9 @@ pub view Controls() {
     </button>
     <button disabled={play.game.changes == 0} on.click={play.start_over()}>
       <Icon name={icons.rotate_ccw}/>"Restart"
+    </button>
+    <button disabled={play.game.is_over()} on.click={play.ask_for_hint()}>
+      <Icon name={icons.lightbulb}/>"Hint"
     </button>
   </div>
 }
