@@ -47,3 +47,11 @@ test "a hint that's still being worked out is dropped when the player moves on" 
   expect message(tab)[0] == "Press a door to open or shut it."
   expect tab.count(css(".door.hinted")) == 0
 }
+
+test "the longest search still ends with a hint" {
+  set_time_limit(60s)
+  tab = open_shift(12)
+  tab.click("Hint")
+  wait(2s)
+  expect message(tab)[1] == "The best way from here takes 10 more changes."
+}
