@@ -1,6 +1,7 @@
 @import "stet/look";
 @import "./styles/map.css";
 @import "./styles/crew.css";
+@import "./styles/fixtures.css";
 @import "./styles/panels.css";
 @import "./styles/ratings.css";
 
@@ -31,13 +32,13 @@
 
 /* A post and the person who works there share a --job color. */
 .at-greenhouse { --job: #3fbf6f }
-.at-galley { --job: #ff8a4c }
+.at-galley { --job: #ff9a3c }
 .at-lab { --job: #a98bff }
-.at-medbay { --job: #ff6f86 }
+.at-medbay { --job: #ff94b4 }
 .at-observatory { --job: #6f9dff }
 .at-radio_room { --job: #2cc4bb }
-.at-workshop { --job: #d8b46a }
-.at-landing_pad { --job: #f078e0 }
+.at-workshop { --job: #e8574a }
+.at-landing_pad { --job: #dd6cf0 }
 .at-solar_field { --job: #f7d93e }
 
 .app {

@@ -21,6 +21,8 @@
   text-anchor: middle;
 }
 
+.walker.in-vacuum text { fill: var(--chalk); stroke: #10141f }
+
 .walker .tick circle { fill: #158046; stroke: #fff; stroke-width: 1.5; animation: pop 0.3s }
 .walker .tick path { fill: none; stroke: #fff; stroke-width: 2.2; stroke-linecap: round; stroke-linejoin: round }
 

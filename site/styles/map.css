@@ -43,8 +43,8 @@
 .void-stripe { fill: #17203d }
 .dust-haze { fill: #c98a3a; opacity: 0.42 }
 .dust-grains { stroke: #96601f; stroke-width: 3.4; stroke-linecap: round; opacity: 0.6 }
-.dust-grains.fine { stroke-width: 1.8 }
-.room.airless.dusty .dust { opacity: 0.55 }
+.dust-grains.fine { stroke: #f3cd90; stroke-width: 2.4; opacity: 0.9 }
+.room.airless.dusty .dust { opacity: 0.7 }
 
 .room.outdoors :is(.shadow, .floor, .tiling, .hull) { display: none }
 .room.outdoors .vacuum { opacity: 0.55 }
@@ -71,7 +71,7 @@
 .tunnel .sill.airless.dusty { fill: #3d3435 }
 
 .door { cursor: pointer; outline: none; -webkit-tap-highlight-color: transparent }
-.door[aria-disabled="true"] { cursor: not-allowed }
+.door[aria-disabled="true"] { cursor: not-allowed; opacity: 1 }
 .door .reach { fill: transparent }
 .door:hover .reach { fill: #ffffff14 }
 .door:focus-visible .reach { stroke: var(--chalk); stroke-width: 2.5 }
@@ -95,7 +95,7 @@
 .will-slam rect { fill: var(--night); stroke: var(--chalk); stroke-width: 1.5 }
 .will-slam text { fill: var(--chalk); font-size: 13px; font-weight: 700; text-anchor: middle }
 
-.door.hinted .reach { fill: #ffffff26; stroke: #fff; stroke-width: 3; animation: throb 0.6s infinite alternate }
+.door.hinted .reach { fill: #ffffff26; stroke: #fff; stroke-width: 3; animation: throb 0.6s 8 alternate }
 .door.refused .leaf { animation: rattle 0.08s 6 alternate }
 .door.refused .tag circle { fill: #c42b2b }
 
@@ -115,9 +115,10 @@
 .gust.of-dust { stroke: #b9772a }
 
 .danger-path .casing { stroke: #d92b35; stroke-width: 13 }
-.danger-path .dashes { stroke: #fff; stroke-width: 4; stroke-dasharray: 8 14; animation: march 0.5s linear infinite }
+.danger-path .dashes { stroke: #fff; stroke-width: 4; stroke-dasharray: 8 14; animation: march 0.5s linear 20 }
+.danger-path .cross { stroke: #d92b35; stroke-width: 6 }
 .danger-path .source { fill: #d92b35; stroke: #fff; stroke-width: 3 }
-.danger-path .target { fill: #ffd9d9; stroke: #d92b35; stroke-width: 5; animation: throb 0.6s infinite alternate }
+.danger-path .target { fill: #ffd9d9; stroke: #d92b35; stroke-width: 5; animation: throb 0.6s 8 alternate }
 
 @keyframes rattle { to { translate: 4px 0 } }
 @keyframes blow { 15%, 55% { opacity: 0.9 } to { stroke-dashoffset: -420 } }

@@ -19,6 +19,7 @@
 .message span { color: #c2cbdc; font-size: 0.95rem; line-height: 1.35 }
 
 .controls { display: flex; gap: 0.4rem }
+.app :is(.controls, .result) button:not(.primary) { background: var(--line) }
 
 /* The side panel */
 

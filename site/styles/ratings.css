@@ -18,7 +18,7 @@
 
 .picker button:hover { background: var(--panel) }
 .picker button[aria-current] { background: var(--panel); color: var(--chalk); box-shadow: inset 0 0 0 1.5px #ffb938 }
-.picker .stars svg { width: 0.68rem; height: 0.68rem }
+.picker .stars svg { width: 0.7rem; height: 0.7rem }
 
 .result {
   z-index: 1;

@@ -37,7 +37,7 @@ pub view Tunnel(doorway: Doorway) {
         class.dusty={state.is_dusty[room]}
         x={x}
         y="-19"
-        width="33"
+        width="33.5"
         height="38"
       />
     }

@@ -29,21 +29,25 @@ pub view Refusal(exposure: Exposure) {
   plan = play.shift.plan
   victim = trail.spot(plan, play.station.state.crew, exposure.member)
 
-  <Danger route={exposure.route} end={victim}/>
+  <Danger route={exposure.route} end={victim}><circle class="target" r="33"/></Danger>
 }
 
 // The way that dust or vacuum took to the crop.
 pub view Blight(flow: Flow) {
-  <Danger route={flow.route} end={middle(play.shift.plan, flow.room())}/>
+  <Danger route={flow.route} end={middle(play.shift.plan, flow.room())}>
+    <circle class="target" r="21"/>
+    <path class="cross" d="M -8 -8 L 8 8 M 8 -8 L -8 8"/>
+  </Danger>
 }
 
-view Danger(route: [Int], end: Point) {
+// The children mark the end of the line.
+view Danger(route: [Int], end: Point, children: view()) {
   points = line(play.shift.plan, route, end)
 
   <g class="danger-path">
     <polyline class="casing" points={points}/>
     <polyline class="dashes" points={points}/>
     <circle class="source" r="10" transform={middle(play.shift.plan, route[0]).translation()}/>
-    <circle class="target" r="35" transform={end.translation()}/>
+    <g transform={end.translation()}>children()</g>
   </g>
 }

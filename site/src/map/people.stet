@@ -41,12 +41,14 @@ pub view Figure(person: Person, has_suit: Bool) {
 
 pub view Walker(index: Size) {
   live person = play.shift.crew[index].person
+  live member = play.station.state.crew[index]
   live pose = pose_of(index)
-  live is_at_work = play.station.state.crew[index].is_at_post() and not play.is_on_the_way(index)
+  live is_at_work = @member.is_at_post() and not play.is_on_the_way(index)
 
   <g
     class="walker"
     class.walking={@pose.is_walking}
+    class.in-vacuum={not play.station.state.has_air[@member.room]}
     data-person={@person.name}
     transform={@pose.point.translation()}
   >
