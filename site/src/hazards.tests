@@ -1,0 +1,90 @@
+// Page tests of what the map shows of air, dust and danger.
+import test_tabs { BrowserTab, css, wait }
+import ./helpers { open_shift, position, press_doors, rooms }
+
+with test_tabs
+
+fn drawn_path(tab: BrowserTab) -> Text? { tab.attribute(css(".danger-path .casing"), "points") }
+
+test "dust is drawn in just the rooms that it reaches, and Undo takes it away" {
+  tab = open_shift(3)
+  expect rooms(tab, "dusty") == ["Stores"]
+  press_doors(tab, "cd")
+  expect rooms(tab, "dusty") == ["Hub", "Stores", "Corridor"]
+  expect tab.count(css(".gust.of-dust")) == 2
+  tab.click("Undo")
+  expect rooms(tab, "dusty") == ["Stores"]
+}
+
+test "empty rooms are drawn until the air plant fills them" {
+  tab = open_shift(5)
+  expect rooms(tab, "airless") == ["Medbay", "Observatory"]
+  expect tab.texts(css(".airless .condition")).map(it => it.lower_ascii()) == ["no air", "no air"]
+  press_doors(tab, "ab")
+  expect rooms(tab, "airless") == []
+}
+
+test "a refusal draws the path from the vacuum to the person, and changes nothing" {
+  tab = open_shift(4)
+  press_doors(tab, "c")
+
+  // That's from the middle of the Landing Pad, through door C, to Ume on the left of the Airlock.
+  expect drawn_path(tab) == "812,208 696,104 555,104"
+  expect position(tab, "[data-person=botanist]") == (555, 104)
+  expect tab.texts(css(".door.refused .tag")) == ["C"] and tab.count(css(".door.open")) == 0
+  expect tab.texts(css(".score dd"))[0] == "0" and tab.is_disabled("Undo")
+  expect rooms(tab, "airless") == ["Landing Pad"]
+  press_doors(tab, "b")
+  expect tab.count(css(".danger-path")) == 0 and tab.count(css(".door.refused")) == 0
+}
+
+test "a refusal's path goes through every room on the way" {
+  tab = open_shift(12)
+  press_doors(tab, "cefbe")
+  expect tab.texts(css(".message > *")) == [
+    "Door E refused: Tomás has no suit.",
+    "Vacuum would spread Breach → Medbay → Hub. Nothing has changed.",
+  ]
+  expect drawn_path(tab) == "348,104 464,104 580,208 580,312"
+}
+
+test "a lost crop shows how it happened, and no door moves until it's undone" {
+  tab = open_shift(3)
+  press_doors(tab, "dcb")
+  expect drawn_path(tab) == "348,104 464,104 580,104"
+  expect tab.texts(css(".duties .failed small")) == ["The crop is lost"]
+  tab.press("a")
+  expect tab.texts(css(".score dd"))[0] == "3"
+
+  // Undoing a restart brings back the loss, and not a board that's silently locked.
+  tab.click("Restart")
+  tab.click("Undo")
+  expect tab.texts(css(".message strong")) == ["The crop is lost."]
+  tab.click("Undo")
+  press_doors(tab, "a")
+  expect tab.texts(css(".door.open .tag")) == ["A", "D"]
+}
+
+test "a suit goes on partway through the walk, and comes off with Undo" {
+  tab = open_shift(6)
+  suit = css("[data-person=electrician] .suited")
+  press_doors(tab, "ead")
+  tab.click("Door G")
+  wait(400ms)
+  expect tab.count(suit) == 0
+  wait(3s)
+  expect tab.count(suit) == 1
+  expect tab.texts(css(".duties small"))[0] == "Waiting: Airlock, in a suit"
+  tab.click("Undo")
+  expect tab.count(suit) == 0
+}
+
+test "a door on two interlocks shows both, and has a wire to each partner" {
+  tab = open_shift(7)
+  expect tab.texts(css(".door:has(.leaf.wired-amber) .tag")) == ["A", "B", "D", "E"]
+  expect tab.texts(css(".door:has(.leaf.wired-cyan) .tag")) == ["B", "C"]
+  expect tab.texts(css(".switches.wired-pink button")) == ["E", "F"]
+  tab.hover("Door B")
+  expect tab.count(css(".wire.wired-amber")) == 3 and tab.count(css(".wire")) == 4
+  expect tab.count(css(".wire.wired-cyan[data-to=c]")) == 1
+}
