@@ -1,9 +1,11 @@
 @import "stet/look";
+@import "./styles/layout.css";
 @import "./styles/map.css";
 @import "./styles/crew.css";
 @import "./styles/fixtures.css";
 @import "./styles/panels.css";
 @import "./styles/ratings.css";
+@import "./styles/narrow.css";
 
 @palette { color: #ffb938; gray: cool }
 
@@ -40,44 +42,3 @@
 .at-workshop { --job: #e8574a }
 .at-landing_pad { --job: #dd6cf0 }
 .at-solar_field { --job: #f7d93e }
-
-.app {
-  display: grid;
-  grid-template: auto minmax(0, 1fr) / minmax(0, 1fr);
-  height: 100dvh;
-  min-height: 36rem;
-  background: var(--night);
-  color: var(--chalk);
-}
-
-.top {
-  display: flex;
-  align-items: center;
-  gap: 1rem;
-  padding: 0.6rem 1.25rem;
-}
-
-.top h1 {
-  margin: 0;
-  font-size: 1.15rem;
-  white-space: nowrap;
-}
-
-.layout {
-  display: grid;
-  grid-template:
-    "briefing stage" auto
-    "readouts stage" minmax(0, 1fr)
-    "readouts message" auto
-    / 20.5rem minmax(0, 1fr);
-  border-top: 1px solid var(--line);
-}
-
-.briefing { grid-area: briefing }
-.readouts { grid-area: readouts }
-.stage, .result { grid-area: stage }
-.message-bar { grid-area: message }
-
-@media (prefers-reduced-motion: reduce) {
-  .app * { animation: none !important; transition: none !important }
-}

@@ -128,3 +128,17 @@ test "the keyboard presses doors and takes changes back, and a held key counts o
   tab.press("r")
   expect changes(tab) == "0"
 }
+
+test "on an upright phone the map is turned, and everything fits and can be tapped" {
+  tab = open_blank_tab()
+  tab.add_touch_screen()
+  tab.resize(390, 800)
+  tab.visit("/")
+  tab.tap("Door C")
+  wait(4s)
+  expect position(tab, cook) == (323, 416)
+  expect not tab.overflows_horizontally(css("html"))
+  tab.resize(1200, 800)
+  wait(1s)
+  expect position(tab, cook) == (439, 312)
+}

@@ -6,6 +6,7 @@ import ./progress
 import ./rules/doors
 import ./rules/game { Game }
 import ./rules/solver
+import ./screen
 import ./shifts/campaign { shifts }
 
 // A hint's search looks at this many positions before it lets the page draw.
@@ -34,10 +35,17 @@ pub live station = @game.station
 pub live can_undo = @history.can_undo()
 pub live can_redo = @history.can_redo()
 
+// The floor plan as it's drawn, with its long side along the window's.
+pub live plan = if screen.is_upright and @shift.plan.columns() > @shift.plan.rows() {
+  @shift.plan.turned()
+} else {
+  @shift.plan
+}
+
 pub live trails = match @event {
   :changed(report) => List.filled_by(
     report.walks.size,
-    i => Trail(@shift.plan, report.before.crew, @station.state.crew, i, report.walks[i]),
+    i => Trail(@plan, report.before.crew, @station.state.crew, i, report.walks[i]),
   )
   else => List<Trail>()
 }

@@ -44,7 +44,7 @@
   overflow-y: auto;
 }
 
-.score { display: flex; gap: 0.5rem; margin: 0 }
+.score { display: flex; gap: 0.5rem; margin: 0.75rem 0 0 }
 .score div { flex: 1; padding: 0.5rem 0.75rem 0.3rem; border-radius: var(--radius); background: var(--panel) }
 .score dd { margin: 0; font-size: 1.6rem; font-weight: 700; line-height: 1.2 }
 .score .over dd { color: var(--dust) }

@@ -16,6 +16,7 @@
   line-height: 1.35;
 }
 
+.picker button:focus-visible { outline-offset: -2px }
 .picker button:hover { background: var(--panel) }
 .picker button[aria-current] { background: var(--panel); color: var(--chalk); box-shadow: inset 0 0 0 1.5px #ffb938 }
 .picker .stars svg { width: 0.7rem; height: 0.7rem }

@@ -8,14 +8,18 @@ import ./rooms
 import ./surface
 
 pub view BaseMap() {
-  live plan = play.shift.plan
   live state = play.station.state
 
   <div class="stage" key={play.shift_index}>
     <surface.Surface seed={play.shift_index}/>
-    <svg class="map" viewBox={geometry.view_box(@plan)} role="group" aria-label="Map of the base">
+    <svg
+      class="map"
+      viewBox={geometry.view_box(play.plan)}
+      role="group"
+      aria-label="Map of the base"
+    >
       <rooms.Patterns/>
-      for i, room in @plan.rooms key i {
+      for i, room in play.plan.rooms key i {
         <rooms.Module
           room={room}
           has_air={@state.has_air[i]}
@@ -23,9 +27,9 @@ pub view BaseMap() {
           is_post={@state.crew.any(member => member.post == i)}
         />
       }
-      for i, doorway in @plan.doorways key i { <doorways.Tunnel doorway={doorway}/> }
+      for i, doorway in play.plan.doorways key i { <doorways.Tunnel doorway={doorway}/> }
       if play.eyed_door is some(door) { <doorways.Wires from={door}/> }
-      for i, doorway in @plan.doorways key i { <doorways.Hatch index={i} doorway={doorway}/> }
+      for i, doorway in play.plan.doorways key i { <doorways.Hatch index={i} doorway={doorway}/> }
       <Aftermath key={play.event_count}/>
       for i in 0..@state.crew.size { <people.Walker index={i}/> }
     </svg>

@@ -93,9 +93,9 @@ pub view Hatch(index: Size, doorway: Doorway) {
 // Draws a wire from the door that's being looked at to each of its partners.
 pub view Wires(from: Size) {
   all_doors = play.station.base.doors
-  start = tag_point(play.shift.plan.doorways[from])
+  start = tag_point(play.plan.doorways[from])
 
-  for i, doorway in play.shift.plan.doorways key i {
+  for i, doorway in play.plan.doorways key i {
     lock =
       all_doors[i].interlocks.first_where(it => all_doors[from].interlocks.has(it)) else continue
     if i == from { continue }

@@ -16,7 +16,7 @@ fn middle(plan: Plan, room: Int) -> Point { geometry.room_frame(plan.rooms[room]
 
 // A puff that blows along the flow once, and fades.
 pub view Gust(flow: Flow) {
-  plan = play.shift.plan
+  plan = play.plan
 
   <polyline
     class="gust of-{flow.element.name}"
@@ -26,7 +26,7 @@ pub view Gust(flow: Flow) {
 
 // The way that vacuum would have taken to someone without a suit.
 pub view Refusal(exposure: Exposure) {
-  plan = play.shift.plan
+  plan = play.plan
   victim = trail.spot(plan, play.station.state.crew, exposure.member)
 
   <Danger route={exposure.route} end={victim}><circle class="target" r="33"/></Danger>
@@ -34,7 +34,7 @@ pub view Refusal(exposure: Exposure) {
 
 // The way that dust or vacuum took to the crop.
 pub view Blight(flow: Flow) {
-  <Danger route={flow.route} end={middle(play.shift.plan, flow.room())}>
+  <Danger route={flow.route} end={middle(play.plan, flow.room())}>
     <circle class="target" r="21"/>
     <path class="cross" d="M -8 -8 L 8 8 M 8 -8 L -8 8"/>
   </Danger>
@@ -42,12 +42,12 @@ pub view Blight(flow: Flow) {
 
 // The children mark the end of the line.
 view Danger(route: [Int], end: Point, children: view()) {
-  points = line(play.shift.plan, route, end)
+  points = line(play.plan, route, end)
 
   <g class="danger-path">
     <polyline class="casing" points={points}/>
     <polyline class="dashes" points={points}/>
-    <circle class="source" r="10" transform={middle(play.shift.plan, route[0]).translation()}/>
+    <circle class="source" r="10" transform={middle(play.plan, route[0]).translation()}/>
     <g transform={end.translation()}>children()</g>
   </g>
 }

@@ -41,7 +41,5 @@ pub fn door_point(doorway: Doorway) -> Point {
 }
 
 pub fn view_box(plan: Plan) -> Text {
-  columns = (plan.rooms.map(room => room.right).max() else 0) + 1
-  rows = (plan.rooms.map(room => room.bottom).max() else 0) + 1
-  "0 0 {F64(columns) * cell_width} {F64(rows) * cell_height}"
+  "0 0 {F64(plan.columns()) * cell_width} {F64(plan.rows()) * cell_height}"
 }

@@ -66,7 +66,7 @@ pub view Walker(index: Size) {
 
 fn pose_of(member: Size) -> Pose {
   if play.trails.get(member) is some(walk) { return walk.pose_at(play.seconds) }
-  point = trail.spot(play.shift.plan, play.station.state.crew, member)
+  point = trail.spot(play.plan, play.station.state.crew, member)
   Pose { point, legs_done: 0, is_walking: false }
 }
 

@@ -9,18 +9,18 @@ pub view Briefing() {
   <section class="briefing">
     <p class="eyebrow">"Shift {play.shift_index + 1} of {shifts.size}"</p>
     <h2>{play.shift.title}</h2>
-    <p>{play.shift.brief}</p>
-  </section>
-}
-
-pub view Readouts() {
-  <aside class="readouts">
+    <p class="brief">{play.shift.brief}</p>
     <dl class="score">
       <div class.over={play.game.changes > play.shift.par}>
         <dt>"Changes"</dt><dd>{play.game.changes}</dd>
       </div>
       <div><dt>"Par"</dt><dd>{play.shift.par}</dd></div>
     </dl>
+  </section>
+}
+
+pub view Readouts() {
+  <aside class="readouts">
     <section>
       <h3>"To do"</h3>
       <ul class="duties">

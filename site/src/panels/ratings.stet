@@ -12,9 +12,18 @@ view Stars(count: Int) {
 }
 
 pub view ShiftPicker() {
+  // On a phone the list scrolls, and the current shift may be off its end.
+  task show_current {
+    restart on play.shift_index
+
+    await next_draw()
+    Window.scroll_into_view("shift-{play.shift_index}")
+  }
+
   <nav class="picker" aria-label="Shifts">
     for i, shift in shifts key i {
       <button
+        id="shift-{i}"
         class="plain"
         aria-label="Shift {i + 1}"
         aria-description={progress.stars_of(shift).with_noun("star", "stars")}

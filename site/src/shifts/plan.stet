@@ -86,3 +86,27 @@ pub fn Plan.doorway_between(self, one: Int, other: Int) -> Doorway {
       or (it.first_room, it.second_room) == (other, one)
   ) else panic("a route goes through a wall")
 }
+
+pub fn Plan.columns(self) -> Int { (@rooms.map(room => room.right).max() else 0) + 1 }
+
+pub fn Plan.rows(self) -> Int { (@rooms.map(room => room.bottom).max() else 0) + 1 }
+
+// The same plan with its rows and columns swapped, for a tall screen. Every room and doorway keeps
+// its position in the lists.
+pub fn Plan.turned(self) -> Plan {
+  Plan {
+    rooms: @rooms.map(it => Room {
+      ..it,
+      left: it.top,
+      top: it.left,
+      right: it.bottom,
+      bottom: it.right,
+    }),
+    doorways: @doorways.map(it => Doorway {
+      ..it,
+      column: it.row,
+      row: it.column,
+      leads_down: not it.leads_down,
+    }),
+  }
+}

@@ -20,3 +20,7 @@ test "a plan gives each room its cells, and each door its two rooms" {
 test "no two places have the same letter" {
   expect Set.of(Place.all.map(place => place.letter[0])).size == Place.all.size
 }
+
+test "a turned plan is the one that would have been drawn downward" {
+  expect read("Q a H   H").turned() == read("Q\na\nH\n\nH")
+}
