@@ -29,7 +29,7 @@ test "a refusal draws the path from the vacuum to the person, and changes nothin
   press_doors(tab, "c")
 
   // That's from the middle of the Landing Pad, through door C, to Ume on the left of the Airlock.
-  expect drawn_path(tab) == "812,208 696,104 555,104"
+  expect drawn_path(tab) == "812,208 756,104 636,104 555,104"
   expect position(tab, "[data-person=botanist]") == (555, 104)
   expect tab.texts(css(".door.refused .tag")) == ["C"] and tab.count(css(".door.open")) == 0
   expect tab.texts(css(".score dd"))[0] == "0" and tab.is_disabled("Undo")
@@ -45,13 +45,13 @@ test "a refusal's path goes through every room on the way" {
     "Door E refused: Tomás has no suit.",
     "Vacuum would spread Breach → Medbay → Hub. Nothing has changed.",
   ]
-  expect drawn_path(tab) == "348,104 464,104 580,208 580,312"
+  expect drawn_path(tab) == "348,104 404,104 524,104 580,148 580,268 580,312"
 }
 
 test "a lost crop shows how it happened, and no door moves until it's undone" {
   tab = open_shift(3)
   press_doors(tab, "dcb")
-  expect drawn_path(tab) == "348,104 464,104 580,104"
+  expect drawn_path(tab) == "348,104 404,104 524,104 580,104"
   expect tab.texts(css(".duties .failed small")) == ["The crop is lost"]
   tab.press("a")
   expect tab.texts(css(".score dd"))[0] == "3"

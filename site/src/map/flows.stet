@@ -8,7 +8,7 @@ import ./trail
 
 // A line from the middle of a route's first room, through each of its doors, to `end`.
 fn line(plan: Plan, route: [Int], end: Point) -> Text {
-  points = [middle(plan, route[0])] + trail.door_points(plan, route) + [end]
+  points = [middle(plan, route[0])] + trail.thresholds(plan, route) + [end]
   points.map(point => "{point.x.round()},{point.y.round()}").join(" ")
 }
 

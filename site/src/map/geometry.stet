@@ -6,6 +6,7 @@ const cell_height = 208.0
 
 // Each room stands back this far from the edge of its cells, which leaves a gap for the doors.
 const inset = 32.0
+const threshold_depth = inset + 28.0
 
 pub data Point { x: F64, y: F64 }
 pub data Frame { x: F64, y: F64, width: F64, height: F64 }
@@ -37,6 +38,17 @@ pub fn door_point(doorway: Doorway) -> Point {
   Point {
     x: (F64(doorway.column) + across) * cell_width,
     y: (F64(doorway.row) + down) * cell_height,
+  }
+}
+
+// A step inside one of the doorway's two rooms.
+pub fn threshold(doorway: Doorway, room: Int) -> Point {
+  door = door_point(doorway)
+  step = if room == doorway.first_room { -threshold_depth } else { threshold_depth }
+  if doorway.leads_down {
+    Point { ..door, y: door.y + step }
+  } else {
+    Point { ..door, x: door.x + step }
   }
 }
 

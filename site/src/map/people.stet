@@ -67,13 +67,13 @@ pub view Walker(index: Size) {
 fn pose_of(member: Size) -> Pose {
   if play.trails.get(member) is some(walk) { return walk.pose_at(play.seconds) }
   point = trail.spot(play.plan, play.station.state.crew, member)
-  Pose { point, legs_done: 0, is_walking: false }
+  Pose { point, rooms_crossed: 0, is_walking: false }
 }
 
 // A new suit shows once its wearer has crossed the suit room, and not from the start of the walk.
 fn wears_suit(member: Size, pose: Pose) -> Bool {
   :changed(report) = play.event else return play.station.state.crew[member].has_suit
-  crossed = report.walks[member][..pose.legs_done]
+  crossed = report.walks[member][..pose.rooms_crossed]
   report.before.crew[member].has_suit
     or crossed.any(room => play.station.base.rooms[room] == :suit_room)
 }

@@ -4,7 +4,7 @@ import ../shifts/plan { Plan }
 import ./geometry { Point }
 
 // In the drawing's units a second.
-const walking_speed = 380.0
+const walking_speed = 400.0
 
 // The first person sets off once the door has opened, and the others follow in single file.
 const first_start = 0.3
@@ -22,15 +22,22 @@ pub fn spot(plan: Plan, crew: [Member], member: Size) -> Point {
   Point { ..frame.center(), x: frame.center().x + (place - (count - 1.0) / 2.0) * spacing }
 }
 
-// The doors between each room of a route and the next.
-pub fn door_points(plan: Plan, route: [Int]) -> List<Point> {
-  List.filled_by(
-    route.size - 1,
-    i => geometry.door_point(plan.doorway_between(route[i], route[i + 1])),
-  )
+// The points just before and just after each door of a route. Lines between them stay clear of the
+// walls.
+pub fn thresholds(plan: Plan, route: [Int]) -> List<Point> {
+  var points = List<Point>()
+  for i in 1..route.size {
+    doorway = plan.doorway_between(route[i - 1], route[i])
+    points.extend([
+      geometry.threshold(doorway, route[i - 1]),
+      geometry.threshold(doorway, route[i]),
+    ])
+  }
+
+  points
 }
 
-// A walk on the map. Its legs, from each point to the next, are in the route's rooms in turn.
+// A walk on the map. Its legs, from each point to the next, cross a room and a door by turns.
 pub data Trail { points: List<Point>, starts_at: F64 }
 
 pub fn Trail.new(
@@ -41,7 +48,7 @@ pub fn Trail.new(
   route: [Int],
 ) -> Trail {
   Trail {
-    points: [spot(plan, before, member)] + door_points(plan, route) + [spot(plan, after, member)],
+    points: [spot(plan, before, member)] + thresholds(plan, route) + [spot(plan, after, member)],
     starts_at: first_start + stagger * F64(member),
   }
 }
@@ -56,13 +63,12 @@ pub fn Trail.ends_at(self) -> F64 {
   seconds
 }
 
-// `legs_done` counts the rooms that have been crossed.
-pub data Pose { point: Point, legs_done: Size, is_walking: Bool }
+pub data Pose { point: Point, rooms_crossed: Size, is_walking: Bool }
 
 pub fn Trail.pose_at(self, seconds: F64) -> Pose {
   var left = seconds - @starts_at
   if left <= 0.0 {
-    return Pose { point: @points[0], legs_done: 0, is_walking: false }
+    return Pose { point: @points[0], rooms_crossed: 0, is_walking: false }
   }
 
   for leg in 0..@points.size - 1 {
@@ -70,7 +76,7 @@ pub fn Trail.pose_at(self, seconds: F64) -> Pose {
     if left < needed {
       return Pose {
         point: @points[leg].toward(@points[leg + 1], left / needed),
-        legs_done: leg,
+        rooms_crossed: (leg + 1) / 2,
         is_walking: true,
       }
     }
@@ -78,5 +84,5 @@ pub fn Trail.pose_at(self, seconds: F64) -> Pose {
     left -= needed
   }
 
-  Pose { point: @points[@points.size - 1], legs_done: @points.size - 1, is_walking: false }
+  Pose { point: @points[@points.size - 1], rooms_crossed: @points.size / 2, is_walking: false }
 }
