@@ -5,6 +5,7 @@
 @import "./styles/fixtures.css";
 @import "./styles/panels.css";
 @import "./styles/ratings.css";
+@import "./styles/help.css";
 @import "./styles/narrow.css";
 
 @palette { color: #ffb938; gray: cool }
@@ -19,7 +20,7 @@
   --alarm: #ff5d5d;
   --good: #6fe0a0;
   --dust: #d9a05b;
-  --air: #8fd8ff;
+  --gold: #ffc94d;
   --radius: 10px;
   background: var(--night);
 }

@@ -1,14 +1,16 @@
+// A puzzle in which the player works the interlocked doors of a moon base.
 import widgets/tooltips
 import ./keys
 import ./map/base_map { BaseMap }
 import ./panels/briefing { Briefing, Readouts }
 import ./panels/message_bar { MessageBar }
-import ./panels/ratings { ResultCard, ShiftPicker }
+import ./panels/ratings { ResultCard }
+import ./panels/top_bar { TopBar }
 import ./play
 
 view Page() {
   <div class="app dark" on.keydown={keys.hear(event)}>
-    <header class="top"><h1>"One Door at a Time"</h1><ShiftPicker/></header>
+    <TopBar/>
     <main class="layout">
       <Briefing/>
       <BaseMap/>

@@ -142,3 +142,14 @@ test "on an upright phone the map is turned, and everything fits and can be tapp
   wait(1s)
   expect position(tab, cook) == (439, 312)
 }
+
+test "while the rules are open, the keys leave the doors alone" {
+  tab = open_tab("/")
+  tab.click("How to play")
+  expect tab.count(css(".rules li")) == 6
+  tab.press("c")
+  tab.click("Got it")
+  expect tab.count(css("dialog")) == 0 and changes(tab) == "0"
+  tab.press("c")
+  expect changes(tab) == "1"
+}

@@ -15,6 +15,9 @@
 }
 
 .top h1 {
+  display: flex;
+  align-items: center;
+  gap: 0.5rem;
   margin: 0;
   font-size: 1.15rem;
   white-space: nowrap;

@@ -1,6 +1,6 @@
 .stars { display: flex; justify-content: center }
 .stars svg { fill: #39435b; stroke: none }
-.stars .earned { fill: #ffc94d }
+.stars .earned { fill: var(--gold) }
 
 .picker { display: flex; gap: 0.25rem; margin-inline: auto; padding: 3px; overflow-x: auto; scrollbar-width: none }
 
@@ -18,7 +18,7 @@
 
 .picker button:focus-visible { outline-offset: -2px }
 .picker button:hover { background: var(--panel) }
-.picker button[aria-current] { background: var(--panel); color: var(--chalk); box-shadow: inset 0 0 0 1.5px #ffb938 }
+.picker button[aria-current] { background: var(--panel); color: var(--chalk); box-shadow: inset 0 0 0 1.5px var(--gold) }
 .picker .stars svg { width: 0.7rem; height: 0.7rem }
 
 .result {
@@ -28,7 +28,7 @@
   padding: 1.4rem 1.75rem;
   border: 1px solid #3a4560;
   border-radius: 18px;
-  background: #10141ff2;
+  background: #10141f;
   box-shadow: 0 1rem 3rem #000a;
   text-align: center;
   animation: rise 0.4s 0.35s backwards;
@@ -36,8 +36,8 @@
 
 .result h2 { margin: 0.5rem 0 0.25rem; font-size: 1.5rem }
 .result p { margin: 0; color: #c2cbdc }
-.result .finale { margin-top: 0.5rem; color: #ffc94d; font-weight: 600 }
-.result footer { display: flex; justify-content: center; gap: 0.5rem; margin-top: 1.1rem }
+.result .finale { margin-top: 0.5rem; color: var(--gold); font-weight: 600 }
+.result footer { display: flex; justify-content: center; gap: 0.75rem; margin-top: 1.1rem }
 .result .stars svg { width: 3rem; height: 3rem }
 .result .earned { animation: pop 0.35s 0.6s backwards }
 .result .earned:nth-child(2) { animation-delay: 0.75s }

@@ -1,0 +1,17 @@
+// The bar along the top of the page.
+import icons { Icon }
+import ./help { Help }
+import ./ratings { ShiftPicker }
+
+pub view TopBar() {
+  var shows_help = false
+
+  <header class="top">
+    <h1><img src="/icon.svg" alt="" width="26" height="26"/>"One Door at a Time"</h1>
+    <ShiftPicker/>
+    <button class="ghost" aria-label="How to play" on.click={@shows_help = true}>
+      <Icon name={icons.circle_help}/><span class="wide-only">"How to play"</span>
+    </button>
+    if @shows_help { <Help on.close={@shows_help = false}/> }
+  </header>
+}
