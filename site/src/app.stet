@@ -7,6 +7,10 @@ import ./panels/message_bar { MessageBar }
 import ./panels/ratings { ResultCard }
 import ./panels/top_bar { TopBar }
 import ./play
+import ./sound { Speaker }
+import ./synth { Synth }
+
+with Speaker = Synth {}
 
 view Page() {
   <div class="app dark" on.keydown={keys.hear(event)}>

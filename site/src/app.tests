@@ -1,7 +1,7 @@
 import test_tabs { BrowserTab, css, open_blank_tab, open_tab, wait }
-import ./helpers { position, press_doors }
+import ./helpers { FakeSpeaker, position, press_doors }
 
-with test_tabs
+with test_tabs, Speaker = FakeSpeaker {}
 
 test "opening a door slams its partner, and pressing it again shuts it" {
   tab = open_tab("/")

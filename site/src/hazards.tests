@@ -1,8 +1,9 @@
 // Page tests of what the map shows of air, dust and danger.
 import test_tabs { BrowserTab, css, wait }
-import ./helpers { open_shift, position, press_doors, rooms }
+import ./helpers { FakeSpeaker, open_shift, position, press_doors, rooms }
+import ./sound { Speaker }
 
-with test_tabs
+with test_tabs, Speaker = FakeSpeaker {}
 
 fn drawn_path(tab: BrowserTab) -> Text? { tab.attribute(css(".danger-path .casing"), "points") }
 

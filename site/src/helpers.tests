@@ -1,5 +1,13 @@
 // Steps and readings that the page tests share.
 import test_tabs { BrowserTab, css, open_tab, wait }
+import ./cues { Cue }
+import ./sound { Speaker }
+
+pub shared type FakeSpeaker { pub heard: List<Cue> = [] }
+
+pub FakeSpeaker is Speaker {
+  fn play(edit self, cue: Cue) { @heard.push(cue) }
+}
 
 // Presses each door in turn, and lets the crew finish walking.
 pub fn press_doors(tab: BrowserTab, letters: Str) {

@@ -1,8 +1,9 @@
 // Page tests of the hints.
 import test_tabs { BrowserTab, css, wait }
-import ./helpers { open_shift, press_doors }
+import ./helpers { FakeSpeaker, open_shift, press_doors }
+import ./sound { Speaker }
 
-with test_tabs
+with test_tabs, Speaker = FakeSpeaker {}
 
 fn message(tab: BrowserTab) -> List<Text> { tab.texts(css(".message > *")) }
 

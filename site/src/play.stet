@@ -1,5 +1,6 @@
 // The shift that's being played, and all that the player can do to it.
 import extra/undo
+import ./cues
 import ./events { Event, Report }
 import ./map/trail { Trail }
 import ./progress
@@ -8,6 +9,7 @@ import ./rules/game { Game }
 import ./rules/solver
 import ./screen
 import ./shifts/campaign { shifts }
+import ./sound
 
 // A hint's search looks at this many positions before it lets the page draw.
 const positions_per_slice = 40
@@ -137,6 +139,7 @@ task find_hint {
 fn announce(take news: Event) {
   @event = news
   @event_count += 1
+  for cue in cues.of(@event, @station) { sound.play(cue) }
   act_out()
 }
 
@@ -152,6 +155,7 @@ action act_out() {
   }
 
   @seconds = @ends_at + 1.0
+  if @has_won { sound.play(:fanfare) }
 }
 
 pub fn eye(door: Size?) { @eyed_door = door }

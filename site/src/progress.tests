@@ -1,8 +1,9 @@
 import test_tabs { BrowserTab, css, open_blank_tab, open_tab, wait }
-import ./helpers { open_shift, press_doors }
+import ./helpers { FakeSpeaker, open_shift, press_doors }
 import ./shifts/campaign { solutions }
+import ./sound { Speaker }
 
-with test_tabs
+with test_tabs, Speaker = FakeSpeaker {}
 
 fn stars_for(tab: BrowserTab, number: Int) -> Int {
   tab.count(css("[aria-label='Shift {number}'] .earned"))

@@ -1,3 +1,4 @@
+import ./events { replay }
 import ./shifts/campaign { shifts }
 import ./shifts/plan
 import ./shifts/shift { Hand }
@@ -6,18 +7,7 @@ import ./shifts/shift { Hand }
 fn told(number: Int, letters: Str) -> Text { told_in(shifts[number - 1], letters) }
 
 fn told_in(shift: Shift, letters: Str) -> Text {
-  var station = shift.start(), event = Event.began
-  for letter in letters.bytes {
-    door = Int(letter - 'a')
-    match station.switch(door) {
-      :refused(exposure) => event = :refused(door, exposure)
-      :made(change) => {
-        event = :changed(Report { door, before: station.state, walks: change.walks })
-        station = change.station
-      }
-    }
-  }
-
+  (event, station) = replay(shift, letters)
   message = tell(shift, station, event)
   "{message.headline} {message.detail}"
 }

@@ -1,5 +1,6 @@
 // The bar along the top of the page.
 import icons { Icon }
+import ../sound
 import ./help { Help }
 import ./ratings { ShiftPicker }
 
@@ -9,6 +10,15 @@ pub view TopBar() {
   <header class="top">
     <h1><img src="/icon.svg" alt="" width="26" height="26"/>"One Door at a Time"</h1>
     <ShiftPicker/>
+    <button
+      class="ghost icon"
+      aria-label="Sound"
+      aria-pressed={sound.is_on}
+      data-tip={if sound.is_on { "Mute" } else { "Unmute" }}
+      on.click={sound.toggle()}
+    >
+      <Icon name={if sound.is_on { icons.volume_2 } else { icons.volume_x }}/>
+    </button>
     <button class="ghost" aria-label="How to play" on.click={@shows_help = true}>
       <Icon name={icons.circle_help}/><span class="wide-only">"How to play"</span>
     </button>
