@@ -2,6 +2,7 @@
 import widgets/tooltips
 import ./keys
 import ./map/base_map { BaseMap }
+import ./motion
 import ./panels/briefing { Briefing, Readouts }
 import ./panels/message_bar { MessageBar }
 import ./panels/ratings { ResultCard }
@@ -18,7 +19,7 @@ view Page() {
     <main class="layout">
       <Briefing/>
       <BaseMap/>
-      if play.has_won and play.is_settled { <ResultCard/> }
+      if play.has_won and motion.has_ended { <ResultCard/> }
       <MessageBar/>
       <Readouts/>
     </main>

@@ -1,15 +1,13 @@
 // The shift that's being played, and all that the player can do to it.
 import extra/undo
-import ./cues
 import ./events { Event, Report }
-import ./map/trail { Trail }
+import ./motion
 import ./progress
 import ./rules/doors
 import ./rules/game { Game }
 import ./rules/solver
 import ./screen
 import ./shifts/campaign { shifts }
-import ./sound
 
 // A hint's search looks at this many positions before it lets the page draw.
 const positions_per_slice = 40
@@ -25,15 +23,13 @@ pub var event = Event.began
 // Counts the events, so that the map plays its animations afresh even for one that's repeated.
 pub var event_count = 0
 
-// A change takes effect at once, and the map then acts it out. This is how far that has got.
-pub var seconds = 0.0
-
 // The door that the pointer or the focus is on, whose wiring is shown.
 pub var eyed_door: Size? = none
 
 pub live shift = shifts[@shift_index]
 pub live game = @turn.game
 pub live station = @game.station
+pub live has_won = @station.status() == :complete
 pub live can_undo = @history.can_undo()
 pub live can_redo = @history.can_redo()
 
@@ -44,29 +40,11 @@ pub live plan = if screen.is_upright and @shift.plan.columns() > @shift.plan.row
   @shift.plan
 }
 
-pub live trails = match @event {
-  :changed(report) => List.filled_by(
-    report.walks.size,
-    i => Trail(@plan, report.before.crew, @station.state.crew, i, report.walks[i]),
-  )
-  else => List<Trail>()
-}
-
-live ends_at = @trails.map(walk => walk.ends_at()).max() else 0.0
-
-pub live has_won = @station.status() == :complete
-pub live is_settled = @seconds >= @ends_at
-
 // The shift after this one. After the last, it's the first that hasn't been completed, if any.
 pub live next_shift = if @shift_index + 1 < shifts.size {
   some(@shift_index + 1)
 } else {
   shifts.find_where(other => progress.best_of(other) is none)
-}
-
-pub fn is_on_the_way(member: Size) -> Bool {
-  walk = @trails.get(member) else return false
-  walk.points.size > 2 and @seconds < walk.ends_at()
 }
 
 pub fn go_to(index: Size) {
@@ -139,23 +117,7 @@ task find_hint {
 fn announce(take news: Event) {
   @event = news
   @event_count += 1
-  for cue in cues.of(@event, @station) { sound.play(cue) }
-  act_out()
-}
-
-action act_out() {
-  restart if running
-
-  @seconds = 0.0
-  if not Window.matches_media("(prefers-reduced-motion: reduce)") {
-    first_frame = await Window.next_frame()
-    while @seconds < @ends_at {
-      @seconds = (await Window.next_frame() - first_frame) / 1000.0
-    }
-  }
-
-  @seconds = @ends_at + 1.0
-  if @has_won { sound.play(:fanfare) }
+  motion.act_out()
 }
 
 pub fn eye(door: Size?) { @eyed_door = door }

@@ -1,5 +1,6 @@
 // The crew, each in the color of their post.
 import icons { Icon }
+import ../motion
 import ../play
 import ../shifts/places { Person }
 import ./symbols
@@ -43,7 +44,7 @@ pub view Walker(index: Size) {
   live person = play.shift.crew[index].person
   live member = play.station.state.crew[index]
   live pose = pose_of(index)
-  live is_at_work = @member.is_at_post() and not play.is_on_the_way(index)
+  live is_at_work = @member.is_at_post() and not motion.is_on_the_way(index)
 
   <g
     class="walker"
@@ -65,7 +66,7 @@ pub view Walker(index: Size) {
 }
 
 fn pose_of(member: Size) -> Pose {
-  if play.trails.get(member) is some(walk) { return walk.pose_at(play.seconds) }
+  if motion.trails.get(member) is some(walk) { return walk.pose_at(motion.seconds) }
   point = trail.spot(play.plan, play.station.state.crew, member)
   Pose { point, rooms_crossed: 0, is_walking: false }
 }
