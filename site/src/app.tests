@@ -153,3 +153,20 @@ test "while the rules are open, the keys leave the doors alone" {
   tab.press("c")
   expect changes(tab) == "1"
 }
+
+test "holding Enter on a door works it once" {
+  tab = open_tab("/")
+  tab.focus("Door C")
+  tab.key_down("enter")
+  tab.key_repeat("enter")
+  tab.key_up("enter")
+  expect changes(tab) == "1"
+}
+
+test "nothing that's pressed at random breaks the page" {
+  set_time_limit(120s)
+  tab = open_tab("/")
+  tab.set_frame_rate(4)
+  tab.click("Shift {each(1, 6, 13)}")
+  tab.run_random_steps(50)
+}

@@ -89,3 +89,12 @@ test "a door on two interlocks shows both, and has a wire to each partner" {
   expect tab.count(css(".wire.wired-amber")) == 3 and tab.count(css(".wire")) == 4
   expect tab.count(css(".wire.wired-cyan[data-to=c]")) == 1
 }
+
+test "a door that would be refused doesn't threaten to slam its partner" {
+  tab = open_shift(4)
+  press_doors(tab, "a")
+  tab.hover("Door B")
+  expect tab.count(css(".will-slam")) == 1
+  tab.hover("Door C")
+  expect tab.count(css(".will-slam")) == 0
+}

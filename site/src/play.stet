@@ -3,7 +3,6 @@ import extra/undo
 import ./events { Event, Report }
 import ./motion
 import ./progress
-import ./rules/doors
 import ./rules/game { Game }
 import ./rules/solver
 import ./screen
@@ -99,6 +98,7 @@ pub fn ask_for_hint() {
 // Any other event ends the search, so a hint never arrives for a position that has been left.
 task find_hint {
   run while @event == :thinking
+  restart on @event_count
 
   var search = solver.Search(@station)
   loop {
@@ -122,9 +122,10 @@ fn announce(take news: Event) {
 
 pub fn eye(door: Size?) { @eyed_door = door }
 
-// Whether pressing the door that's being looked at would slam this one.
+// Whether pressing the door that's being looked at would slam this one. A press that would be
+// refused slams nothing.
 pub fn would_slam(door: Size) -> Bool {
   eyed = @eyed_door else return false
-  open = @station.state.open
-  door != eyed and open[door] and not doors.switched(@station.base.doors, open, eyed)[door]
+  if door == eyed or not @station.state.open[door] or @game.is_over() { return false }
+  @station.switch(eyed) is :made(change) and not change.station.state.open[door]
 }

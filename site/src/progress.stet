@@ -13,6 +13,7 @@ live scores = storage.slot("scores", Scores {})
 live last_played = storage.slot("last-played", "")
 
 pub live total_stars = shifts.sum(shift => stars_of(shift))
+pub live is_all_done = shifts.all(shift => best_of(shift) is not none)
 
 pub fn best_of(shift: Shift) -> Int? { @scores.value.fewest_changes.get(shift.title) }
 

@@ -82,3 +82,12 @@ test "the whole campaign can be played through the page" {
   expect tab.texts(css(".finale")) == ["Every shift is done. You have {all} of {all} stars."]
   expect not tab.is_visible("Next shift")
 }
+
+test "the campaign ends with whichever shift is done last, and the stars add up" {
+  tab = open_tab("/")
+  one_over = shifts[1..].map(shift => "\"{shift.title}\": {shift.par + 1}").join(", ")
+  tab.store(:local, "scores", "\{\"fewest_changes\": \{{one_over}}}")
+  tab.reload()
+  press_doors(tab, "cad")
+  expect tab.texts(css(".finale")) == ["Every shift is done. You have 27 of 39 stars."]
+}

@@ -57,7 +57,7 @@ pub view ResultCard() {
         "That took {changes} changes, and it can't be done in fewer."
       }
     </p>
-    if play.next_shift is none {
+    if progress.is_all_done {
       <p class="finale">
         "Every shift is done. You have {progress.total_stars} of {shifts.size * stars.most} stars."
       </p>
