@@ -29,8 +29,6 @@
 .wired-amber { --wire: #ffb938 }
 .wired-cyan { --wire: #35d0f0 }
 .wired-pink { --wire: #ff7ac2 }
-.wired-lime { --wire: #b4e645 }
-.wired-violet { --wire: #b79bff }
 .wired-unwired { --wire: #c3ccdb }
 
 /* A post and the person who works there share a --job color. */

@@ -2,7 +2,12 @@
 import ./base { Base }
 import ./spread
 
-pub fn airless(has_air: [Bool]) -> List<Bool> { has_air.map(it => not it) }
+pub fn airless(has_air: [Bool]) -> List<Bool> {
+  claim result.size == has_air.size
+    and every room in 0..result.size { result[room] != has_air[room] }
+
+  has_air.map(it => not it)
+}
 
 // A leak beats an air plant, and an air plant beats a room that's merely empty.
 pub spec fn keeps_air(base: Base, open: [Bool], had_air: [Bool], room: Int) -> Bool {

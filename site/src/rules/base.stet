@@ -10,9 +10,20 @@ pub fn Role.leaks(self) -> Bool { self is :breached | :outdoors }
 pub data Base { rooms: List<Role>, doors: List<Door> }
   where doors.all(door => door.first_room < rooms.size and door.second_room < rooms.size)
 
-pub fn Base.leaks(self) -> List<Bool> { @rooms.map(role => role.leaks()) }
+// The claims about air rest on these flags, so each says for itself which rooms it picks.
+pub fn Base.leaks(self) -> List<Bool> {
+  claim result.size == @rooms.size
+  claim every room, role in @rooms { result[room] == (role == :breached or role == :outdoors) }
 
-pub fn Base.air_plants(self) -> List<Bool> { @rooms.map(role => role == :air_plant) }
+  @rooms.map(role => role.leaks())
+}
+
+pub fn Base.air_plants(self) -> List<Bool> {
+  claim result.size == @rooms.size
+  claim every room, role in @rooms { result[room] == (role == :air_plant) }
+
+  @rooms.map(role => role == :air_plant)
+}
 
 // Flags one room alone, to search from it.
 pub fn Base.only(self, room: Int) -> List<Bool> {

@@ -2,7 +2,7 @@
 // the base's list of them, and `open` has a flag for each door.
 
 // An interlock is known by the color of its doors.
-pub type Interlock = amber | cyan | pink | lime | violet
+pub type Interlock = amber | cyan | pink
 
 // A door may be wired to any number of interlocks, including none.
 pub data Door { first_room: Size, second_room: Size, interlocks: List<Interlock> = [] }

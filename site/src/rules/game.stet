@@ -13,6 +13,8 @@ pub fn Game.switch(edit self, door: Size) -> Outcome? {
   require door < @station.base.doors.size
   claim (result is none) == (old @station.status() != :under_way)
 
+  claim if result is some(outcome) { outcome == (old @station).switch(door) }
+
   // A change that's made costs one, however many doors it slams. Any other does nothing at all.
   claim if result is some(:made(change)) {
     @station == change.station and @changes == old @changes + 1

@@ -86,6 +86,16 @@ pub fn Station.switch(self, door: Size) -> Outcome {
     }
   }
 
+  // Whatever the rules, shutting a door never puts anyone in danger, nobody is called away from
+  // their post, and no room is ever cleaned.
+  claim if @state.open[door] { result is :made(_) }
+  claim if result is :made(change) {
+    after = change.station.state
+    every i, member in @state.crew {
+      member.room != member.post or after.crew[i].room == member.post
+    } and every room, was_dusty in @state.is_dusty { not was_dusty or after.is_dusty[room] }
+  }
+
   // The doors, the air and the crew each follow their own rule.
   claim if result is :made(change) {
     after = change.station
