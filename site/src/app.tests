@@ -170,3 +170,30 @@ test "nothing that's pressed at random breaks the page" {
   tab.click("Shift {each(1, 6, 13)}")
   tab.run_random_steps(50)
 }
+
+test "a tick waits for its owner to arrive" {
+  tab = open_tab("/")
+  press_doors(tab, "c")
+  tab.press("a")
+  wait(500ms)
+  expect tab.count(css(".tick")) == 0
+  wait(2s)
+  expect tab.count(css(".tick")) == 1
+}
+
+test "the score changes color only once it's over par" {
+  tab = open_tab("/")
+  press_doors(tab, "bbb")
+  expect tab.count(css(".score .over")) == 0
+  press_doors(tab, "b")
+  expect tab.count(css(".score .over")) == 1
+}
+
+test "wires don't follow the player to a shift that lacks their door" {
+  tab = open_tab("/")
+  tab.click("Shift 8")
+  tab.hover("Door I")
+  expect tab.count(css(".wire")) == 2
+  tab.press_in("Shift 1", "enter")
+  expect tab.count(css(".door")) == 4 and tab.count(css(".wire")) == 0
+}

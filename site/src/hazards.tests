@@ -98,3 +98,12 @@ test "a door that would be refused doesn't threaten to slam its partner" {
   tab.hover("Door C")
   expect tab.count(css(".will-slam")) == 0
 }
+
+test "posts, rooms' signs and the two halves of a tunnel each show their own state" {
+  tab = open_shift(9)
+  expect rooms(tab, "post") == ["Galley", "Medbay", "Greenhouse"]
+  expect tab.texts(css(".airless .condition")).map(it => it.lower_ascii()) == ["no air, dusty"]
+
+  // Only door A's tunnel has a half in vacuum, and that's the left one, on the Landing Pad's side.
+  expect tab.attribute(css(".sill.airless.dusty"), "x") == "-33"
+}
