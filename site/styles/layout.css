@@ -14,7 +14,10 @@
   padding: 0.6rem 1.25rem;
 }
 
+.top > button[aria-pressed]:not(:hover) { background: none; color: inherit }
+
 .top h1 {
+  flex: none;
   display: flex;
   align-items: center;
   gap: 0.5rem;

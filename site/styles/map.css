@@ -48,7 +48,7 @@
 
 .room.outdoors :is(.shadow, .floor, .tiling, .hull) { display: none }
 .room.outdoors .vacuum { opacity: 0.55 }
-.room.outdoors .trim { stroke: var(--job); stroke-width: 3; stroke-dasharray: 12 9; opacity: 0.9 }
+.room.outdoors .trim { stroke: var(--sign); stroke-width: 3; stroke-dasharray: 12 9; opacity: 0.9 }
 
 .room text { fill: var(--label); transition: fill 0.6s 0.15s }
 .room .sign circle { fill: var(--sign) }
@@ -95,7 +95,7 @@
 .will-slam rect { fill: var(--night); stroke: var(--chalk); stroke-width: 1.5 }
 .will-slam text { fill: var(--chalk); font-size: 13px; font-weight: 700; text-anchor: middle }
 
-.door.hinted .reach { fill: #ffffff26; stroke: #fff; stroke-width: 3; animation: throb 0.6s 8 alternate }
+.door.hinted .reach { fill: #6fe0a040; stroke: #2fcf7a; stroke-width: 5; animation: throb 0.6s 8 alternate }
 .door.refused .leaf { animation: rattle 0.08s 6 alternate }
 .door.refused .tag circle { fill: #c42b2b }
 

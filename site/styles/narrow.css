@@ -1,6 +1,9 @@
-/* In a narrow window, the buttons go under the message. */
-@media (max-width: 64rem) {
-  .message-bar { flex-direction: column; align-items: stretch; justify-content: space-between; min-height: 9.5rem }
+/* In a narrow window, the shifts get a row of their own and the buttons go under the message. */
+@media (max-width: 68rem) {
+  .top { flex-wrap: wrap; gap: 0 0.25rem; padding-block: 0.35rem }
+  .top h1 { flex: 1 }
+  .picker { order: 1; justify-content: safe center; width: 100% }
+  .message-bar { flex-direction: column; align-items: stretch; justify-content: space-between; gap: 0.4rem; min-height: 8.5rem }
   .message { flex: none }
   .controls button { flex: 1; padding-inline: 0.25rem }
 }
@@ -13,14 +16,12 @@
 /* An upright phone stacks everything. src/screen.stet has the same query, and turns the map. */
 @media (max-width: 50rem) and (orientation: portrait) {
   .app { height: auto; min-height: 100dvh }
-  .top { flex-wrap: wrap; gap: 0 0.25rem; padding: 0.35rem 0.75rem }
-  .top h1 { flex: 1 }
-  .picker { order: 1; width: 100% }
+  .top { padding-inline: 0.75rem }
 
   .layout {
     grid-template:
       "briefing" auto
-      "stage" max(22rem, 100svh - 21rem)
+      "stage" max(22rem, 100svh - 21.5rem)
       "message" auto
       "readouts" 1fr
       / minmax(0, 1fr);
@@ -37,7 +38,7 @@
 
   .map { padding: 0 }
   .map .room .name { font-size: 18px }
-  .message-bar { gap: 0.4rem; min-height: 8.5rem; padding: 0.5rem 0.75rem }
+  .message-bar { padding: 0.5rem 0.75rem }
   .message strong { font-size: 1rem }
   .message span { font-size: 0.85rem }
   .readouts { padding: 0.75rem }
