@@ -27,5 +27,8 @@ pub fn Base.air_plants(self) -> List<Bool> {
 
 // Flags one room alone, to search from it.
 pub fn Base.only(self, room: Int) -> List<Bool> {
+  claim result.size == @rooms.size
+  claim every other in 0..result.size { result[other] == (other == room) }
+
   List.filled_by(@rooms.size, other => other == room)
 }
