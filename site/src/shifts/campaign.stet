@@ -146,7 +146,7 @@ pub const shifts: List<Shift> = [
   },
   Shift {
     title: "Homecoming",
-    brief: "Tomás and Wen are back from a survey. Letting them in empties the airlock, and the dust will follow them wherever they go.",
+    brief: "Tomás and Wen are back from a survey. Letting them in leaves the airlock empty and dusty, and they can't stay there.",
     plan: plan.read("""
       X a A b H c K
           d   e
