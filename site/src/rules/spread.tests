@@ -32,3 +32,14 @@ test "shut doors stop the spread, in both directions" {
 test "nothing spreads without a source" {
   expect reached(ring, [true; 5], [false; 6]) == [false; 6]
 }
+
+test "of two routes that are as short, the one through the earlier room wins, whatever the doors' order" {
+  square = [(0, 2), (2, 3), (0, 1), (1, 3)].map(((first_room, second_room)) => Door {
+    first_room,
+    second_room,
+  })
+
+  for doors in [square, square.reversed()] {
+    expect routes(doors, [true; 4], [true, false, false, false])[3] == [0, 1, 3]
+  }
+}
