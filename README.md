@@ -20,7 +20,8 @@ SPEC.md gives the first three. The rest are decisions where it's silent.
 - A change that would leave someone in vacuum without a suit is refused, and the path is drawn. It costs nothing.
 - Opening or shutting a door costs one change. The slams are free, and happen before anything spreads.
 - Connected rooms share their air. A breach or the outdoors empties them all. Otherwise an air plant fills them all, and without one, a single empty room drains the rest.
-- Each person walks to the room that's the fewest doors from their post on the floor plan, of those that they can reach, and on a tie takes the shorter walk. So "toward their posts" includes part of the way, without which nobody could get through an airlock. Walking through a suit room puts on a suit.
+- Each person walks to the room that's the fewest doors from their post on the floor plan, of those that they can reach, by a shortest way. So "toward their posts" includes part of the way, without which nobody could get through an airlock. Walking through a suit room puts on a suit.
+- If two rooms are as near to the post, the shorter walk wins, and if the walks are as long, the earlier room. Where two ways to one room are as short, it's the one that turns into the earlier room where they part. Rooms are in reading order on the wide map, and keep that order when it's turned.
 - A change that lets dust or vacuum into the greenhouse is allowed, but loses the shift until it's undone. A shift is won when everyone's at their post and the greenhouse's doors are shut.
 - Par is the fewest changes possible, and earns three stars. Up to two more earns two, and any other win earns one.
 

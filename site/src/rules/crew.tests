@@ -1,3 +1,4 @@
+import ./base { Role }
 import ./doors { Door }
 
 // 0 - 1 - 2 - 3
@@ -33,6 +34,30 @@ test "nobody wanders to a room that's no nearer" {
 
 test "of two rooms that are as near to the post, the shorter walk wins" {
   expect route_with([0, 3, 4, 5]) == [0, 1]
+}
+
+// 0 - 1
+// |   |
+// 2 - 3      Room 2 is the suit room, and its doors are listed first.
+const square = Base {
+  rooms: [:ordinary, :ordinary, :suit_room, :ordinary],
+  doors: [(0, 2), (2, 3), (0, 1), (1, 3)].map(((first_room, second_room)) => Door {
+    first_room,
+    second_room,
+  }),
+}
+
+test "of two walks that are as long, the one to the earlier room wins" {
+  expect walker.route(square, [true, false, true, false]) == [0, 1]
+}
+
+test "of two ways to the same room, the one through the earlier room wins, even over a suit" {
+  expect walker.route(square, [true; 4]) == [0, 1, 3]
+}
+
+test "someone whose post has no door stays where they are" {
+  annex = Base { ..square, rooms: square.rooms + [Role.ordinary] }
+  expect Member { room: 3, post: 4 }.route(annex, [true; 4]) == [3]
 }
 
 test "only a walk through the suit room gives a suit, which is then kept" {

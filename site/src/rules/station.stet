@@ -2,7 +2,7 @@
 // Station, so no handler or view can break the claims on it.
 import ./air
 import ./base { Base }
-import ./crew { Member }
+import ./crew { Member, doors_from, is_chosen_walk }
 import ./doors
 import ./spread
 
@@ -94,6 +94,24 @@ pub fn Station.switch(self, door: Size) -> Outcome {
     every i, member in @state.crew {
       member.room != member.post or after.crew[i].room == member.post
     } and every room, was_dusty in @state.is_dusty { not was_dusty or after.is_dusty[room] }
+  }
+
+  // Nor does anyone end up further from their post than they were.
+  claim if result is :made(change) {
+    every i, member in @state.crew {
+      if doors_from(@base, member.post) returns gaps {
+        gaps[change.station.state.crew[i].room] <= gaps[member.room]
+      }
+    }
+  }
+
+  // Someone who can't get all the way waits as near as they can.
+  claim if result is :made(change) {
+    every i, member in @state.crew {
+      if doors_from(@base, member.post) returns gaps {
+        is_chosen_walk(@base, next_open, gaps, member.room, change.walks[i])
+      }
+    }
   }
 
   // The doors, the air and the crew each follow their own rule.
