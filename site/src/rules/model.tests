@@ -5,12 +5,12 @@ import ./crew { Member }
 import ./doors { Door, Interlock }
 import ./station { State, Station }
 
-const room_count = 7
-const door_count = 9
+const random_door_count = 11
 const far = 99
 
 // The fewest open doors between each pair of rooms, by Floyd and Warshall's method.
 fn distances(base: Base, open: [Bool]) -> List<List<Int>> {
+  room_count = base.rooms.size
   var steps =
     List.filled_by(room_count, a => List.filled_by(room_count, b => if a == b { 0 } else { far }))
   for i, door in base.doors {
@@ -30,8 +30,8 @@ fn distances(base: Base, open: [Bool]) -> List<List<Int>> {
   steps
 }
 
-// The state after a change, or none if it's refused. It leaves suit rooms to the other tests.
-fn model_switch(base: Base, before: State, chosen: Size) -> State? {
+// The state after a change and each person's walk, or none if it's refused.
+fn model_switch(base: Base, before: State, chosen: Size) -> (State, List<List<Int>>)? {
   var after = copy before
   if not before.open[chosen] {
     for lock in base.doors[chosen].interlocks {
@@ -43,7 +43,7 @@ fn model_switch(base: Base, before: State, chosen: Size) -> State? {
 
   after.open[chosen] = not before.open[chosen]
   steps = distances(base, after.open)
-  rooms = List.filled_by(room_count, room => room)
+  rooms = List.filled_by(base.rooms.size, room => room)
   for room in rooms {
     zone = rooms.filter(other => steps[room][other] < far)
     after.is_dusty[room] = zone.any(other => before.is_dusty[other])
@@ -52,59 +52,77 @@ fn model_switch(base: Base, before: State, chosen: Size) -> State? {
     if zone.any(other => base.rooms[other] is :breached | :outdoors) { after.has_air[room] = false }
   }
 
-  on_plan = distances(base, [true; door_count])
+  on_plan = distances(base, List.filled(base.doors.size, true))
+  var walks = List<List<Int>>()
   for edit member in after.crew {
     if not member.has_suit and not after.has_air[member.room] { return none }
     (from, post) = (member.room, member.post)
     zone = rooms.filter(other => steps[from][other] < far)
-    member.room =
-      zone.min_by(other => (on_plan[post][other], steps[from][other])) else panic("no zone")
+    goal =
+      zone.min_by(other => (on_plan[post][other], steps[from][other], other)) else panic("no zone")
+    var walk = List<Int>()
+    loop {
+      here = member.room
+      walk.push(here)
+      if base.rooms[here] == :suit_room { member.has_suit = true }
+      if here == goal { break }
+      member.room = rooms.first_where(
+        next => steps[here][next] == 1 and steps[next][goal] < steps[here][goal]
+      ) else panic("no way on")
+    }
+
+    walks.push(walk)
   }
 
-  after
+  (after, walks)
 }
 
+// The rooms are shuffled, since ties go by their order.
 fn random_station(seed: u64) -> Station {
   var rng = random.new(seed)
-  rooms: List<Role> = [
-    :ordinary, :ordinary, :ordinary, :air_plant, :greenhouse, :breached, :outdoors,
+  var rooms: List<(Role, Bool)> = [
+    (:ordinary, true), (:ordinary, true), (:ordinary, false), (:air_plant, true),
+    (:greenhouse, true), (:suit_room, true), (:breached, false), (:outdoors, false),
   ]
+  rng.shuffle(edit rooms)
   var doors = List<Door>(), crew = List<Member>()
-  for _ in 0..door_count {
-    first_room = rng.below(room_count)
-    second_room = (first_room + 1 + rng.below(room_count - 1)) % room_count
+  for _ in 0..random_door_count {
+    first_room = rng.below(rooms.size)
+    second_room = (first_room + 1 + rng.below(rooms.size - 1)) % rooms.size
     var interlocks = List<Interlock>()
     for _ in 0..rng.below(3) { interlocks.push(Interlock.all[rng.below(3)]) }
     doors.push(Door { first_room, second_room, interlocks })
   }
 
+  has_air = rooms.map(room => room.1)
   for _ in 0..3 {
+    room = rng.below(rooms.size)
     crew.push(Member {
-      room: rng.below(2),
-      post: rng.below(room_count),
-      has_suit: rng.below(4) > 0,
+      room,
+      post: rng.below(rooms.size),
+      has_suit: not has_air[room] or rng.below(3) == 0,
     })
   }
 
   state = State {
-    open: List.filled(door_count, false),
-    has_air: [true, true, false, true, true, false, false],
-    is_dusty: List.filled_by(room_count, _ => rng.below(5) == 0),
+    open: List.filled(doors.size, false),
+    has_air,
+    is_dusty: List.filled_by(rooms.size, _ => rng.below(5) == 0),
     crew,
   }
 
-  Station.start(Base { rooms, doors }, state) else panic("a bad start")
+  Station.start(Base { rooms: rooms.map(room => room.0), doors }, state) else panic("a bad start")
 }
 
 test "a random base behaves as the model does" (seed: u64) {
   var station = random_station(seed), rng = random.new(seed +% 1)
   for _ in 0..30 {
-    door = rng.below(door_count)
+    door = rng.below(random_door_count)
     expected = model_switch(station.base, station.state, door)
     match station.switch(door) {
       :refused(_) => expect expected is none
       :made(change) => {
-        expect expected == change.station.state
+        expect expected == (change.station.state, change.walks)
         station = change.station
       }
     }
