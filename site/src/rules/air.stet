@@ -35,13 +35,28 @@ pub fn settled(base: Base, open: [Bool], had_air: [Bool]) -> List<Bool> {
   )
 }
 
-// The route by which vacuum gets to a room that loses its air. It starts at a leak if it can, since
-// an air plant would have made up for any other source.
+// The route that's to blame when a room loses its air. It starts at a leak if it can, since an air
+// plant would have made up for any other source.
+pub spec fn is_vacuum_route(
+  base: Base,
+  open: [Bool],
+  had_air: [Bool],
+  route: [Int],
+  room: Int,
+) -> Bool {
+  if spread.is_connected(base.doors, open, base.leaks(), room) {
+    spread.is_best(base.doors, open, base.leaks(), route, room)
+  } else {
+    spread.is_best(base.doors, open, airless(had_air), route, room)
+  }
+}
+
 pub fn vacuum_route(base: Base, open: [Bool], had_air: [Bool], room: Size) -> List<Int> {
   proved require open.size == base.doors.size and had_air.size == base.rooms.size
   proved require room < base.rooms.size and not keeps_air(base, open, had_air, room)
   claim spread.leads(base.doors, open, base.leaks(), result, room)
     or spread.leads(base.doors, open, airless(had_air), result, room)
+  claim is_vacuum_route(base, open, had_air, result, room)
 
   if spread.routes(base.doors, open, base.leaks())[room] is some(route) { return route }
   spread.routes(base.doors, open, airless(had_air))[room] else panic("the room keeps its air")

@@ -31,8 +31,28 @@ pub type Station { pub readonly base: Frozen<Base>, pub readonly state: State }
   claim spread.is_even(@base.doors, @state.open, @state.has_air)
   claim spread.is_even(@base.doors, @state.open, @state.is_dusty)
 
+// A start is legal if it keeps the rules, and no air or dust is about to move.
+spec fn is_legal_start(base: Base, state: State) -> Bool {
+  fits(base, state)
+    and doors.obeys_interlocks(base.doors, state.open)
+    and spread.is_even(base.doors, state.open, state.has_air)
+    and spread.is_even(base.doors, state.open, state.is_dusty)
+    and (every member in state.crew { member.has_suit or state.has_air[member.room] })
+    and every room, role in base.rooms {
+      match role {
+        :breached | :outdoors => not state.has_air[room]
+        :air_plant =>
+          state.has_air[room] or spread.is_connected(base.doors, state.open, base.leaks(), room)
+        else => true
+      }
+    }
+}
+
 // Returns none for a start that breaks a rule.
 pub fn Station.start(take base: Base, take state: State) -> Station? {
+  claim (result is not none) == is_legal_start(old base, old state)
+  claim if result is some(station) { station.base == old base and station.state == old state }
+
   room_count = base.rooms.size
   if state.open.size != base.doors.size { return none }
   if state.has_air.size != room_count or state.is_dusty.size != room_count { return none }
@@ -77,6 +97,19 @@ pub fn Station.switch(self, door: Size) -> Outcome {
         exposure.route,
         victim.room,
       )
+  }
+
+  // That route starts at the real cause. So it never blames a room that's merely empty when an air
+  // plant would have filled that room.
+  claim if result is :refused(exposure) {
+    room = @state.crew[exposure.member].room
+    air.is_vacuum_route(@base, next_open, @state.has_air, exposure.route, room)
+  }
+
+  claim if result is :refused(exposure) {
+    source = exposure.route[0]
+    @base.rooms[source] is :breached | :outdoors
+      or not spread.is_connected(@base.doors, next_open, @base.air_plants(), source)
   }
 
   // Dust reaches exactly the rooms that open doors connect to a dusty one.
@@ -172,6 +205,14 @@ pub type Status = under_way | complete | spoiled(room: Size, by: Blight)
 pub fn Station.status(self) -> Status {
   claim (result is :spoiled(_, _)) == any room, role in @base.rooms {
     role == :greenhouse and (@state.is_dusty[room] or not @state.has_air[room])
+  }
+
+  // A loss names a greenhouse, and what got into it. If both did, it names the vacuum.
+  claim if result is :spoiled(room, blight) {
+    room < @base.rooms.size and @base.rooms[room] == :greenhouse and match blight {
+      :vacuum => not @state.has_air[room]
+      :dust => @state.is_dusty[room] and @state.has_air[room]
+    }
   }
 
   claim (result == :complete)

@@ -47,6 +47,23 @@ test "an empty airlock can't be opened on someone without a suit, even two rooms
   expect station.switch(1) == :refused(Exposure { member: 1, route: [1, 2, 3] })
 }
 
+test "a refusal blames the leak, and not a nearer empty room that the air plant would have filled" {
+  base = Base {
+    rooms: [:breached, :ordinary, :air_plant],
+    doors: [Door { first_room: 0, second_room: 1 }, Door { first_room: 1, second_room: 2 }],
+  }
+
+  state = State {
+    open: [true, false],
+    has_air: [false, false, true],
+    is_dusty: [false; 3],
+    crew: [Member { room: 2, post: 2 }],
+  }
+
+  station = Station.start(base, state) else panic("a bad start")
+  expect station.switch(1) == :refused(Exposure { member: 0, route: [0, 1, 2] })
+}
+
 test "a shift is complete only when everyone's at work and the greenhouse is shut" {
   expect outpost_after([gardener], []).status() == :under_way
   expect outpost_after([gardener], [2]).status() == :under_way
