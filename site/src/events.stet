@@ -1,5 +1,6 @@
 // The last thing that happened, which the page acts out and describes.
 import ./rules/air
+import ./rules/spread
 import ./rules/station { Exposure, State, Station }
 
 // `walks` has the rooms that each member of the crew went through.
@@ -19,10 +20,44 @@ pub type Element = air | vacuum | dust
 // Something got into the last room of `route`, from the first.
 pub data Flow { element: Element, route: List<Int> }
 
-pub fn Flow.room(self) -> Int { @route[@route.size - 1] }
+pub fn Flow.room(self) -> Int {
+  claim @route.last() == result
+
+  @route[@route.size - 1]
+}
+
+// Whether the change let this into the room.
+spec fn got_in(before: State, after: State, element: Element, room: Int) -> Bool {
+  0 <= room < after.has_air.size and match element {
+    :air => after.has_air[room] and not before.has_air[room]
+    :vacuum => before.has_air[room] and not after.has_air[room]
+    :dust => after.is_dusty[room] and not before.is_dusty[room]
+  }
+}
+
+// The flow ends in a room that its element got into, and comes through open doors from the cause.
+spec fn is_true_flow(before: State, after: Station, flow: Flow) -> Bool {
+  (base, open) = (after.base, after.state.open)
+  flow.route.size > 0
+    and got_in(before, after.state, flow.element, flow.room())
+    and match flow.element {
+      :air => spread.is_best(base.doors, open, base.air_plants(), flow.route, flow.room())
+      :vacuum => air.is_vacuum_route(base, open, before.has_air, flow.route, flow.room())
+      :dust => spread.is_best(base.doors, open, before.is_dusty, flow.route, flow.room())
+    }
+}
 
 // Every room whose air or dust the change altered, with the way that it came.
 pub fn Report.flows(self, after: Station) -> List<Flow> {
+  claim every flow in result { is_true_flow(@before, after, flow) }
+  claim every room in 0..after.base.rooms.size {
+    every element: Element {
+      if got_in(@before, after.state, element, room) {
+        any flow in result { flow.element == element and flow.room() == room }
+      }
+    }
+  }
+
   from_leak = after.routes_from(after.base.leaks())
   from_empty = after.routes_from(air.airless(@before.has_air))
   from_plant = after.routes_from(after.base.air_plants())
@@ -52,6 +87,19 @@ fn flow(element: Element, take route: List<Int>?) -> Flow {
 
 // The flow that ruined the crop, if the change did.
 pub fn Report.blight(self, after: Station) -> Flow? {
+  claim if result is some(flow) {
+    is_true_flow(@before, after, flow)
+      and flow.element != :air
+      and after.status()
+        == :spoiled(flow.room(), if flow.element == :dust { :dust } else { :vacuum })
+  }
+
+  claim if after.status() is :spoiled(room, _)
+      and @before.has_air[room]
+      and not @before.is_dusty[room] {
+    result is not none
+  }
+
   :spoiled(room, blight) = after.status() else return none
   element: Element = if blight == :dust { :dust } else { :vacuum }
   @flows(after).first_where(it => it.room() == room and it.element == element)
