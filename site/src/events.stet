@@ -18,7 +18,7 @@ pub type Event =
 pub type Element = air | vacuum | dust
 
 // Something got into the last room of `route`, from the first.
-pub data Flow { element: Element, route: List<Int> }
+pub data Flow { element: Element, route: List<Int> } where route.size > 0
 
 pub fn Flow.room(self) -> Int {
   claim @route.last() == result
@@ -38,8 +38,7 @@ spec fn got_in(before: State, after: State, element: Element, room: Int) -> Bool
 // The flow ends in a room that its element got into, and comes through open doors from the cause.
 spec fn is_true_flow(before: State, after: Station, flow: Flow) -> Bool {
   (base, open) = (after.base, after.state.open)
-  flow.route.size > 0
-    and got_in(before, after.state, flow.element, flow.room())
+  got_in(before, after.state, flow.element, flow.room())
     and match flow.element {
       :air => spread.is_best(base.doors, open, base.air_plants(), flow.route, flow.room())
       :vacuum => air.is_vacuum_route(base, open, before.has_air, flow.route, flow.room())

@@ -2,43 +2,113 @@
 // at a time, so that the page needn't freeze while it thinks.
 import ./station { State, Station }
 
+part proofs/solver
+
 pub type Answer = solved(doors: List<Size>) | hopeless
+
+// Where one change leads, or none if it's refused.
+pub fn after(station: Station, door: Size) -> Station? {
+  require door < station.base.doors.size
+  claim match station.switch(door) {
+    :made(change) => result == change.station
+    :refused(_) => result is none
+  }
+
+  match station.switch(door) {
+    :made(change) => change.station
+    :refused(_) => none
+  }
+}
+
+// Where these changes lead, if each of them is made before the shift is over.
+pub spec fn played(start: Station, doors: [Size]) -> Station? {
+  last = doors.last() else return start
+  before = try played(start, doors[..doors.size - 1])
+  if before.status() == :under_way and last < before.base.doors.size {
+    after(before, last)
+  } else {
+    none
+  }
+}
+
+pub spec fn wins(start: Station, doors: [Size]) -> Bool {
+  played(start, doors) is some(end) and end.status() == :complete
+}
+
+// A way that's given wins, and no shorter one does. If none is given, none wins.
+pub spec fn is_right(start: Station, answer: Answer) -> Bool {
+  match answer {
+    :solved(doors) => wins(start, doors) and every other: List<Size> {
+      if wins(start, other) { other.size >= doors.size }
+    }
+    :hopeless => every other: List<Size> { not wins(start, other) }
+  }
+}
 
 data Lead { station: Station, doors: List<Size> }
 
-pub type Search { leads: Deque<Lead>, seen: Set<State> }
+// `seen` has the number of changes that it took to get to each position.
+pub type Search { pub readonly start: Station, leads: Deque<Lead>, seen: Map<State, Int> }
+  claim is_sound(@start, @leads.items(), @seen)
+  claim is_in_order(@leads.items(), @seen)
+  claim misses_nothing(@start, @leads.items(), @seen)
 
-// The shift should still be under way.
 pub fn Search.new(start: Station) -> Search {
-  var search = Search { leads: Deque<Lead>(), seen: Set<State>() }
-  search.add(start, [])
-  search
-}
+  require start.status() == :under_way
+  claim result.start == start
 
-fn Search.add(edit self, take station: Station, take doors: List<Size>) {
-  if @seen.has(station.state) { return }
-  @seen.add(station.state)
-  @leads.push_back(Lead { station, doors })
+  var leads = Deque<Lead>(), seen = Map<State, Int>()
+  leads.push_back(Lead { station: start, doors: [] })
+  seen[start.state] = 0
+  Search { start, leads, seen }
 }
 
 // Tries every door from the next position, and returns none if there's no answer yet.
 pub fn Search.advance(edit self) -> Answer? {
-  lead = @leads.pop_front() else return :hopeless
+  claim @start == old @start
+  claim if result is some(answer) { is_right(@start, answer) }
+
+  prove every other: List<Size> {
+    if wins(@start, other) {
+      @leads.items().size > 0 and other.size > @leads.items()[0].doors.size
+    }
+  } by {
+    nothing_shorter_wins(@start, @leads.items(), @seen, other)
+  }
+
+  lead = copy @leads.first() else return :hopeless
   for door in 0..lead.station.base.doors.size {
-    :made(change) = lead.station.switch(door) else continue
-    match change.station.status() {
+    invariant @start == old @start
+    invariant @leads.items().size > 0 and @leads.items()[0] == lead
+    invariant is_sound(@start, @leads.items(), @seen)
+    invariant is_in_order(@leads.items(), @seen)
+    invariant misses_nothing(@start, @leads.items(), @seen)
+    invariant every tried in 0..door { is_followed(lead.station, tried, lead.doors.size, @seen) }
+
+    next = after(lead.station, door) else continue
+    prove played(@start, lead.doors + [door]) == next
+    match next.status() {
       :complete => return :solved(lead.doors + [door])
-      :under_way => @add(change.station, lead.doors + [door])
+      :under_way => if not @seen.has(next.state) {
+        @seen[next.state] = lead.doors.size + 1
+        @leads.push_back(Lead { station: next, doors: lead.doors + [door] })
+      }
       :spoiled(_, _) => continue
     }
   }
 
+  @leads.pop_front()
   none
 }
 
 pub fn solve(start: Station) -> Answer {
+  require start.status() == :under_way
+  claim is_right(start, result)
+
   var search = Search(start)
   loop {
+    invariant search.start == start
+
     if search.advance() is some(answer) { return answer }
   }
 }

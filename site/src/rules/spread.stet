@@ -127,9 +127,9 @@ fn extend(edit found: List<List<Int>?>, from: Size, to: Size) -> Bool {
   claim if result { is_progress(old found, found, found.size) } else { found == old found }
 
   route = found[from] else return false
-  if found[to] is some(known)
-      and (known.size - 1, known[..known.size - 1]) <= (route.size, route[..]) {
-    return false
+  if found[to] is some(known) {
+    if known.size <= route.size { return false }
+    if known.size == route.size + 1 and not starts_later(known, route) { return false }
   }
 
   prove if found[to] is some(known) {
@@ -140,6 +140,18 @@ fn extend(edit found: List<List<Int>?>, from: Size, to: Size) -> Bool {
 
   found[to] = route + [to]
   true
+}
+
+// The hints run this for nearly every open door of every position, so it compares in place.
+fn starts_later(known: [Int], route: [Int]) -> Bool {
+  proved require known.size >= route.size
+  claim result == (known[..route.size] > route)
+
+  for i, room in route {
+    if known[i] != room { return known[i] > room }
+  }
+
+  false
 }
 
 // Flags exactly the rooms that open doors connect to a source.
