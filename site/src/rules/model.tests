@@ -31,7 +31,7 @@ fn distances(base: Base, open: [Bool]) -> List<List<Int>> {
 }
 
 // The state after a change and each person's walk, or none if it's refused.
-fn model_switch(base: Base, before: State, chosen: Size) -> (State, List<List<Int>>)? {
+pub fn model_switch(base: Base, before: State, chosen: Size) -> (State, List<List<Int>>)? {
   var after = copy before
   if not before.open[chosen] {
     for lock in base.doors[chosen].interlocks {
@@ -75,6 +75,57 @@ fn model_switch(base: Base, before: State, chosen: Size) -> (State, List<List<In
   }
 
   (after, walks)
+}
+
+pub type Verdict = going | won | lost
+
+pub fn model_verdict(base: Base, state: State) -> Verdict {
+  var is_done = state.crew.all(member => member.room == member.post)
+  for room, role in base.rooms {
+    if role != :greenhouse { continue }
+    if state.is_dusty[room] or not state.has_air[room] { return :lost }
+    for i, door in base.doors {
+      if state.open[i] and [door.first_room, door.second_room].has(room) { is_done = false }
+    }
+  }
+
+  if is_done { :won } else { :going }
+}
+
+// For each position that play can get to before it's over, the fewest changes that win from there,
+// or none if nothing does. The solver searches forward and stops early. This lists every position,
+// and then works back from the wins.
+pub fn model_changes_left(base: Base, start: State) -> Map<State, Int?> {
+  var states = Set.of([start]), onward = List<List<Int>>(), left = List<Int?>()
+  while onward.size < states.size {
+    state = copy states.key_at(onward.size)
+    var nexts = List<Int>(), can_win = false
+    for door in 0..base.doors.size {
+      (next, _) = model_switch(base, state, door) else continue
+      match model_verdict(base, next) {
+        :won => can_win = true
+        :lost => continue
+        :going => {
+          states.add(next)
+          nexts.push(states.position(next) else panic("it was just added"))
+        }
+      }
+    }
+
+    onward.push(nexts)
+    left.push(if can_win { some(1) } else { none })
+  }
+
+  var changes = 1
+  while left.has(changes) {
+    for i, nexts in onward {
+      if left[i] is none and nexts.any(next => left[next] == changes) { left[i] = changes + 1 }
+    }
+
+    changes += 1
+  }
+
+  Map.of(List.filled_by(left.size, i => i), i => (copy states.key_at(i), left[i]))
 }
 
 // The rooms are shuffled, since ties go by their order.
@@ -124,6 +175,11 @@ test "a random base behaves as the model does" (seed: u64) {
       :made(change) => {
         expect expected == (change.station.state, change.walks)
         station = change.station
+        expect model_verdict(station.base, station.state) == match station.status() {
+          :under_way => :going
+          :complete => :won
+          :spoiled(_, _) => :lost
+        }
       }
     }
   }

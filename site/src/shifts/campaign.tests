@@ -1,3 +1,4 @@
+import ../rules/model { model_changes_left, model_switch, model_verdict }
 import ../rules/solver
 import ../rules/station { Station }
 
@@ -31,6 +32,35 @@ test "no shift can be completed under par" {
   expect doors.size == shift.par
   letters = doors.map(door => shift.plan.doorways[door].letter).join("")
   expect played(shift, letters).status() == :complete
+}
+
+// The solver is asked about up to this many of each shift's positions, which are evenly spread.
+const positions_to_try = 300
+
+test "a plain search agrees on each par, and on the hints from all over each shift" {
+  set_time_limit(120s)
+  shift = shifts[each(0..shifts.size)]
+  start = shift.start()
+  changes_left = model_changes_left(start.base, start.state)
+  expect changes_left[start.state] == shift.par
+
+  states = changes_left.keys()
+  for i in 0..states.size by states.size.ceil_div(positions_to_try) {
+    station = Station.start(start.base, states[i]) else panic("play led to a bad position")
+    match solver.solve(station) {
+      :hopeless => expect changes_left[states[i]] is none
+      :solved(doors) => {
+        expect changes_left[states[i]] == doors.size
+        var state = states[i]
+        for door in doors {
+          expect model_verdict(start.base, state) == :going
+          state = (model_switch(start.base, state, door) else panic("a hint was refused")).0
+        }
+
+        expect model_verdict(start.base, state) == :won
+      }
+    }
+  }
 }
 
 test "the solver knows when dust has cut the botanist off" {
