@@ -8,8 +8,12 @@ import ./panels/message_bar { MessageBar }
 import ./panels/ratings { ResultCard }
 import ./panels/top_bar { TopBar }
 import ./play
+import ./progress
 import ./sound { Speaker }
 import ./synth { Synth }
+
+// No handler saves anything but by these, so none can go around what `record` requires.
+claim never uses Storage.set except [progress.record, progress.remember_playing, sound.toggle]
 
 with Speaker = Synth {}
 

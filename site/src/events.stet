@@ -38,12 +38,11 @@ spec fn got_in(before: State, after: State, element: Element, room: Int) -> Bool
 // The flow ends in a room that its element got into, and comes through open doors from the cause.
 spec fn is_true_flow(before: State, after: Station, flow: Flow) -> Bool {
   (base, open) = (after.base, after.state.open)
-  got_in(before, after.state, flow.element, flow.room())
-    and match flow.element {
-      :air => spread.is_best(base.doors, open, base.air_plants(), flow.route, flow.room())
-      :vacuum => air.is_vacuum_route(base, open, before.has_air, flow.route, flow.room())
-      :dust => spread.is_best(base.doors, open, before.is_dusty, flow.route, flow.room())
-    }
+  got_in(before, after.state, flow.element, flow.room()) and match flow.element {
+    :air => spread.is_best(base.doors, open, base.air_plants(), flow.route, flow.room())
+    :vacuum => air.is_vacuum_route(base, open, before.has_air, flow.route, flow.room())
+    :dust => spread.is_best(base.doors, open, before.is_dusty, flow.route, flow.room())
+  }
 }
 
 // Every room whose air or dust the change altered, with the way that it came.

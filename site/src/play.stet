@@ -28,7 +28,7 @@ pub var eyed_door: Size? = none
 pub live shift = shifts[@shift_index]
 pub live game = @turn.game
 pub live station = @game.station
-pub live has_won = @station.status() == :complete
+pub live has_won = @game.is_won()
 pub live can_undo = @history.can_undo()
 pub live can_redo = @history.can_redo()
 
@@ -74,9 +74,9 @@ pub fn start_over() {
 }
 
 fn advance(take next: Turn) {
+  if next.game.is_won() { progress.record(@shift, next.game) }
   @history.record(@turn)
   @turn = next
-  if @has_won { progress.record(@shift, @game.changes) }
   announce(@turn.cause)
 }
 

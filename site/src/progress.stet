@@ -1,6 +1,7 @@
 // What the browser remembers between visits.
 import json { Json }
 import storage
+import ./rules/game { Game }
 import ./rules/stars
 import ./shifts/campaign { shifts }
 import ./shifts/shift { Shift }
@@ -8,6 +9,21 @@ import ./shifts/shift { Shift }
 // Shifts are saved by title, so that adding one doesn't move anyone's scores.
 data Scores { fewest_changes: Map<Text, Int> = Map() }
 Scores is Json
+
+fn Scores.keep_best(edit self, title: Str, changes: Int) {
+  claim @fewest_changes.get(title) == min(changes, (old @fewest_changes).get(title) else changes)
+  claim every other: Text {
+    other == title or @fewest_changes.get(other) == (old @fewest_changes).get(other)
+  }
+
+  // No score is ever lost, or replaced by a worse one.
+  claim every other, was in old @fewest_changes {
+    @fewest_changes.get(other) is some(now) and now <= was
+  }
+
+  edit best = @fewest_changes.get_or_insert(title, changes)
+  best = min(best, changes)
+}
 
 live scores = storage.slot("scores", Scores {})
 live last_played = storage.slot("last-played", "")
@@ -22,11 +38,11 @@ pub fn stars_of(shift: Shift) -> Int {
   stars.earned(best, shift.par)
 }
 
-pub fn record(shift: Shift, changes: Int) {
-  @scores.change(it => {
-    edit best = it.fewest_changes.get_or_insert(shift.title, changes)
-    best = min(best, changes)
-  })
+// Only a win is ever saved.
+pub fn record(shift: Shift, game: Game) {
+  proved require game.station.status() == :complete
+
+  @scores.change(it => it.keep_best(shift.title, game.changes))
 }
 
 pub fn last_shift_index() -> Size {

@@ -35,6 +35,41 @@ test "the best score is the one that's kept" {
   expect tab.attribute("Shift 1", "data-tip") == "First Light: best 3, par 3"
 }
 
+test "a lost or unfinished shift earns nothing, even when Undo or Redo brings the loss back" {
+  tab = open_shift(3)
+  press_doors(tab, "dcb")
+  expect tab.texts(css(".message strong")) == ["The crop is lost."]
+  expect tab.count(css(".result")) == 0
+  for control in ["Undo", "Redo", "Restart", "Undo"] { tab.click(control) }
+  expect stars_for(tab, 3) == 0 and tab.stored(:local, "scores") is none
+  tab.click("Restart")
+  press_doors(tab, solutions[2])
+  expect tab.stored(:local, "scores") == `{"fewest_changes":{"Dirty Boots":6}}`
+}
+
+test "a quick loss doesn't replace the score of a win" {
+  tab = open_shift(3)
+  press_doors(tab, "aa" + solutions[2])
+  tab.click("Try for par")
+  press_doors(tab, "dcb")
+  expect tab.attribute("Shift 3", "data-tip") == "Dirty Boots: best 8, par 6"
+}
+
+test "tabs that are open together keep each other's scores, and the better of two for one shift" {
+  (one, other, third) = (open_tab("/"), open_tab("/"), open_shift(2))
+  press_doors(one, "ca")
+  press_doors(other, "bca")
+  press_doors(third, solutions[1][..5])
+  one.click("Door D")
+  third.click("Door E")
+  other.click("Door D")
+  wait(4s)
+  for tab in [one, other, third] {
+    expect tab.attribute("Shift 1", "data-tip") == "First Light: best 3, par 3"
+    expect stars_for(tab, 2) == 3
+  }
+}
+
 test "a reload keeps the stars and the shift" {
   tab = open_tab("/")
   press_doors(tab, "cad")

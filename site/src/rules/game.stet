@@ -1,16 +1,35 @@
 // One attempt at a shift, which keeps the score and stops when the shift is won or lost.
 import ./station { Outcome, Station }
+import ./ways
 
-pub type Game { pub readonly station: Station, pub readonly changes: Int }
+pub type Game {
+  pub readonly start: Station,
+  pub readonly station: Station,
+  pub readonly changes: Int,
+  pub readonly way: ProofOnly<List<Size>>,
+}
+  // The score is the length of a way that really leads here from the start.
+  claim ways.played(@start, @way) == @station and @changes == @way.size
 
-pub fn Game.new(take station: Station) -> Game { Game { station, changes: 0 } }
+pub fn Game.new(take start: Station) -> Game {
+  claim result.start == old start and result.station == old start and result.changes == 0
+
+  Game { start, station: start, changes: 0, way: proof_only([]) }
+}
 
 pub fn Game.is_over(self) -> Bool { @station.status() != :under_way }
+
+pub fn Game.is_won(self) -> Bool {
+  claim result == ways.wins(@start, @way)
+
+  @station.status() == :complete
+}
 
 // Returns none once the game is over. So a greenhouse that has lost its air can't be refilled and
 // passed off as healthy.
 pub fn Game.switch(edit self, door: Size) -> Outcome? {
   require door < @station.base.doors.size
+  claim @start == old @start
   claim (result is none) == (old @station.status() != :under_way)
 
   claim if result is some(outcome) { outcome == (old @station).switch(door) }
@@ -27,6 +46,7 @@ pub fn Game.switch(edit self, door: Size) -> Outcome? {
   if outcome is :made(change) {
     @station = change.station
     @changes += 1
+    @way = proof_only(@way + [door])
   }
 
   outcome

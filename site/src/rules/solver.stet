@@ -1,39 +1,11 @@
 // Finds the fewest door changes that complete a shift, by a breadth-first search. It works a little
 // at a time, so that the page needn't freeze while it thinks.
 import ./station { State, Station }
+import ./ways { after, played, wins }
 
 part proofs/solver
 
 pub type Answer = solved(doors: List<Size>) | hopeless
-
-// Where one change leads, or none if it's refused.
-pub fn after(station: Station, door: Size) -> Station? {
-  require door < station.base.doors.size
-  claim match station.switch(door) {
-    :made(change) => result == change.station
-    :refused(_) => result is none
-  }
-
-  match station.switch(door) {
-    :made(change) => change.station
-    :refused(_) => none
-  }
-}
-
-// Where these changes lead, if each of them is made before the shift is over.
-pub spec fn played(start: Station, doors: [Size]) -> Station? {
-  last = doors.last() else return start
-  before = try played(start, doors[..doors.size - 1])
-  if before.status() == :under_way and last < before.base.doors.size {
-    after(before, last)
-  } else {
-    none
-  }
-}
-
-pub spec fn wins(start: Station, doors: [Size]) -> Bool {
-  played(start, doors) is some(end) and end.status() == :complete
-}
 
 // A way that's given wins, and no shorter one does. If none is given, none wins.
 pub spec fn is_right(start: Station, answer: Answer) -> Bool {

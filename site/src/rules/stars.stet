@@ -6,6 +6,9 @@ pub const most = 3
 pub const leeway = 2
 
 pub fn earned(changes: Int, par: Int) -> Int {
+  claim 1 <= result <= 3
+  claim (result == 3) == (changes <= par) and (result == 1) == (changes > par + 2)
+
   if changes <= par { most } else if changes <= par + leeway { 2 } else { 1 }
 }
 

@@ -1,0 +1,32 @@
+// A way is a list of doors to change in turn. A game's score and the solver's answer are both
+// claimed in these terms.
+import ./station { Station }
+
+// Where one change leads, or none if it's refused.
+pub fn after(station: Station, door: Size) -> Station? {
+  require door < station.base.doors.size
+  claim match station.switch(door) {
+    :made(change) => result == change.station
+    :refused(_) => result is none
+  }
+
+  match station.switch(door) {
+    :made(change) => change.station
+    :refused(_) => none
+  }
+}
+
+// Where these changes lead, if each of them is made before the shift is over.
+pub spec fn played(start: Station, doors: [Size]) -> Station? {
+  last = doors.last() else return start
+  before = try played(start, doors[..doors.size - 1])
+  if before.status() == :under_way and last < before.base.doors.size {
+    after(before, last)
+  } else {
+    none
+  }
+}
+
+pub spec fn wins(start: Station, doors: [Size]) -> Bool {
+  played(start, doors) is some(end) and end.status() == :complete
+}
