@@ -1,22 +1,16 @@
 // The shift that's being played, and all that the player can do to it.
-import extra/undo
-import ./events { Event, Report }
+import ./events { Event }
 import ./motion
 import ./progress
-import ./rules/game { Game }
 import ./rules/solver
 import ./screen
+import ./session { Session }
 import ./shifts/campaign { shifts }
 
 // A hint's search looks at this many positions before it lets the page draw.
 const positions_per_slice = 40
 
-// A position, along with the event that led to it, so that Redo can act that out again.
-data Turn { game: Game, cause: Event = :began }
-
-pub var shift_index = progress.last_shift_index()
-var turn = Turn { game: Game(shifts[@shift_index].start()) }
-var history = undo.History<Turn>.new()
+var session = Session(progress.last_shift_index())
 pub var event = Event.began
 
 // Counts the events, so that the map plays its animations afresh even for one that's repeated.
@@ -25,12 +19,13 @@ pub var event_count = 0
 // The door that the pointer or the focus is on, whose wiring is shown.
 pub var eyed_door: Size? = none
 
+pub live shift_index = @session.turn.shift_index
 pub live shift = shifts[@shift_index]
-pub live game = @turn.game
+pub live game = @session.turn.game
 pub live station = @game.station
 pub live has_won = @game.is_won()
-pub live can_undo = @history.can_undo()
-pub live can_redo = @history.can_redo()
+pub live can_undo = @session.can_undo()
+pub live can_redo = @session.can_redo()
 
 // The floor plan as it's drawn, with its long side along the window's.
 pub live plan = if screen.is_upright and @shift.plan.columns() > @shift.plan.rows() {
@@ -48,47 +43,37 @@ pub live next_shift = if @shift_index + 1 < shifts.size {
 
 pub fn go_to(index: Size) {
   if index == @shift_index { return }
-  @shift_index = index
-  @turn = Turn { game: Game(@shift.start()) }
-  @history.clear()
+  @session = Session(index)
   @eyed_door = none
   progress.remember_playing(@shift)
   announce(:began)
 }
 
 pub fn press(door: Size) {
-  var next = copy @game
-  outcome = next.switch(door) else return
+  outcome = @session.press(door) else return
   match outcome {
     :refused(exposure) => announce(:refused(door, exposure))
-    :made(change) => advance(Turn {
-      game: next,
-      cause: :changed(Report { door, before: @station.state, walks: change.walks }),
-    })
+    :made(_) => {
+      turn = @session.turn
+      if turn.game.is_won() { progress.record(shifts[turn.shift_index], turn.game) }
+      announce(turn.cause)
+    }
   }
 }
 
-// Starting over is a step like any other, so Undo takes it back.
 pub fn start_over() {
-  if @game.changes > 0 { advance(Turn { game: Game(@shift.start()) }) }
-}
-
-fn advance(take next: Turn) {
-  if next.game.is_won() { progress.record(@shift, next.game) }
-  @history.record(@turn)
-  @turn = next
-  announce(@turn.cause)
+  if @session.start_over() { announce(:began) }
 }
 
 pub fn step_back() {
-  if not @history.undo(edit @turn) { return }
+  if not @session.undo() { return }
 
   // Undoing a restart can bring back a game that's over, which needs its ending told again.
-  announce(if @game.is_over() { @turn.cause } else { :undone })
+  announce(if @game.is_over() { @session.turn.cause } else { :undone })
 }
 
 pub fn step_forward() {
-  if @history.redo(edit @turn) { announce(@turn.cause) }
+  if @session.redo() { announce(@session.turn.cause) }
 }
 
 pub fn ask_for_hint() {

@@ -38,9 +38,9 @@ pub fn stars_of(shift: Shift) -> Int {
   stars.earned(best, shift.par)
 }
 
-// Only a win is ever saved.
+// Only a win is ever saved, and only under the shift that it's a game of.
 pub fn record(shift: Shift, game: Game) {
-  proved require game.station.status() == :complete
+  proved require game.station.status() == :complete and game.start == shift.start()
 
   @scores.change(it => it.keep_best(shift.title, game.changes))
 }

@@ -1,0 +1,114 @@
+// The shift in hand and its history. The page keeps one Session, and only this file can change what
+// it holds, so the claims here cover every handler.
+import extra/undo
+import ./events { Event, Report }
+import ./rules/game { Game }
+import ./rules/station { Outcome }
+import ./shifts/campaign { shifts }
+
+const most_undos = 1000
+
+// A position, along with the event that led to it, so that Redo can act that out again.
+pub type Turn { pub readonly shift_index: Size, pub readonly game: Game, pub readonly cause: Event }
+  // Whatever Undo brings back is a real game of the shift that's named.
+  claim @shift_index < shifts.size and @game.start == shifts[@shift_index].start()
+
+pub type Session { pub readonly turn: Turn, history: undo.History<Turn> }
+  claim @history.max_steps == most_undos
+
+// A shift begins at its start, and brings no history from another.
+pub fn Session.new(shift_index: Size) -> Session {
+  require shift_index < shifts.size
+  claim result.turn.shift_index == shift_index and is_at_start(result.turn)
+  claim not result.can_undo() and not result.can_redo()
+
+  Session {
+    turn: Turn { shift_index, game: Game(shifts[shift_index].start()), cause: :began },
+    history: undo.History<Turn>.new(max_steps: most_undos),
+  }
+}
+
+spec fn is_at_start(turn: Turn) -> Bool {
+  turn.game.station == turn.game.start and turn.game.changes == 0 and turn.cause == :began
+}
+
+pub fn Session.can_undo(self) -> Bool { @history.can_undo() }
+
+pub fn Session.can_redo(self) -> Bool { @history.can_redo() }
+
+// Returns none once the game is over.
+pub fn Session.press(edit self, door: Size) -> Outcome? {
+  require door < @turn.game.station.base.doors.size
+  spec before = old @turn.game
+  claim (result is none) == before.is_over()
+  claim if result is some(outcome) { outcome == before.station.switch(door) }
+
+  // A change that's made costs one. Any other leaves even the history as it was.
+  claim if result is some(:made(change)) {
+    @turn.shift_index == old @turn.shift_index
+      and @turn.game.station == change.station
+      and @turn.game.changes == before.changes + 1
+      and @turn.cause
+        == :changed(Report { door, before: before.station.state, walks: change.walks })
+      and is_one_step_on(old self, self)
+  } else {
+    identical(self, old self)
+  }
+
+  var game = copy @turn.game
+  outcome = try game.switch(door)
+  if outcome is :made(change) {
+    report = Report { door, before: @turn.game.station.state, walks: change.walks }
+    @advance(Turn { shift_index: @turn.shift_index, game, cause: :changed(report) })
+  }
+
+  outcome
+}
+
+// Starting over is a step like any other, so Undo takes it back.
+pub fn Session.start_over(edit self) -> Bool {
+  claim result == (old @turn.game.changes > 0)
+  claim if result {
+    @turn.shift_index == old @turn.shift_index
+      and is_at_start(@turn)
+      and is_one_step_on(old self, self)
+  } else {
+    identical(self, old self)
+  }
+
+  if @turn.game.changes == 0 { return false }
+  @advance(Turn { shift_index: @turn.shift_index, game: Game(@turn.game.start), cause: :began })
+  true
+}
+
+fn Session.advance(edit self, take next: Turn) { @history.record(replace(edit @turn, next)) }
+
+pub fn Session.undo(edit self) -> Bool {
+  claim result == old @can_undo()
+  claim if result { identical(redone(self), old @turn) } else { identical(self, old self) }
+
+  @history.undo(edit @turn)
+}
+
+pub fn Session.redo(edit self) -> Bool {
+  claim result == old @can_redo()
+  claim if result { identical(undone(self), old @turn) } else { identical(self, old self) }
+
+  @history.redo(edit @turn)
+}
+
+// Undo would bring back just what there was before, and there's nothing to redo.
+spec fn is_one_step_on(before: Session, after: Session) -> Bool {
+  identical(undone(after), before.turn) and not after.can_redo()
+}
+
+// What Undo would bring back, and below, what Redo would. Only the claims ask.
+fn undone(session: Session) -> Turn? {
+  var trial = copy session
+  if trial.history.undo(edit trial.turn) { trial.turn } else { none }
+}
+
+fn redone(session: Session) -> Turn? {
+  var trial = copy session
+  if trial.history.redo(edit trial.turn) { trial.turn } else { none }
+}
