@@ -1,0 +1,190 @@
+// Plays the page at random, beside a plain list of positions that's worked out by the rules' model.
+import json
+import random
+import test_tabs { BrowserTab, css, open_tab, wait }
+import ./helpers { FakeSpeaker, rooms }
+import ./rules/model { model_changes_left, model_switch, model_verdict }
+import ./rules/station { State }
+import ./shifts/campaign { shifts }
+import ./sound { Speaker }
+
+with test_tabs, Speaker = FakeSpeaker {}
+
+// These are a short shift, one whose crop can be lost, and one that refuses changes.
+type Choice = first | third | fourth
+
+type Step = press(Size) | play_to_win | undo | redo | restart | hint | go_to(Choice) | reload
+
+table index_of(choice: Choice) -> Size {
+  :first  => 0
+  :third  => 2
+  :fourth => 3
+}
+
+data Position { state: State, changes: Int }
+
+// Undo and Redo move `at` along `line`.
+data Model { index: Size, line: List<Position>, at: Size, best: Map<Text, Int> }
+
+fn Model.new(index: Size, take best: Map<Text, Int>) -> Model {
+  Model { index, line: [Position { state: shifts[index].start().state, changes: 0 }], at: 0, best }
+}
+
+fn Model.now(self) -> Position { @line[@at] }
+
+fn Model.add(edit self, take position: Position) {
+  @line = @line[..=@at] + [position]
+  @at += 1
+}
+
+fn Model.is_going(self) -> Bool {
+  model_verdict(shifts[@index].start().base, @now().state) == :going
+}
+
+fn Model.press(edit self, door: Size) {
+  shift = shifts[@index]
+  if not @is_going() { return }
+  (state, _) = model_switch(shift.start().base, @now().state, door) else return
+  changes = @now().changes + 1
+  if model_verdict(shift.start().base, state) == :won {
+    @best[shift.title] = min(changes, @best.get(shift.title) else changes)
+  }
+
+  @add(Position { state, changes })
+}
+
+// The fewest changes that win from here, and the doors that begin such a way.
+fn Model.best_doors(self) -> (Int, List<Size>)? {
+  start = shifts[@index].start()
+  changes_left = model_changes_left(start.base, @now().state)
+  left = try changes_left[@now().state]
+  doors = List<Size>.filled_by(start.base.doors.size, door => door).filter(door => {
+    (next, _) = model_switch(start.base, @now().state, door) else return false
+    model_verdict(start.base, next) == :won or changes_left.get(next) == some(some(left - 1))
+  })
+
+  (left, doors)
+}
+
+fn press(tab: BrowserTab, edit model: Model, door: Size) {
+  tab.press(shifts[model.index].plan.doorways[door].letter)
+  model.press(door)
+}
+
+fn check_hint(tab: BrowserTab, model: Model) {
+  tab.press("t")
+  wait(1s)
+  (hinted, message) = (tab.texts(css(".door.hinted .tag")), tab.texts(css(".message > *")))
+  if not model.is_going() {
+    expect hinted == [] and tab.is_disabled("Hint")
+  } else if model.best_doors() is some((left, doors)) {
+    expect doors.any(door => hinted == [shifts[model.index].door_name(door)])
+    expect message[0] == "Try door {hinted[0]}."
+    expect message[1].starts_with("The best way from here takes {left} more")
+  } else {
+    expect hinted == [] and message[0] == "There's no way to finish from here."
+  }
+}
+
+fn take_step(tab: BrowserTab, edit model: Model, step: Step) {
+  match step {
+    :press(number) => press(tab, edit model, number % shifts[model.index].plan.doorways.size)
+    :play_to_win => while model.is_going() {
+      (_, doors) = model.best_doors() else break
+      press(tab, edit model, doors[0])
+    }
+    :undo => {
+      tab.press("z")
+      if model.at > 0 { model.at -= 1 }
+    }
+    :redo => {
+      tab.press("y")
+      if model.at + 1 < model.line.size { model.at += 1 }
+    }
+    :restart => {
+      tab.press("r")
+      if model.now().changes > 0 { model.add(model.line[0]) }
+    }
+    :hint => check_hint(tab, model)
+    :go_to(choice) => {
+      tab.click("Shift {index_of(choice) + 1}")
+      if index_of(choice) != model.index { model = Model(index_of(choice), model.best) }
+    }
+    :reload => {
+      tab.reload()
+      model = Model(model.index, model.best)
+    }
+  }
+}
+
+fn flagged(flags: [Bool]) -> List<Int> { List.filled_by(flags.size, i => i).filter(i => flags[i]) }
+
+data Saved { fewest_changes: Map<Text, Int> }
+Saved is json.Json
+
+fn check_page(tab: BrowserTab, model: Model) {
+  (shift, state) = (shifts[model.index], model.now().state)
+  expect tab.texts(css(".briefing h2")) == [shift.title]
+  expect tab.texts(css(".score dd"))[0] == "{model.now().changes}"
+  expect tab.texts(css(".door.open .tag")) == flagged(state.open).map(it => shift.door_name(it))
+  expect rooms(tab, "dusty") == flagged(state.is_dusty).map(it => shift.room_name(it))
+  expect rooms(tab, "airless")
+    == flagged(state.has_air.map(it => not it)).map(it => shift.room_name(it))
+  expect tab.texts(css(".duties small"))[..state.crew.size] == state.crew.map(member => {
+    place = if member.room == member.post {
+      "At work"
+    } else {
+      "Waiting: {shift.room_name(member.room)}"
+    }
+
+    if member.has_suit { "{place}, in a suit" } else { place }
+  })
+
+  expect tab.is_enabled("Undo") == (model.at > 0)
+  expect tab.is_enabled("Redo") == (model.at + 1 < model.line.size)
+  saved = tab.stored(:local, "scores") else `{"fewest_changes":{}}`
+  expect json.decode<Saved>(saved).fewest_changes == model.best
+}
+
+fn play_beside_model(choice: Choice, steps: [Step]) {
+  tab = open_tab("/")
+  tab.set_frame_rate(4)
+  var model = Model(0, Map())
+  for step in [Step.go_to(choice)] + steps {
+    take_step(tab, edit model, step)
+    check_page(tab, model)
+  }
+}
+
+// Most steps are presses, so that a game gets somewhere before it's thrown away.
+fn random_steps(seed: u64) -> List<Step> {
+  var rng = random.new(seed)
+  List.filled_by(40, _ => match rng.below(24) {
+    0..=2 => :undo
+    3..=4 => :redo
+    5..=6 => :hint
+    7..=8 => :play_to_win
+    9..=10 => :restart
+    11 => :go_to(Choice.all[rng.below(3)])
+    12 => :reload
+    else => :press(rng.below(12))
+  })
+}
+
+test "the game, its history, the hints and the scores follow the model" {
+  set_time_limit(120s)
+  seed = each(0..12)
+  play_beside_model(Choice.all[seed % 3], random_steps(u64(seed)))
+}
+
+test "hints are right after a refusal, a detour, an Undo and a win" {
+  play_beside_model(:fourth, [
+    :press(2), :hint, :press(0), :press(3), :hint, :undo, :hint, :play_to_win, :hint,
+  ])
+}
+
+test "hints are right after a dead end, a loss and a restart" {
+  play_beside_model(:third, [
+    :press(3), :hint, :press(2), :press(1), :hint, :restart, :press(4), :hint,
+  ])
+}
