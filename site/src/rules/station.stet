@@ -81,6 +81,8 @@ pub type Outcome = made(Change) | refused(Exposure)
 // Opens a shut door or shuts an open one, lets the air and the dust settle, and walks the crew.
 pub fn Station.switch(self, door: Size) -> Outcome {
   require door < @base.doors.size
+  claim terminates
+  claim never panics
   spec next_open = doors.switched(@base.doors, @state.open, door)
 
   // It's refused exactly when someone without a suit would lose their air.
