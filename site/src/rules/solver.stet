@@ -79,8 +79,6 @@ pub fn solve(start: Station) -> Answer {
 
   var search = Search(start)
   loop {
-    invariant search.start == start
-
     if search.advance() is some(answer) { return answer }
   }
 }

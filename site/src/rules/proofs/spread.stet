@@ -38,9 +38,7 @@ proof fn no_route_is_better(
 
   if other.size > 1 {
     no_route_is_better(doors, open, sources, found, other[..other.size - 1], other[other.size - 2])
-    prove are_joined(doors, open, other[other.size - 2], room)
     prove cannot_extend(found, other[other.size - 2], room)
-    prove other == other[..other.size - 1] + [room]
   }
 }
 
@@ -82,11 +80,6 @@ proof fn better_ranks_lower(route: [Int], other: [Int], count: Int) {
 
   if route.size > 0 {
     (start, other_start) = (route[..route.size - 1], other[..other.size - 1])
-    prove route == start + [route[route.size - 1]]
-      and other == other_start + [other[other.size - 1]]
-    if start != other_start {
-      better_ranks_lower(start, other_start, count)
-      prove (rank(start, count) + 1) * count <= rank(other_start, count) * count
-    }
+    if start != other_start { better_ranks_lower(start, other_start, count) }
   }
 }
