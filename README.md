@@ -2,7 +2,7 @@
 
 A puzzle in a web page, drawn in HTML and SVG. The doors of a moon base are wired in interlocks, so opening one slams its partners, and air, vacuum and dust then spread through whatever is connected. In each of 13 shifts, get the crew to their posts in as few door changes as you can, and leave the greenhouse sealed and clean.
 
-Press a door, or type its letter. Point at one to see what it's wired to. Z undoes, Y redoes, R restarts and T gives a hint, and all of those are free. The browser remembers your stars and which shift you're on, but not a half-played game.
+Press a door, or type its letter. Point at one to see what it's wired to. Z undoes, Y redoes, R restarts and T gives a hint, and all of those are free. Undo goes back up to 1,000 steps. The browser remembers your stars and which shift you're on, but not a half-played game.
 
     stet run --watch    # serves it at http://127.0.0.1:8080
     stet test
@@ -17,42 +17,62 @@ SPEC.md gives the first three. The rest are decisions where it's silent.
 
 - No interlock ever has two doors open. A door may be on two interlocks, or on none.
 - Dust reaches exactly the rooms that open doors connect to a dusty one. The outdoors is dusty.
-- A change that would leave someone in vacuum without a suit is refused, and the path is drawn. It costs nothing.
+- A change that would leave someone in vacuum without a suit is refused, and the path is drawn. It costs nothing. The path is a shortest one from a breach or the outdoors if one is connected, and otherwise from an empty room.
 - Opening or shutting a door costs one change. The slams are free, and happen before anything spreads.
 - Connected rooms share their air. A breach or the outdoors empties them all. Otherwise an air plant fills them all, and without one, a single empty room drains the rest.
 - Each person walks to the room that's the fewest doors from their post on the floor plan, of those that they can reach, by a shortest way. So "toward their posts" includes part of the way, without which nobody could get through an airlock. Walking through a suit room puts on a suit.
 - If two rooms are as near to the post, the shorter walk wins, and if the walks are as long, the earlier room. Where two ways to one room are as short, it's the one that turns into the earlier room where they part. Rooms are in reading order on the wide map, and keep that order when it's turned.
-- A change that lets dust or vacuum into the greenhouse is allowed, but loses the shift until it's undone. A shift is won when everyone's at their post and the greenhouse's doors are shut.
-- Par is the fewest changes possible, and earns three stars. Up to two more earns two, and any other win earns one.
+- A change that lets dust or vacuum into the greenhouse is allowed, but loses the shift until it's undone. If both get in, the vacuum is blamed. A shift is won when everyone's at their post and the greenhouse's doors are shut.
+- Par is the fewest changes possible, and earns three stars. Up to two more earns two, and any other win earns one. A loss earns none, and each shift's best score is the one that's kept.
 
 ## What's proved
 
-These hold for every base and every run of changes. The claims are in site/src/rules/.
+These hold for every base and every run of changes. The claims are in site/src/rules/, and those about a flow's path are in events.stet.
 
 - No interlock has two doors open. A change moves the chosen door, slams its open partners if it opens, and moves no other.
 - After a change, the dusty rooms are exactly those that a route of open doors joins to one that was dusty. The air follows its rule as exactly.
 - Nobody without a suit is ever in vacuum, or walks through it. A suit only comes from a suit room.
-- A change is refused exactly when someone without a suit would lose their air, so shutting a door never is. A refusal names such a person, and a route to them from a room in vacuum, through the doors as they would have been.
-- People only move through open doors. They get to their post whenever open doors lead there, and never leave it.
-- A shift counts as won or lost exactly as described above, and then takes no more changes. A change that's made costs one, and a refused one leaves the game as it was.
+- A change is refused exactly when someone without a suit would lose their air, so shutting a door never is. A refusal names such a person, and a shortest route to them from the real cause, through the doors as they would have been. It never blames an empty room that an air plant would have filled.
+- People only move through open doors. They get to their post whenever open doors lead there, and never leave it. Otherwise they wait just where the rules above say, ties included, and no walk ends further from the post than it began.
+- A shift counts as won or lost exactly as described above, and then takes no more changes. A loss names a greenhouse, and what really got into it. Each room that air, vacuum or dust gets into has a path worked out for it, which is a shortest one from the cause.
+- A start is accepted exactly when it keeps the rules and no air or dust is about to move, and it's kept as it was given.
+- When the solver gives a way, that way wins and no shorter one does. When it says that there's none, there's none.
+- Working out a door change always ends, and never panics.
 
-The proofs are about calls that return. They don't show that the search through the doors ends.
+These hold for the 13 shifts, whatever is pressed. The claims are in session.stet, progress.stet, app.stet, rules/game.stet and rules/stars.stet.
+
+- The count of changes is the length of a real way from the shift's start to the position in hand, even after Undo, Redo or Restart. A change that's made costs one. A refused one leaves the game and its history as they were.
+- After a change or a restart, Undo brings back exactly what there was before, and there's nothing to redo. Undo and Redo each reverse the other. A shift begins with no history.
+- Only a won game is passed on to be saved, and only with the shift that it was won on. Apart from that, the page only writes to storage where it remembers the shift and the sound setting.
+- Adding a score keeps the better of it and the old one, and leaves the other shifts' alone. A score's stars follow the rule above.
+
+Where the proofs stop:
+
+- Apart from a door change, they're about calls that return. They don't show that the solver ends, or that a shift's start doesn't panic.
+- They don't cover the few lines that join these parts to the page: which handler a button calls, that the solver is asked about the position in hand and its first door is the hint, that every win does get saved, and what's then written to the browser or read back.
+- No claim says what's drawn or said.
+- The claims about saving rest on Stet's model of a page, which is experimental.
+
+## What's checked as it runs
+
+A shift that starts by breaking a rule is a panic, and so is a floor plan with an unknown room or a door to nowhere, a door number that's out of range, or a search from a shift that's over. Saved scores that can't be read give a fresh start. Those that can are believed, even if someone has edited them.
 
 ## What's only tested
 
-- Where someone waits when they can't get all the way, and that routes are the shortest. Random bases are played beside a plain model of the rules, and there are examples.
 - Reading the floor plans, and that every shift starts legally.
-- Each par, by a written solution and by a search that finds none shorter. The hints use that same search.
-- All that the page draws and says, including the refusal's path, and Undo, the stars, saving, the keys and the phone's layout. Page tests read these back, and one plays the whole campaign.
+- Each par, and so "it can't be done in fewer". The proved solver finds it, a written solution meets it, and a plain model of the rules, with a search of its own, agrees. The same model checks the solver on up to 300 positions from all over each shift, dead ends included, and plays random bases beside the real rules.
+- The handlers. Three shifts are played at random through the page, with Undo, Redo, Restart, hints and reloads, and after each step the doors, air, dust, crew, count and saved scores are compared with the model's. Three tabs also save scores in turn, though a browser may lose one of two saves that come within a few milliseconds.
+- The paths that are drawn. Every different refusal and loss that the 13 shifts can have is brought about, on a wide screen and an upright phone. Its line has to go through the middle of each door and end, with its ring, on the person or in the greenhouse.
+- All else that the page draws and says, the keys and the phone's layout. Page tests read these back, and one plays the whole campaign.
 - Which sounds play, and when. Nobody has listened to them.
 
 ## The code
 
 | In site/src/ | What it has |
 |-|-|
-| rules/ | The rules and the solver, with nothing about the page. station.stet is the place to start |
+| rules/ | The rules and the solver, with nothing about the page. station.stet is the place to start, and the lemmas are in rules/proofs/ |
 | shifts/ | The puzzles, whose floor plans are drawn in text. A new one goes in campaign.stet, and its solution in campaign.tests |
-| play.stet, motion.stet, progress.stet | The game in hand, its animation, and what's saved |
+| session.stet, play.stet, motion.stet, progress.stet | The game in hand and its history, the handlers, the animation, and what's saved |
 | events.stet, story.stet, cues.stet | What a change did, as data, in words and in sounds |
 | map/, panels/ | The views. Their styles are in site/styles/ |
 
