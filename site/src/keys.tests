@@ -1,5 +1,5 @@
 // Page tests of what the keyboard does to the control that has the focus.
-import test_tabs { css, open_blank_tab, wait }
+import test_tabs { BrowserTab, css, open_blank_tab, wait }
 import ./helpers { FakeSpeaker }
 import ./sound { Speaker }
 
@@ -26,4 +26,47 @@ test "Space that's held on the last door leaves the result showing" {
   tab.key_repeat("space")
   tab.key_up("space")
   expect tab.texts(css("h2")) == ["First Light", "Everyone's at work"]
+}
+
+// Each of these controls can bring up the result, which then takes the focus.
+table Finisher | label: Str        | keys_before: Str {
+  door         | "Door D"          | "ca"
+  switch       | "Switch D, amber" | "ca"
+  redo         | "Redo"            | "cadz"
+  undo         | "Undo"            | "cadr"
+}
+
+// The key repeats before the crew have arrived, and again after.
+fn hold(tab: BrowserTab, key: Str) {
+  tab.key_down(key)
+  for _ in 0..2 {
+    tab.key_repeat(key)
+    wait(3s)
+  }
+
+  tab.key_up(key)
+}
+
+test "the key press that wins never answers the result too, and the next one does" {
+  set_time_limit(120s)
+  (key, is_reduced) = (each("enter", "space"), each(true, false))
+  tab = open_blank_tab()
+  tab.set_reduced_motion(is_reduced)
+  tab.visit("/")
+  tab.set_frame_rate(4)
+
+  // Measuring moves the test to Chromium, since it's about what a real browser does with a key.
+  expect tab.bounding_box("Door D").width > 0.0
+  for finisher in Finisher.all {
+    for is_held in [false, true] {
+      for letter in finisher.keys_before.chars { tab.press("{letter}") }
+      tab.focus(finisher.label)
+      if is_held { hold(tab, key) } else { tab.press(key) }
+      wait(3s)
+      expect tab.texts(css("h2")) == ["First Light", "Everyone's at work"]
+      tab.press(key)
+      expect tab.texts(css("h2")) == ["Shut It Behind You"]
+      tab.click("Shift 1")
+    }
+  }
 }
