@@ -63,7 +63,7 @@ pub view Hatch(index: Size, doorway: Doorway) {
     aria-pressed={@is_open}
     aria-disabled={play.game.is_over()}
     on.click={play.press(index)}
-    on.keydown.enter={if not event.repeat { play.press(index) }}
+    on.keydown.enter.prevent={if not event.repeat { play.press(index) }}
     on.keydown.space.prevent={if not event.repeat { play.press(index) }}
     on.pointerenter={play.eye(index)}
     on.pointerleave={play.eye(none)}

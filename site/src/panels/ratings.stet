@@ -47,7 +47,12 @@ fn tip(index: Size) -> Text {
 pub view ResultCard() {
   (changes, par) = (play.game.changes, play.shift.par)
 
-  <section class="result" aria-label="Result">
+  // The card takes the focus, perhaps while the key that won is still held down.
+  <section
+    class="result"
+    aria-label="Result"
+    on.keydown={if event.repeat and event.key == " " { event.prevent_default() }}
+  >
     <Stars count={stars.earned(changes, par)}/>
     <h2>"Everyone's at work"</h2>
     <p>
