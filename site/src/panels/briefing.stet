@@ -94,6 +94,8 @@ view Switches(lock: Interlock) {
         on.click={play.press(i)}
         on.pointerenter={play.eye(i)}
         on.pointerleave={play.eye(none)}
+        on.focus={play.eye(i)}
+        on.blur={play.eye(none)}
       >
         {play.shift.door_name(i)}
       </button>
