@@ -4,7 +4,7 @@ dialog.help { width: min(46rem, 100vw - 1.5rem); max-width: none; background: va
 
 .rules {
   display: grid;
-  grid-template-columns: repeat(auto-fit, minmax(17rem, 1fr));
+  grid-template-columns: repeat(auto-fit, minmax(min(17rem, 100%), 1fr));
   gap: 0.9rem 1.5rem;
   padding: 0;
   list-style: none;

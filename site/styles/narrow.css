@@ -5,7 +5,13 @@
   .picker { order: 1; justify-content: safe center; width: 100% }
   .message-bar { flex-direction: column; align-items: stretch; justify-content: space-between; gap: 0.4rem; min-height: 8.5rem }
   .message { flex: none }
+  .controls { container-type: inline-size }
   .controls button { flex: 1; padding-inline: 0.25rem }
+}
+
+/* On a small phone, the buttons only have room for their words. */
+@container (max-width: 20rem) {
+  .controls svg { display: none }
 }
 
 /* A phone on its side scrolls the page, and keeps the panel beside the map. */

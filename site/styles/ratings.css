@@ -2,7 +2,12 @@
 .stars svg { fill: #39435b; stroke: none }
 .stars .earned { fill: var(--gold) }
 
-.picker { display: flex; gap: 0.25rem; margin-inline: auto; padding: 3px; overflow-x: auto; scrollbar-width: none }
+.picker { display: flex; flex-wrap: wrap; gap: 0.25rem; margin-inline: auto; padding: 3px }
+
+/* A phone has no room for a second row, and a finger can slide the list, which a mouse can't. */
+@media (hover: none) and (pointer: coarse) {
+  .picker { flex-wrap: nowrap; overflow-x: auto; scrollbar-width: none }
+}
 
 .picker button {
   display: grid;
@@ -37,7 +42,7 @@
 .result h2 { margin: 0.5rem 0 0.25rem; font-size: 1.5rem }
 .result p { margin: 0; color: #c2cbdc }
 .result .finale { margin-top: 0.5rem; color: var(--gold); font-weight: 600 }
-.result footer { display: flex; justify-content: center; gap: 0.75rem; margin-top: 1.1rem }
+.result footer { display: flex; flex-wrap: wrap; justify-content: center; gap: 0.75rem; margin-top: 1.1rem }
 .result .stars svg { width: 3rem; height: 3rem }
 .result .earned { animation: pop 0.35s 0.6s backwards }
 .result .earned:nth-child(2) { animation-delay: 0.75s }
