@@ -85,6 +85,7 @@ fn Session.advance(edit self, take next: Turn) { @history.record(replace(edit @t
 
 pub fn Session.undo(edit self) -> Bool {
   claim result == old @can_undo()
+  claim if result { identical(undone(old self), @turn) }
   claim if result { identical(redone(self), old @turn) } else { identical(self, old self) }
 
   @history.undo(edit @turn)
@@ -92,6 +93,7 @@ pub fn Session.undo(edit self) -> Bool {
 
 pub fn Session.redo(edit self) -> Bool {
   claim result == old @can_redo()
+  claim if result { identical(redone(old self), @turn) }
   claim if result { identical(undone(self), old @turn) } else { identical(self, old self) }
 
   @history.redo(edit @turn)
