@@ -24,6 +24,10 @@ pub data Shift {
 
 // The station's rooms, doors and crew are in the same order as the shift's.
 pub fn Shift.start(self) -> Station {
+  claim every room, role in result.base.rooms {
+    if role == :outdoors { result.state.is_dusty[room] }
+  }
+
   places = @plan.rooms.map(room => room.place)
   state = State {
     open: @plan.doorways.map(doorway => @open.contains(doorway.letter)),
