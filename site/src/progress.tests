@@ -126,3 +126,18 @@ test "the campaign ends with whichever shift is done last, and the stars add up"
   press_doors(tab, "cad")
   expect tab.texts(css(".finale")) == ["Every shift is done. You have 27 of 39 stars."]
 }
+
+// Scores are saved by title, so rewording a title would take away everyone's stars for that shift.
+test "the scores that players have already saved are all still found" {
+  saved = """
+    \{"fewest_changes": \{
+      "First Light": 3, "Shut It Behind You": 6, "Dirty Boots": 6, "Step Outside": 7,
+      "Thin Air": 6, "Dress for Work": 7, "Crossed Wires": 8, "Mind the Gap": 7, "Homecoming": 8,
+      "Road Trip": 9, "Rush Hour": 10, "Changing of the Guard": 10, "Lucky Thirteen": 13
+    }}
+    """
+  tab = open_blank_tab()
+  tab.store(:local, "scores", saved)
+  tab.visit("/")
+  expect tab.count(css(".picker .earned")) == 39
+}

@@ -93,3 +93,24 @@ test "no two doors join the same rooms" {
     }
   }
 }
+
+test "no two shifts have the same title, which is what their scores are saved under" {
+  expect Set.of(shifts.map(shift => shift.title)).size == shifts.size
+}
+
+// A start ignores any that its plan lacks.
+test "every door and room that a shift starts open, dusty or empty is on its plan" {
+  for shift in shifts {
+    letters = shift.plan.doorways.map(doorway => doorway.letter).join("")
+    expect shift.open.bytes.all(letter => letters.has(letter))
+    for place in shift.dusty + shift.airless {
+      expect shift.plan.rooms.any(room => room.place == place)
+    }
+  }
+}
+
+test "no door is on more interlocks than its two leaves can show" {
+  for shift in shifts {
+    expect shift.start().base.doors.all(door => door.interlocks.size <= 2)
+  }
+}
