@@ -2,7 +2,7 @@
 
 A puzzle in a web page, drawn in HTML and SVG. The doors of a moon base are wired in interlocks, so opening one slams its partners, and air, vacuum and dust then spread through whatever is connected. In each of 13 shifts, get the crew to their posts in as few door changes as you can, and leave the greenhouse sealed and clean.
 
-Press a door, or type its letter. Point at one to see what it's wired to. Z undoes, Y redoes, R restarts and T gives a hint, and all of those are free. Undo goes back up to 1,000 steps. The browser remembers your stars and which shift you're on, but not a half-played game.
+Press a door, or type its letter. Point at one, or tab to it, to see what it's wired to. Z undoes, Y redoes, R restarts and T gives a hint, and all of those are free. Undo goes back up to 1,000 steps. The browser remembers your stars and which shift you're on, but not a half-played game, which also ends if you pick another shift.
 
     stet run --watch    # serves it at http://127.0.0.1:8080
     stet test
@@ -10,6 +10,16 @@ Press a door, or type its letter. Point at one to see what it's wired to. Z undo
     stet release        # writes the site to site/dist
 
 It's written in Stet, whose pages are experimental. It has only been tried in Chromium. The tests need that, and Node 22.15 or later.
+
+## Questions for the owner
+
+SPEC.md doesn't settle these.
+
+- **Should a half-played game be kept?** A reload, or one click on another shift, throws it away with its history, and doesn't ask. Each shift's changes could be saved and played back instead.
+- **Does "sealed" mean throughout, or at the end?** The greenhouse's doors only have to be shut at the end, which is what lets the botanist walk in. And should the crew wait until a whole route is open? They go part of the way. Either change would need new puzzles.
+- **Should an impossible saved score be believed?** One that's edited to -5 shows as "best -5, par 3" with three stars, and no real win replaces it. The same would happen if a shift were made harder under its old title. Scores under par could be ignored, but that would take those stars away.
+- **Do stars need to outlast a crash?** A browser that's killed can lose the last minute's wins, and of two tabs that win within a few milliseconds, one may not be saved. Sturdier storage would mean moving the scores that are already saved.
+- **May a long message move the map?** The longest shrink it by up to about 40 pixels. Keeping room for them would make it that much smaller all the time.
 
 ## The rules
 
@@ -35,14 +45,15 @@ These hold for every base and every run of changes. The claims are in site/src/r
 - A change is refused exactly when someone without a suit would lose their air, so shutting a door never is. A refusal names such a person, and a shortest route to them from the real cause, through the doors as they would have been. It never blames an empty room that an air plant would have filled.
 - People only move through open doors. They get to their post whenever open doors lead there, and never leave it. Otherwise they wait just where the rules above say, ties included, and no walk ends further from the post than it began.
 - A shift counts as won or lost exactly as described above, and then takes no more changes. A loss names a greenhouse, and what really got into it. Each room that air, vacuum or dust gets into has a path worked out for it, which is a shortest one from the cause.
-- A start is accepted exactly when it keeps the rules and no air or dust is about to move, and it's kept as it was given.
+- A start is accepted exactly when its parts fit the base, no interlock has two doors open, nobody is in vacuum without a suit, and no air or dust is about to move. It's kept as it was given.
 - When the solver gives a way, that way wins and no shorter one does. When it says that there's none, there's none.
 - Working out a door change always ends, and never panics.
 
-These hold for the 13 shifts, whatever is pressed. The claims are in session.stet, progress.stet, app.stet, rules/game.stet and rules/stars.stet.
+These hold for the 13 shifts, whatever is pressed. The claims are in session.stet, progress.stet, app.stet, rules/game.stet, rules/stars.stet and shifts/shift.stet.
 
+- The outdoors starts dusty.
 - The count of changes is the length of a real way from the shift's start to the position in hand, even after Undo, Redo or Restart. A change that's made costs one. A refused one leaves the game and its history as they were.
-- After a change or a restart, Undo brings back exactly what there was before, and there's nothing to redo. Undo and Redo each reverse the other. A shift begins with no history.
+- Straight after a change or a restart, Undo brings back exactly what there was before, and there's nothing to redo. Undo and Redo each reverse the other. A shift begins with no history.
 - Only a won game is passed on to be saved, and only with the shift that it was won on. Apart from that, the page only writes to storage where it remembers the shift and the sound setting.
 - Adding a score keeps the better of it and the old one, and leaves the other shifts' alone. A score's stars follow the rule above.
 
@@ -50,6 +61,7 @@ Where the proofs stop:
 
 - Apart from a door change, they're about calls that return. They don't show that the solver ends, or that a shift's start doesn't panic.
 - They don't cover the few lines that join these parts to the page: which handler a button calls, that the solver is asked about the position in hand and its first door is the hint, that every win does get saved, and what's then written to the browser or read back.
+- The claims about Undo and Redo look one step each way. That the older steps are kept is only tested.
 - No claim says what's drawn or said.
 - The claims about saving rest on Stet's model of a page, which is experimental.
 
@@ -61,9 +73,9 @@ A shift that starts by breaking a rule is a panic, and so is a floor plan with a
 
 - Reading the floor plans, and that every shift starts legally.
 - Each par, and so "it can't be done in fewer". The proved solver finds it, a written solution meets it, and a plain model of the rules, with a search of its own, agrees. The same model checks the solver on up to 300 positions from all over each shift, dead ends included, and plays random bases beside the real rules.
-- The handlers. Three shifts are played at random through the page, with Undo, Redo, Restart, hints and reloads, and after each step the doors, air, dust, crew, count and saved scores are compared with the model's. Three tabs also save scores in turn, though a browser may lose one of two saves that come within a few milliseconds.
+- The handlers. Three shifts are played at random through the page, with Undo, Redo, Restart, hints and reloads, and after each step the doors, air, dust, crew, count and saved scores are compared with the model's. Three tabs also save scores in turn, and the scores that are already saved are read back under each shift's title.
 - The paths that are drawn. Every different refusal and loss that the 13 shifts can have is brought about, on a wide screen and an upright phone. Its line has to go through the middle of each door and end, with its ring, on the person or in the greenhouse.
-- All else that the page draws and says, the keys and the phone's layout. Page tests read these back, and one plays the whole campaign.
+- All else that the page draws and says, the keys, and that the layout fits windows from 320 pixels wide. Page tests read these back, and one plays the whole campaign.
 - Which sounds play, and when. Nobody has listened to them.
 
 ## The code

@@ -1,4 +1,4 @@
-/* The message bar keeps its height, so that the map doesn't jump as the words change. */
+/* The message bar has room for most messages, so that the map seldom moves as the words change. */
 
 .message-bar {
   --tone: var(--line);
