@@ -2,7 +2,7 @@
 
 A puzzle in a web page, drawn in HTML and SVG. The doors of a moon base are wired in interlocks, so opening one slams its partners, and air, vacuum and dust then spread through whatever is connected. In each of 13 shifts, get the crew to their posts in as few door changes as you can, and leave the greenhouse sealed and clean.
 
-Press a door, or type its letter. Point at one, or tab to it, to see what it's wired to. Z undoes, Y redoes, R restarts and T gives a hint, and all of those are free. Undo goes back up to 1,000 steps. The browser remembers your stars and which shift you're on, but not a half-played game, which also ends if you pick another shift.
+Press a door, or type its letter. Point at one, or tab to it, to see what it's wired to. Z undoes, Y redoes, R restarts and T gives a hint, and all of those are free. Undo goes back up to 1,000 steps. The browser remembers your stars, which shift you're on, and each shift's half-played game.
 
     stet run --watch    # serves it at http://127.0.0.1:8080
     stet test
@@ -11,29 +11,37 @@ Press a door, or type its letter. Point at one, or tab to it, to see what it's w
 
 It's written in Stet, whose pages are experimental. It has only been tried in Chromium. The tests need that, and Node 22.15 or later.
 
-## Questions for the owner
-
-SPEC.md doesn't settle these.
-
-- **Should a half-played game be kept?** A reload, or one click on another shift, throws it away with its history, and doesn't ask. Each shift's changes could be saved and played back instead.
-- **Does "sealed" mean throughout, or at the end?** The greenhouse's doors only have to be shut at the end, which is what lets the botanist walk in. And should the crew wait until a whole route is open? They go part of the way. Either change would need new puzzles.
-- **Should an impossible saved score be believed?** One that's edited to -5 shows as "best -5, par 3" with three stars, and no real win replaces it. The same would happen if a shift were made harder under its old title. Scores under par could be ignored, but that would take those stars away.
-- **Do stars need to outlast a crash?** A browser that's killed can lose the last minute's wins, and of two tabs that win within a few milliseconds, one may not be saved. Sturdier storage would mean moving the scores that are already saved.
-- **May a long message move the map?** The longest shrink it by up to about 40 pixels. Keeping room for them would make it that much smaller all the time.
-
 ## The rules
 
-SPEC.md gives the first three. The rest are decisions where it's silent.
+SPEC.md gives the first three. The rest are the owner's later rulings, and decisions where those are silent.
 
 - No interlock ever has two doors open. A door may be on two interlocks, or on none.
 - Dust reaches exactly the rooms that open doors connect to a dusty one. The outdoors is dusty.
-- A change that would leave someone in vacuum without a suit is refused, and the path is drawn. It costs nothing. The path is a shortest one from a breach or the outdoors if one is connected, and otherwise from an empty room.
+- A change that would leave someone in vacuum without a suit is refused, and the path is drawn. It costs nothing. Everyone who would be exposed is named and ringed, in the order of the To do list. The path goes to the first of them, and is a shortest one from a breach or the outdoors if one is connected, and otherwise from an empty room. While it shows, the refused door's wires don't.
 - Opening or shutting a door costs one change. The slams are free, and happen before anything spreads.
 - Connected rooms share their air. A breach or the outdoors empties them all. Otherwise an air plant fills them all, and without one, a single empty room drains the rest.
 - Each person walks to the room that's the fewest doors from their post on the floor plan, of those that they can reach, by a shortest way. So "toward their posts" includes part of the way, without which nobody could get through an airlock. Walking through a suit room puts on a suit.
 - If two rooms are as near to the post, the shorter walk wins, and if the walks are as long, the earlier room. Where two ways to one room are as short, it's the one that turns into the earlier room where they part. Rooms are in reading order on the wide map, and keep that order when it's turned.
-- A change that lets dust or vacuum into the greenhouse is allowed, but loses the shift until it's undone. If both get in, the vacuum is blamed. A shift is won when everyone's at their post and the greenhouse's doors are shut.
+- A change that lets dust or vacuum into the greenhouse is allowed, but loses the shift until it's undone. If both get in, the vacuum is blamed. A shift is won when everyone's at their post and the greenhouse's doors are shut. They only have to be shut at the end.
 - Par is the fewest changes possible, and earns three stars. Up to two more earns two, and any other win earns one. A loss earns none, and each shift's best score is the one that's kept.
+- A saved score that's under its shift's par counts as no score, and the next win replaces it. So raising a shift's par under its old title would take stars away.
+
+### Kept games
+
+- Each shift keeps its game. After a reload or a visit to another shift, its doors, air, dust, crew and count are as they were left, and no walks or sounds are replayed. If any changes stand, the message says that the game was picked up.
+- Undo then steps back through the changes that led there, up to its limit. There's nothing to redo, and what came before a Restart is gone.
+- A lost game comes back lost, with its reason and path, and can be undone. A won game comes back at its start, and keeps its stars.
+- A kept game that can't be read, that the rules couldn't have produced or that ends in a win gives a fresh start of that shift, and earns nothing.
+- A tab never wipes another shift's game, or changes the game that another tab is showing. If two play the same shift, the one that last changed its game is kept. A change, an Undo, a Redo and a Restart count for that. A visit, a hint and a refusal don't.
+- If the browser can't save, the player is told and play goes on. The tab still has each shift's game until it's reloaded, and then gets the last that was saved.
+- A browser that's killed may lose the last minute's games and stars. Of two tabs that win within a few milliseconds, one's score may not be saved.
+
+### The layout
+
+- On a phone on its side (844 by 390), the whole map, the message and the four controls show together.
+- On an upright phone (390 by 700), the crew's names are at least 9 pixels high, and clear of the furniture and of each other. To make room, a phone's map has less furniture, and no names in a room that's too crowded for them.
+- The result card is beside the map, and covers no room. On an upright phone it's over the map, and can be put away.
+- A long message may move the map.
 
 ## What's proved
 
