@@ -10,19 +10,33 @@ import ./shifts/shift { Shift }
 data Scores { fewest_changes: Map<Text, Int> = Map() }
 Scores is Json
 
-fn Scores.keep_best(edit self, title: Str, changes: Int) {
-  claim @fewest_changes.get(title) == min(changes, (old @fewest_changes).get(title) else changes)
+// Nobody can win in fewer changes than par, so such a score counts as none.
+fn Scores.best(self, title: Str, par: Int) -> Int? {
+  claim if @fewest_changes.get(title) is some(saved) and saved >= par {
+    result == saved
+  } else {
+    result is none
+  }
+
+  saved = try @fewest_changes.get(title)
+  if saved >= par { saved } else { none }
+}
+
+fn Scores.keep_best(edit self, title: Str, par: Int, changes: Int) {
+  claim @fewest_changes.get(title) == min(changes, (old self).best(title, par) else changes)
   claim every other: Text {
     other == title or @fewest_changes.get(other) == (old @fewest_changes).get(other)
   }
 
-  // No score is ever lost, or replaced by a worse one.
+  // No score that could be real is ever lost, or replaced by a worse one.
   claim every other, was in old @fewest_changes {
-    @fewest_changes.get(other) is some(now) and now <= was
+    (other == title and was < par) or (@fewest_changes.get(other) is some(now) and now <= was)
   }
 
-  edit best = @fewest_changes.get_or_insert(title, changes)
-  best = min(best, changes)
+  // Whatever was saved before, a win always counts.
+  claim if changes >= par { @best(title, par) is some(now) and now <= changes }
+
+  @fewest_changes[title] = min(changes, @best(title, par) else changes)
 }
 
 live scores = storage.slot("scores", Scores {})
@@ -31,7 +45,7 @@ live last_played = storage.slot("last-played", "")
 pub live total_stars = shifts.sum(shift => stars_of(shift))
 pub live is_all_done = shifts.all(shift => best_of(shift) is not none)
 
-pub fn best_of(shift: Shift) -> Int? { @scores.value.fewest_changes.get(shift.title) }
+pub fn best_of(shift: Shift) -> Int? { @scores.value.best(shift.title, shift.par) }
 
 pub fn stars_of(shift: Shift) -> Int {
   best = best_of(shift) else return 0
@@ -42,7 +56,7 @@ pub fn stars_of(shift: Shift) -> Int {
 pub fn record(shift: Shift, game: Game) {
   proved require game.station.status() == :complete and game.start == shift.start()
 
-  @scores.change(it => it.keep_best(shift.title, game.changes))
+  @scores.change(it => it.keep_best(shift.title, shift.par, game.changes))
 }
 
 pub fn last_shift_index() -> Size {

@@ -141,3 +141,33 @@ test "the scores that players have already saved are all still found" {
   tab.visit("/")
   expect tab.count(css(".picker .earned")) == 39
 }
+
+test "a score under par counts as none until a win replaces it, and the others stay" {
+  tab = open_blank_tab()
+  others = `"Shut It Behind You":5,"Dirty Boots":7`
+  tab.store(:local, "scores", "\{\"fewest_changes\":\{\"First Light\":-5,{others}}}")
+  tab.visit("/")
+  expect tab.count(css(".picker .earned")) == 2 and stars_for(tab, 3) == 2
+  expect tab.attribute("Shift 1", "data-tip") == "First Light"
+  expect tab.attribute("Shift 2", "aria-description") == "0 stars"
+  press_doors(tab, "bcad")
+  for _ in 0..2 {
+    expect stars_for(tab, 1) == 2
+    expect tab.attribute("Shift 1", "data-tip") == "First Light: best 4, par 3"
+    tab.reload()
+  }
+
+  expect tab.stored(:local, "scores") == "\{\"fewest_changes\":\{\"First Light\":4,{others}}}"
+}
+
+test "a shift whose score is under par is still to be done" {
+  tab = open_blank_tab()
+  bests = shifts.map(it => "\"{it.title}\": {if it.title == "Thin Air" { 5 } else { it.par }}")
+  tab.store(:local, "scores", "\{\"fewest_changes\": \{{bests.join(", ")}}}")
+  tab.visit("/")
+  tab.click("Shift 13")
+  press_doors(tab, solutions[12])
+  expect tab.count(css(".finale")) == 0
+  tab.click("Next shift")
+  expect tab.texts(css("h2")) == ["Thin Air"]
+}
