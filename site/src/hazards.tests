@@ -39,6 +39,30 @@ test "a refusal draws the path from the vacuum to the person, and changes nothin
   expect tab.count(css(".danger-path")) == 0 and tab.count(css(".door.refused")) == 0
 }
 
+test "a refusal names and rings everyone that it protects, in the order of the To do list" {
+  (number, letters, changes, rings, words) = each(
+    (4, "c", "0", 2, "Door C refused: Ume and Ravi have no suits."),
+    (5, "fe", "1", 3, "Door E refused: Wen, Oona and Ume have no suits."),
+    (13, "fcdb", "3", 3, "Door B refused: Ravi, Ume and Nadia have no suits."),
+  )
+  tab = open_shift(number)
+  press_doors(tab, letters)
+  expect tab.texts(css(".message strong")) == [words] and tab.texts(css(".score dd"))[0] == changes
+  expect tab.count(css(".target")) == rings and tab.count(css(".danger-path .casing")) == 1
+}
+
+test "a door's wires are hidden while its refusal shows, and no other door's are" {
+  tab = open_shift(4)
+  tab.click(each("Door C", "Switch C, amber"))
+  expect tab.count(css(".wire")) == 0
+  tab.hover("Door B")
+  expect tab.count(css(".wire")) == 3 and tab.count(css(".danger-path")) == 1
+  tab.hover("Door C")
+  expect tab.count(css(".wire")) == 0
+  tab.press("b")
+  expect tab.count(css(".wire")) == 3
+}
+
 test "a refusal's path goes through every room on the way" {
   tab = open_shift(12)
   press_doors(tab, "cefbe")

@@ -70,6 +70,10 @@ fn check_line(tab: BrowserTab, shift: Shift, points: [(Int, Int)], route: [Int])
   }
 }
 
+fn ring(tab: BrowserTab, index: Int) -> (Int, Int) {
+  position(tab, ".danger-path > g:nth-of-type({index + 1}):has(> .target)")
+}
+
 // Returns where the line ends.
 fn check_danger(tab: BrowserTab, shift: Shift, route: [Int]) -> (Int, Int) {
   points = points_of(tab, ".danger-path .dashes")
@@ -77,7 +81,7 @@ fn check_danger(tab: BrowserTab, shift: Shift, route: [Int]) -> (Int, Int) {
   check_line(tab, shift, points, route)
   expect points_of(tab, ".danger-path .casing") == points
   expect position(tab, ".danger-path .source") == points[0]
-  expect position(tab, ".danger-path > g:has(> .target)") == end
+  expect position(tab, ".danger-path > g:last-child:has(> .target)") == end
   for part in ["dashes", "source", "target"] { expect tab.is_visible(css(".danger-path .{part}")) }
   end
 }
@@ -85,14 +89,22 @@ fn check_danger(tab: BrowserTab, shift: Shift, route: [Int]) -> (Int, Int) {
 fn check_scene(tab: BrowserTab, shift: Shift, mishap: Mishap, scene: Scene) {
   match mishap {
     :refusal(exposure) => {
-      person = shift.crew[exposure.member].person
-      expect check_danger(tab, shift, exposure.route)
-        == position(tab, "[data-person={person.name}]")
-      expect tab.texts(css(".message strong"))[0].ends_with("refused: {person.called} has no suit.")
+      people = exposure.members.map(member => shift.crew[member].person)
+      spots = people.map(person => position(tab, "[data-person={person.name}]"))
+      expect check_danger(tab, shift, exposure.route) == spots[0]
+      expect List.filled_by(tab.count(css(".target")), i => ring(tab, i)) == spots[1..] + [spots[0]]
+      expect tab.texts(css(".message strong"))[0].ends_with(match people.map(it => it.called) {
+        [a] => "refused: {a} has no suit."
+        [a, b] => "refused: {a} and {b} have no suits."
+        [a, b, c] => "refused: {a}, {b} and {c} have no suits."
+        [a, b, c, d] => "refused: {a}, {b}, {c} and {d} have no suits."
+        else => panic("no shift has five people without suits")
+      })
     }
     :loss(flow) => {
       end = check_danger(tab, shift, flow.route)
       expect is_inside(tab, shift, shift.plan.find(:greenhouse), end)
+      expect tab.count(css(".target")) == 1
     }
   }
 

@@ -107,6 +107,9 @@ fn announce(take news: Event) {
 
 pub fn eye(door: Size?) { @eyed_door = door }
 
+// Whether this door's refusal is being shown.
+pub fn is_refused(door: Size) -> Bool { @event is :refused(refused, _) and refused == door }
+
 // Whether pressing the door that's being looked at would slam this one. A press that would be
 // refused slams nothing.
 pub fn would_slam(door: Size) -> Bool {

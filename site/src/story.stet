@@ -42,10 +42,11 @@ fn standing(station: Station) -> Text {
 }
 
 fn refusal(shift: Shift, door: Size, exposure: Exposure) -> Message {
-  name = shift.crew[exposure.member].person.called
+  names: List<Text> = exposure.members.map(member => shift.crew[member].person.called)
+  lack = if names.size == 1 { "has no suit" } else { "have no suits" }
   Message {
     tone: :alarm,
-    headline: "Door {shift.door_name(door)} refused: {name} has no suit.",
+    headline: "Door {shift.door_name(door)} refused: {listed(names)} {lack}.",
     detail: "Vacuum would spread {route_text(shift, exposure.route)}. Nothing has changed.",
   }
 }

@@ -20,7 +20,7 @@ expect told(3, "cd")
   == "Door D opened, and slammed F. Dust got into the Hub and the Corridor. Nadia walked to the Corridor."
 
 expect told(4, "c")
-  == "Door C refused: Ume has no suit. Vacuum would spread Landing Pad → Airlock. Nothing has changed."
+  == "Door C refused: Ume and Ravi have no suits. Vacuum would spread Landing Pad → Airlock. Nothing has changed."
 
 expect told(4, "badefbc")
   == "Door C opened, and slammed B. Vacuum emptied the Airlock. Dust got into the Airlock. Petra walked to the Landing Pad. The shift is complete."

@@ -28,7 +28,7 @@ pub view BaseMap() {
         />
       }
       for i, doorway in play.plan.doorways key i { <doorways.Tunnel doorway={doorway}/> }
-      if play.eyed_door is some(door) { <doorways.Wires from={door}/> }
+      if play.eyed_door is some(door) and not play.is_refused(door) { <doorways.Wires from={door}/> }
       for i, doorway in play.plan.doorways key i { <doorways.Hatch index={i} doorway={doorway}/> }
       <Aftermath key={play.event_count}/>
       for i in 0..@state.crew.size { <people.Walker index={i}/> }

@@ -54,7 +54,7 @@ pub view Hatch(index: Size, doorway: Doorway) {
   <g
     class="door"
     class.open={@is_open}
-    class.refused={play.event is :refused(refused, _) and refused == index}
+    class.refused={play.is_refused(index)}
     class.hinted={play.event is :hinted(hinted, _) and hinted == index}
     role="button"
     tabindex="0"

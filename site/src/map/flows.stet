@@ -24,30 +24,30 @@ pub view Gust(flow: Flow) {
   />
 }
 
-// The way that vacuum would have taken to someone without a suit.
+// Rings everyone that vacuum would have reached without a suit, and shows its way to the first.
 pub view Refusal(exposure: Exposure) {
-  plan = play.plan
-  victim = trail.spot(plan, play.station.state.crew, exposure.member)
+  victims = exposure.members.map(member => trail.spot(play.plan, play.station.state.crew, member))
 
-  <Danger route={exposure.route} end={victim}><circle class="target" r="33"/></Danger>
+  <Danger route={exposure.route} ends={victims}><circle class="target" r="33"/></Danger>
 }
 
 // The way that dust or vacuum took to the crop.
 pub view Blight(flow: Flow) {
-  <Danger route={flow.route} end={middle(play.plan, flow.room())}>
+  <Danger route={flow.route} ends={[middle(play.plan, flow.room())]}>
     <circle class="target" r="21"/>
     <path class="cross" d="M -8 -8 L 8 8 M 8 -8 L -8 8"/>
   </Danger>
 }
 
-// The children mark the end of the line.
-view Danger(route: [Int], end: Point, children: view()) {
-  points = line(play.plan, route, end)
+// The children mark each of `ends`, and the line goes to the first, over any that are in its way.
+view Danger(route: [Int], ends: [Point], children: view()) {
+  points = line(play.plan, route, ends[0])
 
   <g class="danger-path">
+    for i, end in ends[1..] key i { <g transform={end.translation()}>children()</g> }
     <polyline class="casing" points={points}/>
     <polyline class="dashes" points={points}/>
     <circle class="source" r="10" transform={middle(play.plan, route[0]).translation()}/>
-    <g transform={end.translation()}>children()</g>
+    <g transform={ends[0].translation()}>children()</g>
   </g>
 }

@@ -30,8 +30,8 @@ fn distances(base: Base, open: [Bool]) -> List<List<Int>> {
   steps
 }
 
-// The state after a change and each person's walk, or none if it's refused.
-pub fn model_switch(base: Base, before: State, chosen: Size) -> (State, List<List<Int>>)? {
+// The doors, the air and the dust after a change, before anyone has walked.
+fn model_settle(base: Base, before: State, chosen: Size) -> State {
   var after = copy before
   if not before.open[chosen] {
     for lock in base.doors[chosen].interlocks {
@@ -52,6 +52,22 @@ pub fn model_switch(base: Base, before: State, chosen: Size) -> (State, List<Lis
     if zone.any(other => base.rooms[other] is :breached | :outdoors) { after.has_air[room] = false }
   }
 
+  after
+}
+
+// Those without suits who would lose their air.
+pub fn model_exposed(base: Base, before: State, chosen: Size) -> List<Size> {
+  has_air = model_settle(base, before, chosen).has_air
+  List<Size>
+    .filled_by(before.crew.size, i => i)
+    .filter(i => not before.crew[i].has_suit and not has_air[before.crew[i].room])
+}
+
+// The state after a change and each person's walk, or none if it's refused.
+pub fn model_switch(base: Base, before: State, chosen: Size) -> (State, List<List<Int>>)? {
+  var after = model_settle(base, before, chosen)
+  steps = distances(base, after.open)
+  rooms = List.filled_by(base.rooms.size, room => room)
   on_plan = distances(base, List.filled(base.doors.size, true))
   var walks = List<List<Int>>()
   for edit member in after.crew {
@@ -171,7 +187,10 @@ test "a random base behaves as the model does" (seed: u64) {
     door = rng.below(random_door_count)
     expected = model_switch(station.base, station.state, door)
     match station.switch(door) {
-      :refused(_) => expect expected is none
+      :refused(exposure) => {
+        expect expected is none
+        expect exposure.members == model_exposed(station.base, station.state, door)
+      }
       :made(change) => {
         expect expected == (change.station.state, change.walks)
         station = change.station

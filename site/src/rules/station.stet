@@ -73,8 +73,9 @@ pub fn Station.start(take base: Base, take state: State) -> Station? {
 // A change that was made. `walks` has the rooms that each member of the crew went through.
 pub data Change { station: Station, walks: List<List<Int>> }
 
-// A change that was refused, since vacuum would have followed `route` to this member of the crew.
-pub data Exposure { member: Size, route: List<Int> }
+// A change that was refused, since vacuum would have reached these members of the crew. It would
+// have followed `route` to the first of them.
+pub data Exposure { members: List<Size>, route: List<Int> } where members.size > 0
 
 pub type Outcome = made(Change) | refused(Exposure)
 
@@ -88,9 +89,17 @@ pub fn Station.switch(self, door: Size) -> Outcome {
   // It's refused exactly when someone without a suit would lose their air.
   claim (result is :refused(_)) == any member in @state.crew { is_exposed(self, next_open, member) }
 
-  // A refusal names such a person, and a route of open doors from a room in vacuum to theirs.
+  // A refusal names every such person and nobody else, once each and in the crew's order.
   claim if result is :refused(exposure) {
-    victim = @state.crew[exposure.member]
+    named = exposure.members
+    (every i in named { i < @state.crew.size })
+      and (every i, member in @state.crew { named.has(i) == is_exposed(self, next_open, member) })
+      and every at in 1..named.size { named[at - 1] < named[at] }
+  }
+
+  // It has a route of open doors from a room in vacuum to the first of them.
+  claim if result is :refused(exposure) {
+    victim = @state.crew[exposure.members[0]]
     is_exposed(self, next_open, victim)
       and spread.leads(
         @base.doors,
@@ -104,7 +113,7 @@ pub fn Station.switch(self, door: Size) -> Outcome {
   // That route starts at the real cause. So it never blames a room that's merely empty when an air
   // plant would have filled that room.
   claim if result is :refused(exposure) {
-    room = @state.crew[exposure.member].room
+    room = @state.crew[exposure.members[0]].room
     air.is_vacuum_route(@base, next_open, @state.has_air, exposure.route, room)
   }
 
@@ -165,11 +174,10 @@ pub fn Station.switch(self, door: Size) -> Outcome {
 
   open = doors.switched(@base.doors, @state.open, door)
   has_air = air.settled(@base, open, @state.has_air)
-  for i, member in @state.crew {
-    if not member.has_suit and not has_air[member.room] {
-      route = air.vacuum_route(@base, open, @state.has_air, member.room)
-      return :refused(Exposure { member: i, route })
-    }
+  members = unprotected(@state.crew, has_air)
+  if members.first() is some(first) {
+    route = air.vacuum_route(@base, open, @state.has_air, @state.crew[first].room)
+    return :refused(Exposure { members, route })
   }
 
   // Connected rooms all share their air, so any route that's open to someone is now safe for them.
@@ -178,6 +186,16 @@ pub fn Station.switch(self, door: Size) -> Outcome {
   is_dusty = spread.reached(@base.doors, open, @state.is_dusty)
   station = Station { base: @base, state: State { open, has_air, is_dusty, crew } }
   :made(Change { station, walks })
+}
+
+// The members of the crew who have neither a suit nor air.
+fn unprotected(crew: [Member], has_air: [Bool]) -> List<Size> {
+  var found = List<Size>()
+  for i, member in crew {
+    if not member.has_suit and not has_air[member.room] { found.push(i) }
+  }
+
+  found
 }
 
 spec fn is_exposed(station: Station, open: [Bool], member: Member) -> Bool {

@@ -44,7 +44,7 @@ test "someone in a suit cycles through the airlock, which is left empty and dust
 
 test "an empty airlock can't be opened on someone without a suit, even two rooms away" {
   station = outpost_after([driver, gardener], [1, 0, 2])
-  expect station.switch(1) == :refused(Exposure { member: 1, route: [1, 2, 3] })
+  expect station.switch(1) == :refused(Exposure { members: [1], route: [1, 2, 3] })
 }
 
 test "a refusal blames the leak, and not a nearer empty room that the air plant would have filled" {
@@ -61,7 +61,7 @@ test "a refusal blames the leak, and not a nearer empty room that the air plant 
   }
 
   station = Station.start(base, state) else panic("a bad start")
-  expect station.switch(1) == :refused(Exposure { member: 0, route: [0, 1, 2] })
+  expect station.switch(1) == :refused(Exposure { members: [0], route: [0, 1, 2] })
 }
 
 test "a shift is complete only when everyone's at work and the greenhouse is shut" {
