@@ -4,6 +4,7 @@ import extra/undo
 import ./events { Event, Report }
 import ./rules/game { Game }
 import ./rules/station { Outcome }
+import ./rules/ways
 import ./shifts/campaign { shifts }
 
 const most_undos = 1000
@@ -28,6 +29,30 @@ pub fn Session.new(shift_index: Size) -> Session {
   }
 }
 
+// Picks a game up by making its changes again, so that Undo can step back through them. It's a
+// fresh start if the rules couldn't have produced them, or if they win.
+pub fn Session.resume(shift_index: Size, way: [Size]) -> Session {
+  require shift_index < shifts.size
+  spec end = ways.played(shifts[shift_index].start(), way)
+  claim result.turn.shift_index == shift_index and not result.can_redo()
+  claim if end is some(station) and station.status() != :complete {
+    result.turn.game.way == way and result.turn.game.station == station
+  } else {
+    is_at_start(result.turn) and not result.can_undo()
+  }
+
+  // Whatever was kept, it never brings back a win.
+  claim result.turn.game.changes == 0 or result.turn.game.station.status() != :complete
+
+  var session = Session(shift_index)
+  for door in way {
+    if door >= session.turn.game.station.base.doors.size { return Session(shift_index) }
+    if session.press(door) is not some(:made(_)) { return Session(shift_index) }
+  }
+
+  if session.turn.game.is_won() { Session(shift_index) } else { session }
+}
+
 spec fn is_at_start(turn: Turn) -> Bool {
   turn.game.station == turn.game.start and turn.game.changes == 0 and turn.cause == :began
 }
@@ -48,6 +73,7 @@ pub fn Session.press(edit self, door: Size) -> Outcome? {
     @turn.shift_index == old @turn.shift_index
       and @turn.game.station == change.station
       and @turn.game.changes == before.changes + 1
+      and @turn.game.way == before.way + [door]
       and @turn.cause
         == :changed(Report { door, before: before.station.state, walks: change.walks })
       and is_one_step_on(old self, self)

@@ -6,7 +6,7 @@ pub type Game {
   pub readonly start: Station,
   pub readonly station: Station,
   pub readonly changes: Int,
-  pub readonly way: ProofOnly<List<Size>>,
+  pub readonly way: List<Size>,
 }
   // The score is the length of a way that really leads here from the start.
   claim ways.played(@start, @way) == @station and @changes == @way.size
@@ -14,7 +14,7 @@ pub type Game {
 pub fn Game.new(take start: Station) -> Game {
   claim result.start == old start and result.station == old start and result.changes == 0
 
-  Game { start, station: start, changes: 0, way: proof_only([]) }
+  Game { start, station: start, changes: 0, way: [] }
 }
 
 pub fn Game.is_over(self) -> Bool { @station.status() != :under_way }
@@ -36,7 +36,7 @@ pub fn Game.switch(edit self, door: Size) -> Outcome? {
 
   // A change that's made costs one, however many doors it slams. Any other does nothing at all.
   claim if result is some(:made(change)) {
-    @station == change.station and @changes == old @changes + 1
+    @station == change.station and @changes == old @changes + 1 and @way == old @way + [door]
   } else {
     identical(self, old self)
   }
@@ -46,7 +46,7 @@ pub fn Game.switch(edit self, door: Size) -> Outcome? {
   if outcome is :made(change) {
     @station = change.station
     @changes += 1
-    @way = proof_only(@way + [door])
+    @way.push(door)
   }
 
   outcome
