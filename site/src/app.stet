@@ -1,5 +1,6 @@
 // A puzzle in which the player works the interlocked doors of a moon base.
 import widgets/tooltips
+import ./kept_games
 import ./keys
 import ./map/base_map { BaseMap }
 import ./motion
@@ -13,7 +14,12 @@ import ./sound { Speaker }
 import ./synth { Synth }
 
 // No handler saves anything but by these, so none can go around what `record` requires.
-claim never uses Storage.set except [progress.record, progress.remember_playing, sound.toggle]
+claim never uses Storage.set except [
+  kept_games.save,
+  progress.record,
+  progress.remember_playing,
+  sound.toggle,
+]
 
 with Speaker = Synth {}
 
@@ -28,5 +34,6 @@ view Page() {
       <Readouts/>
     </main>
     <tooltips.Tooltips/>
+    <kept_games.Savers/>
   </div>
 }

@@ -8,6 +8,7 @@ pub data Report { door: Size, before: State, walks: List<List<Int>> }
 
 pub type Event =
   | began
+  | resumed(last: Report)
   | undone
   | changed(Report)
   | refused(door: Size, exposure: Exposure)

@@ -1,5 +1,6 @@
 // The shift that's being played, and all that the player can do to it.
 import ./events { Event }
+import ./kept_games
 import ./motion
 import ./progress
 import ./rules/solver
@@ -10,8 +11,8 @@ import ./shifts/campaign { shifts }
 // A hint's search looks at this many positions before it lets the page draw.
 const positions_per_slice = 40
 
-var session = Session(progress.last_shift_index())
-pub var event = Event.began
+var session = pick_up(progress.last_shift_index())
+pub var event = arrival(@session)
 
 // Counts the events, so that the map plays its animations afresh even for one that's repeated.
 pub var event_count = 0
@@ -41,12 +42,25 @@ pub live next_shift = if @shift_index + 1 < shifts.size {
   shifts.find_where(other => progress.best_of(other) is none)
 }
 
+fn pick_up(index: Size) -> Session { Session.resume(index, kept_games.way_of(shifts[index])) }
+
+// A game that's picked up isn't acted out again.
+fn arrival(fresh: Session) -> Event {
+  if fresh.turn.cause is :changed(last) { :resumed(last) } else { :began }
+}
+
+// This is only called when the game changes, so that looking at a shift never replaces what
+// another tab has done there.
+fn keep_game() {
+  kept_games.keep(shifts[@session.turn.shift_index], @session.turn.game)
+}
+
 pub fn go_to(index: Size) {
   if index == @shift_index { return }
-  @session = Session(index)
+  @session = pick_up(index)
   @eyed_door = none
   progress.remember_playing(@shift)
-  announce(:began)
+  announce(arrival(@session))
 }
 
 pub fn press(door: Size) {
@@ -56,24 +70,30 @@ pub fn press(door: Size) {
     :made(_) => {
       turn = @session.turn
       if turn.game.is_won() { progress.record(shifts[turn.shift_index], turn.game) }
+      keep_game()
       announce(turn.cause)
     }
   }
 }
 
 pub fn start_over() {
-  if @session.start_over() { announce(:began) }
+  if not @session.start_over() { return }
+  keep_game()
+  announce(:began)
 }
 
 pub fn step_back() {
   if not @session.undo() { return }
+  keep_game()
 
   // Undoing a restart can bring back a game that's over, which needs its ending told again.
   announce(if @game.is_over() { @session.turn.cause } else { :undone })
 }
 
 pub fn step_forward() {
-  if @session.redo() { announce(@session.turn.cause) }
+  if not @session.redo() { return }
+  keep_game()
+  announce(@session.turn.cause)
 }
 
 pub fn ask_for_hint() {

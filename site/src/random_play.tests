@@ -23,11 +23,26 @@ table index_of(choice: Choice) -> Size {
 
 data Position { state: State, changes: Int }
 
-// Undo and Redo move `at` along `line`.
-data Model { index: Size, line: List<Position>, at: Size, best: Map<Text, Int> }
+// Undo and Redo move `at` along `line`. `kept` has the lines of the shifts that were left.
+data Model {
+  index: Size,
+  line: List<Position>,
+  at: Size = 0,
+  best: Map<Text, Int> = Map(),
+  kept: Map<Size, List<Position>> = Map(),
+}
 
-fn Model.new(index: Size, take best: Map<Text, Int>) -> Model {
-  Model { index, line: [Position { state: shifts[index].start().state, changes: 0 }], at: 0, best }
+fn first_position(index: Size) -> Position {
+  Position { state: shifts[index].start().state, changes: 0 }
+}
+
+// What's kept goes from the last restart to the position in hand, unless that's a win.
+fn Model.come_to(edit self, index: Size) {
+  is_won = model_verdict(shifts[@index].start().base, @now().state) == :won
+  @kept[@index] = if is_won { @line[..1] } else { @line[@at - @now().changes..=@at] }
+  @index = index
+  @line = @kept.get(index) else [first_position(index)]
+  @at = @line.size - 1
 }
 
 fn Model.now(self) -> Position { @line[@at] }
@@ -108,11 +123,11 @@ fn take_step(tab: BrowserTab, edit model: Model, step: Step) {
     :hint => check_hint(tab, model)
     :go_to(choice) => {
       tab.click("Shift {index_of(choice) + 1}")
-      if index_of(choice) != model.index { model = Model(index_of(choice), model.best) }
+      if index_of(choice) != model.index { model.come_to(index_of(choice)) }
     }
     :reload => {
       tab.reload()
-      model = Model(model.index, model.best)
+      model.come_to(model.index)
     }
   }
 }
@@ -149,7 +164,7 @@ fn check_page(tab: BrowserTab, model: Model) {
 fn play_beside_model(choice: Choice, steps: [Step]) {
   tab = open_tab("/")
   tab.set_frame_rate(4)
-  var model = Model(0, Map())
+  var model = Model { index: 0, line: [first_position(0)] }
   for step in [Step.go_to(choice)] + steps {
     take_step(tab, edit model, step)
     check_page(tab, model)
@@ -175,6 +190,19 @@ test "the game, its history, the hints and the scores follow the model" {
   set_time_limit(120s)
   seed = each(0..12)
   play_beside_model(Choice.all[seed % 3], random_steps(u64(seed)))
+}
+
+test "the kept games follow the model, when the player comes and goes after every few steps" {
+  set_time_limit(120s)
+  seed = each(12..18)
+  comings: List<Step> = [:reload, :go_to(:third), :go_to(:first), :go_to(:fourth)]
+  var steps = List<Step>()
+  for i, step in random_steps(u64(seed)).filter(it => it != :hint) {
+    steps.push(step)
+    if i % 2 == 1 { steps.push(comings[i / 2 % comings.size]) }
+  }
+
+  play_beside_model(:first, steps)
 }
 
 test "hints are right after a refusal, a detour, an Undo and a win" {

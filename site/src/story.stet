@@ -7,11 +7,20 @@ pub type Tone = calm | alarm | success
 
 pub data Message { tone: Tone = :calm, headline: Text, detail: Text }
 
+const picked_up = "Your game was picked up where you left it."
+
 pub fn tell(shift: Shift, station: Station, event: Event) -> Message {
   match event {
     :began => Message {
       headline: "Press a door to open or shut it.",
       detail: "Get everyone to their post, with the greenhouse sealed and clean.",
+    }
+    :resumed(last) => match last.blight(station) {
+      some(flow) => {
+        lost = loss(shift, flow)
+        Message { ..lost, detail: "{lost.detail} {picked_up}" }
+      }
+      none => Message { headline: picked_up, detail: standing(station) }
     }
     :undone => Message { headline: "Undone.", detail: standing(station) }
     :thinking => Message { headline: "Thinking…", detail: "Mission control is trying every door." }

@@ -28,7 +28,9 @@ pub view BaseMap() {
         />
       }
       for i, doorway in play.plan.doorways key i { <doorways.Tunnel doorway={doorway}/> }
-      if play.eyed_door is some(door) and not play.is_refused(door) { <doorways.Wires from={door}/> }
+      if play.eyed_door is some(door) and not play.is_refused(door) {
+        <doorways.Wires from={door}/>
+      }
       for i, doorway in play.plan.doorways key i { <doorways.Hatch index={i} doorway={doorway}/> }
       <Aftermath key={play.event_count}/>
       for i in 0..@state.crew.size { <people.Walker index={i}/> }
@@ -43,6 +45,7 @@ view Aftermath() {
       for i, flow in report.flows(play.station) key i { <flows.Gust flow={flow}/> }
       if report.blight(play.station) is some(flow) { <flows.Blight flow={flow}/> }
     }
+    :resumed(last) => if last.blight(play.station) is some(flow) { <flows.Blight flow={flow}/> }
     else => {}
   }
 }
