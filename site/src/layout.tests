@@ -1,7 +1,7 @@
 // Page tests that nothing is out of reach in a small window.
-import test_tabs { BrowserTab, css, open_blank_tab, open_tab }
+import test_tabs { BoundingBox, BrowserTab, css, open_blank_tab, open_tab }
 import ./helpers { FakeSpeaker }
-import ./shifts/campaign { solutions }
+import ./shifts/campaign { shifts, solutions }
 import ./sound { Speaker }
 
 with test_tabs, Speaker = FakeSpeaker {}
@@ -50,4 +50,55 @@ test "in a window of any width, only a finger ever has to scroll sideways, and o
     expect too_wide(tab) == expected
     tab.click("Got it")
   }
+}
+
+fn open_window(width: Int, height: Int, has_touch: Bool) -> BrowserTab {
+  tab = open_blank_tab()
+  if has_touch { tab.add_touch_screen() }
+  tab.set_reduced_motion(true)
+  tab.resize(width, height)
+  tab.visit("/")
+  tab
+}
+
+fn type_keys(tab: BrowserTab, letters: Str) {
+  for letter in letters.chars { tab.press("{letter}") }
+}
+
+fn holds(outer: BoundingBox, inner: BoundingBox) -> Bool {
+  outer.x <= inner.x
+    and outer.y <= inner.y
+    and inner.x + inner.width <= outer.x + outer.width
+    and inner.y + inner.height <= outer.y + outer.height
+}
+
+// The doors that bring up each shift's longest message, from a search of all its positions.
+const wordiest: List<Text> = [
+  "cad", "acbed", "aebcdef", "badfbec", "cfgabec", "deadfdgbc", "acefd", "aehgbihc", "da", "fea",
+  "aebcd", "cefbdcegha", "bcedacb",
+]
+
+fn check_all_in_sight(tab: BrowserTab, room_count: Int) {
+  window = BoundingBox { x: 0.0, y: 0.0, width: 844.0, height: 390.0 }
+  (stage, rooms) = (tab.bounding_box(css(".stage")), tab.bounding_boxes(css(".room .trim")))
+  expect holds(window, stage) and rooms.size == room_count
+  expect rooms.all(room => holds(stage, room) and room.height > 55.0)
+  parts = tab.bounding_boxes(css(".message > *, .controls button"))
+  expect parts.size == 6 and parts.all(part => holds(window, part))
+  expect tab.bounding_box(css(".top")).y == 0.0
+}
+
+test "on a phone on its side, the whole map, the message and the controls show together" {
+  set_time_limit(120s)
+  tab = open_window(844, 390, each(false, true))
+  for i, shift in shifts {
+    tab.click("Shift {i + 1}")
+    check_all_in_sight(tab, shift.plan.rooms.size)
+    type_keys(tab, wordiest[i])
+    check_all_in_sight(tab, shift.plan.rooms.size)
+  }
+
+  type_keys(tab, "rfcdb")
+  expect tab.is_visible("Door B refused: Ravi, Ume and Nadia have no suits.")
+  check_all_in_sight(tab, 8)
 }

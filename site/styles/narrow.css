@@ -14,9 +14,55 @@
   .controls svg { display: none }
 }
 
-/* A phone on its side scrolls the page, and keeps the panel beside the map. */
+/* A small window keeps a narrower panel beside the map. */
 @media (max-width: 50rem) {
   .layout { grid-template-columns: 16rem minmax(0, 1fr) }
+}
+
+/* A phone, either way up, has a shorter briefing. */
+@media (max-width: 50rem) and (orientation: portrait), (max-height: 30rem) and (orientation: landscape) {
+  .briefing { display: grid; grid-template-columns: 1fr auto; gap: 0.2rem 0.5rem; align-items: center; padding: 0.5rem 0.75rem }
+  .briefing .eyebrow { display: none }
+  .briefing h2 { margin: 0; font-size: 1.1rem }
+  .briefing .brief { grid-area: 2 / span 2; font-size: 0.85rem; line-height: 1.3 }
+  .briefing .score { gap: 0.3rem; margin: 0 }
+  .score div { display: flex; flex: none; align-items: baseline; gap: 0.35rem; padding: 0.15rem 0.5rem }
+  .score dt { letter-spacing: 0.03em }
+  .score dd { font-size: 1.1rem }
+
+  .map { padding: 0 }
+  .map .room .name { font-size: 18px }
+}
+
+/* A phone on its side has one row above the map and one below, and only its To do list scrolls. */
+@media (max-height: 30rem) and (orientation: landscape) {
+  .app { min-height: 19rem }
+  .top { flex-wrap: nowrap; gap: 0.25rem; padding: 0 0.75rem }
+  .top h1 { flex: none; font-size: 1rem }
+  .top > button { flex: none }
+  .top .wide-only { display: none }
+  .picker { order: 0; flex: 1; gap: 0; justify-content: safe center; min-width: 0 }
+  .picker button { width: 2.4rem }
+  .picker .stars svg { width: 0.6rem; height: 0.6rem }
+
+  .layout {
+    grid-template:
+      "briefing stage" minmax(0, auto)
+      "readouts stage" minmax(3.5rem, 1fr)
+      "message message" auto
+      / min(19rem, 42%) minmax(0, 1fr);
+  }
+
+  .briefing { display: flex; flex-wrap: wrap; justify-content: space-between; overflow-y: auto }
+  .briefing h2 { font-size: 1rem }
+  .briefing .brief { order: 1; font-size: 0.8rem }
+  .readouts { padding: 0 0.75rem 0.75rem }
+  .message-bar { flex-direction: row; align-items: center; gap: 0.75rem; min-height: 4.25rem; padding: 0.25rem 0.75rem }
+  .message { flex: 1; gap: 0 }
+  .message strong { font-size: 0.95rem; line-height: 1.3 }
+  .message span { font-size: 0.8rem; line-height: 1.2 }
+  .controls { flex: none; width: 16rem }
+  .controls button { font-size: 0.9rem }
 }
 
 /* An upright phone stacks everything. src/screen.stet has the same query, and turns the map. */
@@ -33,17 +79,6 @@
       / minmax(0, 1fr);
   }
 
-  .briefing { display: grid; grid-template-columns: 1fr auto; gap: 0.2rem 0.5rem; align-items: center; padding: 0.5rem 0.75rem }
-  .briefing .eyebrow { display: none }
-  .briefing h2 { margin: 0; font-size: 1.1rem }
-  .briefing .brief { grid-area: 2 / span 2; font-size: 0.85rem; line-height: 1.3 }
-  .briefing .score { gap: 0.3rem; margin: 0 }
-  .score div { display: flex; flex: none; align-items: baseline; gap: 0.35rem; padding: 0.15rem 0.5rem }
-  .score dt { letter-spacing: 0.03em }
-  .score dd { font-size: 1.1rem }
-
-  .map { padding: 0 }
-  .map .room .name { font-size: 18px }
   .message-bar { padding: 0.5rem 0.75rem }
   .message strong { font-size: 1rem }
   .message span { font-size: 0.85rem }
