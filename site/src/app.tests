@@ -136,7 +136,7 @@ test "on an upright phone the map is turned, and everything fits and can be tapp
   tab.visit("/")
   tab.tap("Door C")
   wait(4s)
-  expect position(tab, cook) == (323, 416)
+  expect position(tab, cook) == (308, 416)
   expect not tab.overflows_horizontally(css("html"))
   tab.resize(1200, 800)
   wait(1s)

@@ -1,5 +1,5 @@
 // Page tests that nothing is out of reach in a small window.
-import test_tabs { BoundingBox, BrowserTab, css, open_blank_tab, open_tab }
+import test_tabs { BoundingBox, BrowserTab, css, open_blank_tab, open_tab, wait }
 import ./helpers { FakeSpeaker }
 import ./shifts/campaign { shifts, solutions }
 import ./sound { Speaker }
@@ -101,4 +101,50 @@ test "on a phone on its side, the whole map, the message and the controls show t
   type_keys(tab, "rfcdb")
   expect tab.is_visible("Door B refused: Ravi, Ume and Nadia have no suits.")
   check_all_in_sight(tab, 8)
+}
+
+fn overlap(a: BoundingBox, b: BoundingBox) -> Bool {
+  a.x < b.x + b.width and b.x < a.x + a.width and a.y < b.y + b.height and b.y < a.y + a.height
+}
+
+// A name has to be inside a room, and clear of its furniture, its words and every other name. The
+// box round 9-pixel letters is 10 high.
+fn check_names(tab: BrowserTab) {
+  if tab.count(css(".walker text")) == 0 { return }
+  (names, floors) = (tab.bounding_boxes(css(".walker text")), tab.bounding_boxes(css(".vacuum")))
+  things = tab.bounding_boxes(css(".fixtures > *, .sign, .airless .condition, .dusty .condition"))
+  for i, name in names {
+    expect name.height >= 10.0 and floors.any(floor => holds(floor, name))
+    expect not (things + names[..i]).any(other => overlap(name, other))
+  }
+}
+
+test "on an upright phone the names are large, and clear of the furniture and of each other" {
+  set_time_limit(120s)
+  index = each(0..shifts.size)
+  tab = open_window(390, 700, true)
+  tab.click("Shift {index + 1}")
+  expect tab.count(css(".walker text")) == shifts[index].crew.size
+  check_names(tab)
+  for letter in solutions[index].chars {
+    tab.press("{letter}")
+    check_names(tab)
+  }
+}
+
+test "a phone leaves out the names only in a room that's too crowded, and a wide screen never" {
+  tab = open_window(390, 700, true)
+  tab.click("Shift 13")
+  type_keys(tab, "bcdef")
+  expect tab.texts(css(".duties small")).count(it => it.starts_with("Waiting: Hub")) == 4
+  expect tab.count(css(".walker text")) == 5
+  check_names(tab)
+
+  // The other three are in the Medbay, which is half the size of the Hub.
+  tab.click("Shift 12")
+  type_keys(tab, "gc")
+  expect tab.texts(css(".walker text")) == ["Oona", "Ume"]
+  tab.resize(1366, 768)
+  wait(1s)
+  expect tab.count(css(".walker text")) == 5
 }

@@ -21,6 +21,9 @@
   text-anchor: middle;
 }
 
+/* A phone's map is some 0.42 pixels to the unit. src/map/trail.stet leaves room for this size. */
+.on-phone .walker text { font-size: 22px; stroke-width: 5; translate: 0 8px }
+
 .walker.in-vacuum text { fill: var(--chalk); stroke: #10141f }
 
 .walker .tick circle { fill: #158046; stroke: #fff; stroke-width: 1.5; animation: pop 0.3s }

@@ -1,5 +1,6 @@
 // The whole base seen from above, drawn from the ground up.
 import ../play
+import ../screen
 import ./doorways
 import ./flows
 import ./geometry
@@ -14,6 +15,7 @@ pub view BaseMap() {
     <surface.Surface seed={play.shift_index}/>
     <svg
       class="map"
+      class.on-phone={screen.is_phone}
       viewBox={geometry.view_box(play.plan)}
       role="group"
       aria-label="Map of the base"

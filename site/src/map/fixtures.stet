@@ -1,4 +1,5 @@
 // What's in the rooms. None of it affects the rules, and it keeps clear of the doors and the signs.
+import ../screen
 import ../shifts/places { Place }
 
 // A prop is drawn from above, in a box that's 44 wide and 30 tall: first its body, then its colored
@@ -39,8 +40,9 @@ table props_in(place: Place) -> [Prop; 2] {
   :solar_field              => [:panel, :panel]
 }
 
+// On a phone, the front of each room is cleared for the crew's larger names.
 pub view Fixtures(place: Place, width: F64, height: F64) {
-  middle = "translate({width / 2.0} {height / 2.0})"
+  middle = "translate({width / 2.0} {height / 2.0 - if screen.is_phone { 10.0 } else { 0.0 }})"
 
   <g class="fixtures">
     match place {
@@ -50,12 +52,12 @@ pub view Fixtures(place: Place, width: F64, height: F64) {
         transform={middle}
         d="M-44-6l17-8l-3-14l19 6l14-10l9 14l24-4l-6 16l16 12l-20 7l-2 17l-19-8l-15 13l-7-16l-21 1l6-14z"
       />
-      :landing_pad => <circle class="pad" transform={middle} r="52"/>
+      :landing_pad if not screen.is_phone => <circle class="pad" transform={middle} r="52"/>
       else => {}
     }
     if place == :greenhouse {
       <Beds width={width} height={height}/>
-    } else {
+    } else if not screen.is_phone {
       for i, prop in props_in(place) key i {
         <g transform="translate({if i == 0 { 10.0 } else { width - 54.0 }} {height - 49.0})">
           <path class="body" d={prop.body}/>
@@ -80,7 +82,7 @@ view Fan() {
 // The crop grows in two rows on each side of the greenhouse, and wilts if the room is spoiled.
 view Beds(width: F64, height: F64) {
   for side, x in [10.0, width - 58.0] key side {
-    for row, y in [height - 70.0, height - 30.0] key row {
+    for row, y in [height - 70.0, height - 30.0] if row == 0 or not screen.is_phone key row {
       <g transform="translate({x} {y})">
         <rect class="soil" width="48" height="11" rx="4"/>
         for offset in [9, 24, 39] {

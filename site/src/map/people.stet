@@ -55,7 +55,9 @@ pub view Walker(index: Size) {
   >
     <ellipse class="shadow" cy="24" rx="15" ry="4.5"/>
     <Figure person={@person} has_suit={wears_suit(index, @pose)}/>
-    <text y="40">{@person.called}</text>
+    if trail.shows_names(play.plan, play.station.state.crew, @member.room) {
+      <text y="40">{@person.called}</text>
+    }
     if @is_at_work {
       <g class="tick" transform="translate(14 -26)">
         <circle r="8"/>

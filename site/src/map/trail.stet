@@ -1,5 +1,6 @@
 // Where the crew stand, and where they are partway through a walk.
 import ../rules/crew { Member }
+import ../screen
 import ../shifts/plan { Plan }
 import ./geometry { Point }
 
@@ -12,14 +13,52 @@ const stagger = 0.14
 
 const elbow_room = 50.0
 
-// People who share a room stand in a row across its middle.
+// On a phone, a person and their name take up this much of the floor.
+const named_width = 80.0
+const named_height = 96.0
+
+// The room's sign and its condition take this much of its height.
+const sign_height = 48.0
+
+// How many rows the people in a room need for a phone's large names, or none if those don't fit.
+fn named_rows(plan: Plan, crew: [Member], room: Size) -> Int? {
+  frame = geometry.room_frame(plan.rooms[room])
+  count = crew.count(other => other.room == room)
+  for rows in 1..=count {
+    if F64(rows) * named_height > frame.height - sign_height { break }
+    if F64(count.ceil_div(rows)) * named_width <= frame.width - 8.0 { return rows }
+  }
+
+  none
+}
+
+pub fn shows_names(plan: Plan, crew: [Member], room: Size) -> Bool {
+  not screen.is_phone or named_rows(plan, crew, room) is not none
+}
+
+// People who share a room stand in a row across its middle. On a phone they spread out, in several
+// rows if need be, when that makes room for their names.
 pub fn spot(plan: Plan, crew: [Member], member: Size) -> Point {
   room = crew[member].room
   frame = geometry.room_frame(plan.rooms[room])
-  count = F64(crew.count(other => other.room == room))
-  place = F64(crew[..member].count(other => other.room == room))
-  spacing = min(elbow_room, (frame.width - 8.0) / count)
-  Point { ..frame.center(), x: frame.center().x + (place - (count - 1.0) / 2.0) * spacing }
+  count = crew.count(other => other.room == room)
+  place = crew[..member].count(other => other.room == room)
+  if screen.is_phone and named_rows(plan, crew, room) is some(rows) {
+    across = count.ceil_div(rows)
+    row = place / across
+    return Point {
+      x: frame.center().x + offset(place % across, min(across, count - row * across), named_width),
+      y: frame.center().y + offset(row, rows, named_height),
+    }
+  }
+
+  spacing = min(elbow_room, (frame.width - 8.0) / F64(count))
+  Point { ..frame.center(), x: frame.center().x + offset(place, count, spacing) }
+}
+
+// How far one of several evenly spaced places is from their middle.
+fn offset(place: Int, count: Int, spacing: F64) -> F64 {
+  (F64(place) - F64(count - 1) / 2.0) * spacing
 }
 
 // The points just before and just after each door of a route. Lines between them stay clear of the
