@@ -6,7 +6,7 @@ import ./map/base_map { BaseMap }
 import ./motion
 import ./panels/briefing { Briefing, Readouts }
 import ./panels/message_bar { MessageBar }
-import ./panels/ratings { ResultCard }
+import ./panels/ratings { Result }
 import ./panels/top_bar { TopBar }
 import ./play
 import ./progress
@@ -29,7 +29,7 @@ view Page() {
     <main class="layout">
       <Briefing/>
       <BaseMap/>
-      if play.has_won and motion.has_ended { <ResultCard/> }
+      if play.has_won and motion.has_ended { <Result/> }
       <MessageBar/>
       <Readouts/>
     </main>

@@ -148,3 +148,45 @@ test "a phone leaves out the names only in a room that's too crowded, and a wide
   wait(1s)
   expect tab.count(css(".walker text")) == 5
 }
+
+// Every shift is already done, so that the card has its last line too.
+fn win_with_finale(tab: BrowserTab, index: Size) {
+  bests = shifts.map(shift => "\"{shift.title}\": {shift.par}").join(", ")
+  tab.store(:local, "scores", "\{\"fewest_changes\": \{{bests}}}")
+  tab.click("Shift {index + 1}")
+  type_keys(tab, solutions[index])
+}
+
+fn check_card(tab: BrowserTab, width: Int, height: Int) {
+  window = BoundingBox { x: 0.0, y: 0.0, width: F64(width), height: F64(height) }
+  card = tab.bounding_box(css(".result"))
+  expect holds(window, card)
+  expect tab.bounding_boxes(css(".result > *")).all(part => holds(card, part))
+  for part in tab.bounding_boxes(css(".room .trim, .message, .controls")) {
+    expect holds(window, part) and not overlap(card, part)
+  }
+}
+
+test "on a laptop, or a phone on its side, the result covers no room in any shift" {
+  set_time_limit(120s)
+  (width, height) = each((1366, 768), (844, 390))
+  tab = open_window(width, height, width == 844)
+  type_keys(tab, "cad")
+  expect tab.count(css(".result .earned")) == 3 and tab.count(css(".room")) == 5
+  expect tab.is_visible("Play again") and tab.is_visible("Next shift")
+  check_card(tab, width, height)
+  for index in 1..shifts.size {
+    win_with_finale(tab, index)
+    check_card(tab, width, height)
+  }
+}
+
+test "on an upright phone the result can be put away, and the next win brings it back" {
+  tab = open_window(390, 700, true)
+  type_keys(tab, "cad")
+  tab.tap("Put the result away")
+  expect tab.count(css(".result")) == 0 and tab.texts(css("h2")) == ["First Light"]
+  expect tab.texts(css(".score dd")) == ["3", "3"] and tab.count(css(".tick")) == 2
+  type_keys(tab, "rcad")
+  expect tab.is_visible("Next shift")
+}

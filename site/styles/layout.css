@@ -30,6 +30,7 @@
   display: grid;
   grid-template:
     "briefing stage" auto
+    "result stage" minmax(0, auto)
     "readouts stage" minmax(0, 1fr)
     "readouts message" auto
     / 20.5rem minmax(0, 1fr);
@@ -38,7 +39,8 @@
 
 .briefing { grid-area: briefing }
 .readouts { grid-area: readouts }
-.stage, .result { grid-area: stage }
+.stage { grid-area: stage }
+.result { grid-area: result }
 .message-bar { grid-area: message }
 
 @media (prefers-reduced-motion: reduce) {

@@ -17,6 +17,8 @@
 /* A small window keeps a narrower panel beside the map. */
 @media (max-width: 50rem) {
   .layout { grid-template-columns: 16rem minmax(0, 1fr) }
+  .result { margin-inline: 0.75rem }
+  .result footer button { padding-inline: 0.5rem; font-size: 0.9rem }
 }
 
 /* A phone, either way up, has a shorter briefing. */
@@ -57,6 +59,7 @@
   .briefing h2 { font-size: 1rem }
   .briefing .brief { order: 1; font-size: 0.8rem }
   .readouts { padding: 0 0.75rem 0.75rem }
+  .result { grid-area: briefing / briefing / readouts; align-self: stretch; align-content: safe center; margin: 0; border-radius: 0; overflow-y: auto }
   .message-bar { flex-direction: row; align-items: center; gap: 0.75rem; min-height: 4.25rem; padding: 0.25rem 0.75rem }
   .message { flex: 1; gap: 0 }
   .message strong { font-size: 0.95rem; line-height: 1.3 }
@@ -79,6 +82,7 @@
       / minmax(0, 1fr);
   }
 
+  .result { grid-area: stage; place-self: center; max-width: min(24rem, 92%); margin: 0; padding: 1.4rem 1.75rem; box-shadow: 0 1rem 3rem #000a }
   .message-bar { padding: 0.5rem 0.75rem }
   .message strong { font-size: 1rem }
   .message span { font-size: 0.85rem }

@@ -44,7 +44,14 @@ fn tip(index: Size) -> Text {
   "{shift.title}: best {best}, par {shift.par}"
 }
 
-pub view ResultCard() {
+// A phone has no room for the card without covering something, so it can be put away.
+pub view Result() {
+  var is_put_away = false
+
+  if not @is_put_away { <ResultCard on.close={@is_put_away = true}/> }
+}
+
+view ResultCard(on.close) {
   (changes, par) = (play.game.changes, play.shift.par)
 
   // The card takes the focus, perhaps while the key that won is still held down.
@@ -77,5 +84,8 @@ pub view ResultCard() {
         </button>
       }
     </footer>
+    <button class="ghost icon put-away" aria-label="Put the result away" on.click={on.close()}>
+      <Icon name={icons.x}/>
+    </button>
   </section>
 }
