@@ -38,14 +38,30 @@ pub fn Session.resume(shift_index: Size, way: [Size]) -> Session {
   claim if end is some(station) and station.status() != :complete {
     result.turn.game.way == way and result.turn.game.station == station
   } else {
-    is_at_start(result.turn) and not result.can_undo()
+    is_at_start(result.turn)
+  }
+
+  // Undo then takes back the last of its changes.
+  claim if result.turn.game.changes > 0 {
+    undone(result)?.game.way == way[..way.size - 1]
+  } else {
+    not result.can_undo()
   }
 
   // Whatever was kept, it never brings back a win.
   claim result.turn.game.changes == 0 or result.turn.game.station.status() != :complete
 
   var session = Session(shift_index)
-  for door in way {
+  for at, door in way {
+    invariant session.turn.shift_index == shift_index and session.turn.game.way == way[..at]
+    invariant not session.can_redo()
+    invariant if at == 0 {
+      not session.can_undo()
+    } else {
+      undone(session)?.game.way == way[..at - 1]
+    }
+
+    proof ways.beginning_plays(shifts[shift_index].start(), way, at + 1)
     if door >= session.turn.game.station.base.doors.size { return Session(shift_index) }
     if session.press(door) is not some(:made(_)) { return Session(shift_index) }
   }

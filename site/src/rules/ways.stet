@@ -30,3 +30,11 @@ pub spec fn played(start: Station, doors: [Size]) -> Station? {
 pub spec fn wins(start: Station, doors: [Size]) -> Bool {
   played(start, doors) is some(end) and end.status() == :complete
 }
+
+// If a way can be played, so can any beginning of it.
+pub proof fn beginning_plays(start: Station, doors: [Size], count: Size) {
+  require count <= doors.size
+  claim if played(start, doors) is not none { played(start, doors[..count]) is not none }
+
+  if count < doors.size { beginning_plays(start, doors[..doors.size - 1], count) }
+}
