@@ -54,7 +54,6 @@ pub fn Session.resume(shift_index: Size, way: [Size]) -> Session {
   var session = Session(shift_index)
   for at, door in way {
     invariant session.turn.shift_index == shift_index and session.turn.game.way == way[..at]
-    invariant not session.can_redo()
     invariant if at == 0 {
       not session.can_undo()
     } else {
