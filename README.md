@@ -33,14 +33,15 @@ SPEC.md gives the first three. The rest are the owner's later rulings, and decis
 - A lost game comes back lost, with its reason and path, and can be undone. A won game comes back at its start, and keeps its stars.
 - A kept game that can't be read, that the rules couldn't have produced or that ends in a win gives a fresh start of that shift, and earns nothing.
 - A tab never wipes another shift's game, or changes the game that another tab is showing. If two play the same shift, the one that last changed its game is kept. A change, an Undo, a Redo and a Restart count for that. A visit, a hint and a refusal don't.
+- A game has no limit on its length, and picking it up plays it again. That took about 0.3 seconds for 10,000 changes, and 8 for 50,000.
 - If the browser can't save, the player is told and play goes on. The tab still has each shift's game until it's reloaded, and then gets the last that was saved.
 - A browser that's killed may lose the last minute's games and stars. Of two tabs that win within a few milliseconds, one's score may not be saved.
 
 ### The layout
 
 - On a phone on its side (844 by 390), the whole map, the message and the four controls show together.
-- On an upright phone (390 by 700), the crew's names are at least 9 pixels high, and clear of the furniture and of each other. To make room, a phone's map has less furniture, and no names in a room that's too crowded for them.
-- The result card is beside the map, and covers no room. On an upright phone it's over the map, and can be put away.
+- On an upright phone (390 by 700), the crew's names are at least 9 pixels high, and clear of the furniture and of each other. To make room, a phone's map, either way up, has less furniture, spreads people out, and has no names in a room that's too crowded for them, such as a small one with three people.
+- The result card is beside the map, and covers no room, except on an upright phone or tablet. It can be put away without leaving the shift.
 - A long message may move the map.
 
 ## What's proved
@@ -50,39 +51,42 @@ These hold for every base and every run of changes. The claims are in site/src/r
 - No interlock has two doors open. A change moves the chosen door, slams its open partners if it opens, and moves no other.
 - After a change, the dusty rooms are exactly those that a route of open doors joins to one that was dusty. The air follows its rule as exactly.
 - Nobody without a suit is ever in vacuum, or walks through it. A suit only comes from a suit room.
-- A change is refused exactly when someone without a suit would lose their air, so shutting a door never is. A refusal names such a person, and a shortest route to them from the real cause, through the doors as they would have been. It never blames an empty room that an air plant would have filled.
+- A change is refused exactly when someone without a suit would lose their air, so shutting a door never is. A refusal lists exactly those people, once each and in the crew's order, and has a shortest route to the first from the real cause, through the doors as they would have been. It never blames an empty room that an air plant would have filled.
 - People only move through open doors. They get to their post whenever open doors lead there, and never leave it. Otherwise they wait just where the rules above say, ties included, and no walk ends further from the post than it began.
 - A shift counts as won or lost exactly as described above, and then takes no more changes. A loss names a greenhouse, and what really got into it. Each room that air, vacuum or dust gets into has a path worked out for it, which is a shortest one from the cause.
 - A start is accepted exactly when its parts fit the base, no interlock has two doors open, nobody is in vacuum without a suit, and no air or dust is about to move. It's kept as it was given.
 - When the solver gives a way, that way wins and no shorter one does. When it says that there's none, there's none.
 - Working out a door change always ends, and never panics.
 
-These hold for the 13 shifts, whatever is pressed. The claims are in session.stet, progress.stet, app.stet, rules/game.stet, rules/stars.stet and shifts/shift.stet.
+These hold for the 13 shifts, whatever is pressed. The claims are in session.stet, progress.stet, kept_games.stet, app.stet, rules/game.stet, rules/stars.stet and shifts/shift.stet.
 
 - The outdoors starts dusty.
 - The count of changes is the length of a real way from the shift's start to the position in hand, even after Undo, Redo or Restart. A change that's made costs one. A refused one leaves the game and its history as they were.
-- Straight after a change or a restart, Undo brings back exactly what there was before, and there's nothing to redo. Undo and Redo each reverse the other. A shift begins with no history.
-- Only a won game is passed on to be saved, and only with the shift that it was won on. Apart from that, the page only writes to storage where it remembers the shift and the sound setting.
-- Adding a score keeps the better of it and the old one, and leaves the other shifts' alone. A score's stars follow the rule above.
+- Straight after a change or a restart, Undo brings back exactly what there was before, and there's nothing to redo. Undo and Redo each reverse the other.
+- Picking a game up from its list of doors gives exactly the game that they lead to, with its true count, if the rules allow every change and it doesn't end in a win. Undo then takes back the last change. Any other list gives the shift's start, with nothing to undo. There's never anything to redo.
+- Only a won game is passed on to be scored, and a game is only passed on to be scored or kept with the shift that it's a game of. Apart from those two, the page only writes to storage where it remembers the shift and the sound setting.
+- A saved score is believed exactly when it's at least the par that it's read with. Adding a score keeps the better of it and an old one that's believed, replaces one that isn't, and leaves the other shifts' alone. A score's stars follow the rule above.
 
 Where the proofs stop:
 
 - Apart from a door change, they're about calls that return. They don't show that the solver ends, or that a shift's start doesn't panic.
-- They don't cover the few lines that join these parts to the page: which handler a button calls, that the solver is asked about the position in hand and its first door is the hint, that every win does get saved, and what's then written to the browser or read back.
+- They don't cover the few lines that join these parts to the page: which handler a button calls, that the solver is asked about the position in hand and its first door is the hint, that every win and every change does get saved, that a score is read with its own shift's par, and what's then written to the browser or read back.
 - The claims about Undo and Redo look one step each way. That the older steps are kept is only tested.
 - No claim says what's drawn or said.
 - The claims about saving rest on Stet's model of a page, which is experimental.
 
 ## What's checked as it runs
 
-A shift that starts by breaking a rule is a panic, and so is a floor plan with an unknown room or a door to nowhere, a door number that's out of range, or a search from a shift that's over. Saved scores that can't be read give a fresh start. Those that can are believed, even if someone has edited them.
+A shift that starts by breaking a rule is a panic, and so is a floor plan with an unknown room or a door to nowhere, a door number that's out of range, or a search from a shift that's over. Saved scores that can't be read give a fresh start. Those that can are believed if they're at least par, even if someone has edited them.
 
 ## What's only tested
 
 - Reading the floor plans, and that every shift starts legally.
 - Each par, and so "it can't be done in fewer". The proved solver finds it, a written solution meets it, and a plain model of the rules, with a search of its own, agrees. The same model checks the solver on up to 300 positions from all over each shift, dead ends included, and plays random bases beside the real rules.
-- The handlers. Three shifts are played at random through the page, with Undo, Redo, Restart, hints and reloads, and after each step the doors, air, dust, crew, count and saved scores are compared with the model's. Three tabs also save scores in turn, and the scores that are already saved are read back under each shift's title.
-- The paths that are drawn. Every different refusal and loss that the 13 shifts can have is brought about, on a wide screen and an upright phone. Its line has to go through the middle of each door and end, with its ring, on the person or in the greenhouse.
+- The handlers. Three shifts are played at random through the page, with Undo, Redo, Restart, hints, reloads and visits to each other, and after each step the doors, air, dust, crew, count and saved scores are compared with the model's. Three tabs also save scores in turn, and the scores that are already saved are read back under each shift's title.
+- Saving a game and reading it back, with several tabs, with damaged text, and with storage that's full.
+- The paths that are drawn. Every different refusal and loss that the 13 shifts can have is brought about, on a wide screen and an upright phone. Its line has to go through the middle of each door and end, with its ring, on the first person or in the greenhouse. Everyone else who's exposed has to be ringed and named too.
+- The layout's rules, measured in every shift: a phone on its side at the start and with the longest message, the names all along a best solution, and the result card.
 - All else that the page draws and says, the keys, and that the layout fits windows from 320 pixels wide. Page tests read these back, and one plays the whole campaign.
 - Which sounds play, and when. Nobody has listened to them.
 
@@ -92,7 +96,7 @@ A shift that starts by breaking a rule is a panic, and so is a floor plan with a
 |-|-|
 | rules/ | The rules and the solver, with nothing about the page. station.stet is the place to start, and the lemmas are in rules/proofs/ |
 | shifts/ | The puzzles, whose floor plans are drawn in text. A new one goes in campaign.stet, and its solution in campaign.tests |
-| session.stet, play.stet, motion.stet, progress.stet | The game in hand and its history, the handlers, the animation, and what's saved |
+| session.stet, play.stet, motion.stet, progress.stet, kept_games.stet | The game in hand and its history, the handlers, the animation, and what's saved |
 | events.stet, story.stet, cues.stet | What a change did, as data, in words and in sounds |
 | map/, panels/ | The views. Their styles are in site/styles/ |
 
