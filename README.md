@@ -37,9 +37,31 @@ SPEC.md gives the first three. The rest are the owner's later rulings, and decis
 - If the browser can't save, the player is told and play goes on. The tab still has each shift's game until it's reloaded, and then gets the last that was saved.
 - A browser that's killed may lose the last minute's games and stars. Of two tabs that win within a few milliseconds, one's score may not be saved.
 
+### Making a shift
+
+- "Make a shift" opens the draft. There's one, which every tab shares and a reload keeps. It can be cleared, or replaced by a copy of the current shift's start. Undo takes back any edit, those two included, until the page is reloaded or another tab edits the draft. A burst of typing is one edit.
+- A title has 1 to 30 characters, counted as code points. One that's all spaces counts as none.
+- Rooms are rectangles on a grid 4 wide and 3 high, and each appears once at most. A room may start dusty, empty or both. A breach is always empty, and the outdoors is both.
+- There are up to 9 doors, each between neighboring cells, and one at most between two rooms. They're lettered in reading order. Each starts open or shut, and is on any of the interlocks: none, one, two or all three.
+- There are one to five people, in the order that they were added, each with a starting room, and a suit or not.
+- Removing a room removes its doors and people. Shrinking one removes the doors of the cells that it gives up.
+- After each edit, the editor says what's wrong, and marks it on the map where it can: no title or too long a one, no greenhouse or crew, a missing post, two open doors on one interlock, someone in vacuum without a suit, air or dust about to move, or a shift that's already won or lost. If nothing is, it gives the par, or says that the shift can't be won. Only a draft with a par can be played or shared.
+- A search, for a par or a hint, gives up once it has tried every door from 20,000 positions. It then says so, and never that there's no way.
+
+### Made shifts and links
+
+- A made shift plays like the 13. Nobody walks until the first change, or takes a suit from the room that they start in. Its result has no "Next shift", and its stars aren't in the total.
+- Whatever a link or saved data holds, a shift that can be played starts legally, can be won, and shows its true par. So a par is never saved or sent, and is worked out again on each visit.
+- "My shifts" lists those that were played here or opened by link, by title, with their stars. Stars and a kept game belong to the puzzle. A new title keeps them and renames the entry. Any other difference makes another shift, even the crew's order or where the base is on the grid. No shift shows or harms another's stars or game.
+- Removing an entry asks first, and deletes its stars and its game. If it's the shift in hand, the page goes to shift 1. Another tab that's playing it goes on, and lists it again at its next change.
+- A damaged entry says so, can't be played, can be removed, and harms no other. Tabs never wipe each other's entries.
+- "Share" shows a link, and copies it if the browser allows. Opening it plays exactly that shift, and leaves the draft alone. A link that's cut short or unreadable, or whose shift fails the check, gets a message that says why, and changes nothing that's saved.
+- A reload returns to the shift that was last picked, even from the editor or after coming by a link.
+
 ### The layout
 
 - On a phone on its side (844 by 390), the whole map, the message and the four controls show together.
+- At 390 by 700, with a finger or a mouse, the four controls show whole at every shift's start.
 - On an upright phone (390 by 700), the crew's names are at least 9 pixels high, and clear of the furniture and of each other. To make room, a phone's map, either way up, has less furniture, spreads people out, and has no names in a room that's too crowded for them, such as a small one with three people.
 - The result card is beside the map, and covers no room, except on an upright phone or tablet. It can be put away without leaving the shift.
 - A long message may move the map.
