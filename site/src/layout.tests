@@ -103,6 +103,17 @@ test "on a phone on its side, the whole map, the message and the controls show t
   check_all_in_sight(tab, 8)
 }
 
+test "at 390 by 700, the four controls show whole at every shift's start" {
+  set_time_limit(120s)
+  tab = open_window(390, 700, each(false, true))
+  window = BoundingBox { x: 0.0, y: 0.0, width: 390.0, height: 700.0 }
+  for number in 1..=shifts.size {
+    tab.click("Shift {number}")
+    parts = tab.bounding_boxes(css(".top, .controls button"))
+    expect parts.size == 5 and parts.all(part => holds(window, part))
+  }
+}
+
 fn overlap(a: BoundingBox, b: BoundingBox) -> Bool {
   a.x < b.x + b.width and b.x < a.x + a.width and a.y < b.y + b.height and b.y < a.y + a.height
 }

@@ -88,3 +88,12 @@
   .message span { font-size: 0.85rem }
   .readouts { padding: 0.75rem }
 }
+
+/* A second row of shifts would push the controls out of a phone-sized window that has a mouse. */
+@media (max-width: 42rem) and (orientation: portrait) {
+  @media not all and (hover: none) and (pointer: coarse) {
+    .picker { gap: 0 }
+    .picker button { flex: 1 0 1.6rem; max-width: 2.75rem }
+    .picker .stars svg { width: 0.5rem; height: 0.5rem }
+  }
+}
