@@ -15,6 +15,7 @@ pub type Event =
   | thinking
   | hinted(door: Size, changes_left: Int)
   | stuck
+  | gave_up
 
 pub type Element = air | vacuum | dust
 

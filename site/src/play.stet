@@ -8,9 +8,6 @@ import ./screen
 import ./session { Session }
 import ./shifts/campaign { shifts }
 
-// A hint's search looks at this many positions before it lets the page draw.
-const positions_per_slice = 40
-
 var session = pick_up(progress.last_shift_index())
 pub var event = arrival(@session)
 
@@ -107,15 +104,12 @@ task find_hint {
 
   var search = solver.Search(@station)
   loop {
-    for _ in 0..positions_per_slice {
-      answer = search.advance() else continue
-      return announce(match answer {
-        :solved(way) => :hinted(way[0], way.size)
-        :hopeless => :stuck
-      })
+    match search.think() {
+      :thinking => await sleep(1ms)
+      :answered(:solved(way)) => return announce(:hinted(way[0], way.size))
+      :answered(:hopeless) => return announce(:stuck)
+      :gave_up => return announce(:gave_up)
     }
-
-    await sleep(1ms)
   }
 }
 

@@ -1,5 +1,6 @@
 // Says in words what the last change did.
 import ./events { Element, Event, Flow, Report }
+import ./rules/solver
 import ./rules/station { Exposure, Station }
 import ./shifts/shift { Shift }
 
@@ -32,6 +33,10 @@ pub fn tell(shift: Shift, station: Station, event: Event) -> Message {
       tone: :alarm,
       headline: "There's no way to finish from here.",
       detail: "Undo a change or two, and ask again.",
+    }
+    :gave_up => Message {
+      headline: "Mission control gave up.",
+      detail: "It tried {solver.most_positions.with_commas()} positions. There may still be a way, so play on or undo, and ask again.",
     }
     :refused(door, exposure) => refusal(shift, door, exposure)
     :changed(report) => match report.blight(station) {

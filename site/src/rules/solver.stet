@@ -5,6 +5,11 @@ import ./ways { after, played, wins }
 
 part proofs/solver
 
+pub const most_positions = 20_000
+
+// A search looks at this many positions before it lets the page draw.
+const positions_per_slice = 40
+
 pub type Answer = solved(doors: List<Size>) | hopeless
 
 // A way that's given wins, and no shorter one does. If none is given, none wins.
@@ -20,7 +25,12 @@ pub spec fn is_right(start: Station, answer: Answer) -> Bool {
 data Lead { station: Station, doors: List<Size> }
 
 // `seen` has the number of changes that it took to get to each position.
-pub type Search { pub readonly start: Station, leads: Deque<Lead>, seen: Map<State, Int> }
+pub type Search {
+  pub readonly start: Station,
+  leads: Deque<Lead>,
+  seen: Map<State, Int>,
+  positions_tried: Int = 0,
+}
   claim is_sound(@start, @leads.items(), @seen)
   claim is_in_order(@leads.items(), @seen)
   claim misses_nothing(@start, @leads.items(), @seen)
@@ -36,7 +46,7 @@ pub fn Search.new(start: Station) -> Search {
 }
 
 // Tries every door from the next position, and returns none if there's no answer yet.
-pub fn Search.advance(edit self) -> Answer? {
+fn Search.advance(edit self) -> Answer? {
   claim @start == old @start
   claim if result is some(answer) { is_right(@start, answer) }
 
@@ -71,6 +81,23 @@ pub fn Search.advance(edit self) -> Answer? {
 
   @leads.pop_front()
   none
+}
+
+pub type Progress = thinking | answered(Answer) | gave_up
+
+// Does one slice of the search.
+pub fn Search.think(edit self) -> Progress {
+  claim @start == old @start
+  claim if result is :answered(answer) { is_right(@start, answer) }
+  claim if result == :gave_up { @positions_tried >= 20_000 }
+
+  for _ in 0..positions_per_slice {
+    if @positions_tried >= most_positions { return :gave_up }
+    if @advance() is some(answer) { return :answered(answer) }
+    @positions_tried += 1
+  }
+
+  :thinking
 }
 
 pub fn solve(start: Station) -> Answer {
