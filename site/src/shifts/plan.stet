@@ -15,6 +15,10 @@ const cell_height = 2
 // A room covers the cells from `left` to `right` and from `top` to `bottom`, inclusive.
 pub data Room { place: Place, left: Int, top: Int, right: Int, bottom: Int }
 
+pub fn Room.covers(self, column: Int, row: Int) -> Bool {
+  @left <= column <= @right and @top <= row <= @bottom
+}
+
 // A doorway leads out of the cell at `column` and `row`, either to the right or downward.
 pub data Doorway {
   letter: Text,
@@ -70,7 +74,7 @@ fn Plan.add_doorway(edit self, letter: Str, x: Int, y: Int) {
 }
 
 fn Plan.room_at(self, column: Int, row: Int) -> Size {
-  @rooms.find_where(room => room.left <= column <= room.right and room.top <= row <= room.bottom)
+  @rooms.find_where(room => room.covers(column, row))
     else panic("a plan has a door that leads nowhere")
 }
 

@@ -2,6 +2,22 @@
 import ./plan
 import ./shift { Hand, Shift }
 
+pub const tiny = Shift {
+  title: "Tiny",
+  brief: "",
+  plan: plan.read("""
+    Q a H b K
+        c
+        G
+    """),
+  interlocks: ["abc"],
+  crew: [
+    Hand { person: :cook, starts_in: :quarters },
+    Hand { person: :botanist, starts_in: :quarters },
+  ],
+  par: 3,
+}
+
 // This has all the doors and people that a shift may have, and no interlock to narrow the search.
 pub const sprawl = Shift {
   title: "Sprawl",
