@@ -2,7 +2,7 @@ import ../shifts/plan
 import ../shifts/samples { sprawl, tiny }
 import ./puzzle { Design }
 
-fn edited(start: Puzzle, changes: [Edit]) -> Puzzle {
+pub fn edited(start: Puzzle, changes: [Edit]) -> Puzzle {
   var now = copy start
   for change in changes { now = apply(now, change) else panic("an edit was refused") }
   now

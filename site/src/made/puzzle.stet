@@ -1,6 +1,7 @@
 // What a player makes. A Puzzle always keeps to the editor's limits, though it may not be fit to
 // play. There's only one way to write each, so two that are equal are the same shift.
 import ../rules/doors { Interlock }
+import ../rules/station { Station }
 import ../shifts/places { Place }
 import ../shifts/plan { Doorway, Plan, Room }
 import ../shifts/shift { Hand, Shift }
@@ -125,6 +126,9 @@ pub fn Puzzle.bare_shift(self) -> Shift {
     par: 0,
   }
 }
+
+// This panics unless the puzzle has every post, and starts legally.
+pub fn Puzzle.start(self) -> Station { @bare_shift().start() }
 
 // A copy of the shift's start.
 pub fn Design.of(shift: Shift) -> Design {

@@ -43,7 +43,7 @@ pub fn Shift.start(self) -> Station {
   Station.start(@base(), state) else panic("a shift starts by breaking a rule")
 }
 
-fn Shift.base(self) -> Base {
+pub fn Shift.base(self) -> Base {
   doors = @plan.doorways.map(doorway => Door {
     first_room: doorway.first_room,
     second_room: doorway.second_room,
