@@ -1,0 +1,114 @@
+// A design as text. A link has `shift=TITLE.ROOMS.DOORS.CREW.end` after its #, where each part is
+// in base64, and a room, a door or a person takes three bytes. The middle three are the puzzle's
+// code, which is also what it's saved under. So none of this can change without losing players'
+// links and stars.
+import codec
+import ../shifts/places { Person, Place }
+import ../shifts/plan { Room }
+import ../shifts/shift { Hand }
+import ./puzzle { Design, Gap, Gate, Puzzle, Site }
+
+pub const opening = "shift="
+
+// Without this, a link that had lost its last person would still be a shift.
+const ending = ".end"
+
+pub type Reading = design(Design) | cut_short | unreadable
+
+pub fn write(design: Design) -> Text {
+  "{opening}{codec.base64_url(design.title)}.{code_of(design.puzzle)}{ending}"
+}
+
+pub fn read(text: Str) -> Reading {
+  rest = text.strip_prefix(opening) else return :unreadable
+  body = rest.strip_suffix(ending) else return :cut_short
+  (title_part, some(code)) = body.cut('.') else return :unreadable
+  title_bytes = decode(title_part) else return :unreadable
+  title = title_bytes.utf8() else return :unreadable
+  :design(Design { title, puzzle: from_code(code) else return :unreadable })
+}
+
+pub fn code_of(puzzle: Puzzle) -> Text {
+  sites = encode(puzzle.sites.map(pack_site))
+  gates = encode(puzzle.gates.map(pack_gate))
+  crew = encode(puzzle.crew.map(pack_hand))
+  "{sites}.{gates}.{crew}"
+}
+
+pub fn from_code(code: Str) -> Puzzle? {
+  (sites, some(rest)) = code.cut('.') else return none
+  (gates, some(crew)) = rest.cut('.') else return none
+  found = try Puzzle.of(
+    triples(try decode(sites)).filter_map(unpack_site),
+    triples(try decode(gates)).map(unpack_gate),
+    triples(try decode(crew)).filter_map(unpack_hand),
+  )
+
+  // This refuses a code that has anything which was skipped, so each puzzle has only one.
+  if code_of(found) == code { found } else { none }
+}
+
+type Triple = [u8; 3]
+
+fn encode(items: [Triple]) -> Text {
+  codec.base64_url(List.filled_by(3 * items.size, i => items[i / 3][i % 3]))
+}
+
+fn decode(part: Str) -> List<u8>? { codec.from_base64_exact(part, codec.base64_url_safe) }
+
+fn triples(bytes: [u8]) -> List<Triple> {
+  List.filled_by(bytes.size / 3, i => [bytes[3 * i], bytes[3 * i + 1], bytes[3 * i + 2]])
+}
+
+fn bit(is_set: Bool, value: u8) -> u8 {
+  if is_set { value } else { 0 }
+}
+
+fn has_bit(flags: u8, value: u8) -> Bool { flags / value % 2 == 1 }
+
+fn place_with(letter: u8) -> Place? { Place.all.first_where(place => place.letter[0] == letter) }
+
+fn pack_site(site: Site) -> Triple {
+  Room { place, left, top, right, bottom } = site.room
+  cells = u8(64 * left + 16 * top + 4 * right + bottom)
+  [place.letter[0], cells, bit(site.is_dusty, 1) + bit(site.is_empty, 2)]
+}
+
+fn unpack_site(bytes: Triple) -> Site? {
+  [letter, cells, flags] = bytes
+  room = Room {
+    place: try place_with(letter),
+    left: cells / 64,
+    top: cells / 16 % 4,
+    right: cells / 4 % 4,
+    bottom: cells % 4,
+  }
+
+  Site { room, is_dusty: has_bit(flags, 1), is_empty: has_bit(flags, 2) }
+}
+
+fn pack_gate(gate: Gate) -> Triple {
+  locks = bit(gate.is_on[0], 4) + bit(gate.is_on[1], 8) + bit(gate.is_on[2], 16)
+  flags = bit(gate.gap.leads_down, 1) + bit(gate.is_open, 2) + locks
+  [u8(gate.gap.column), u8(gate.gap.row), flags]
+}
+
+fn unpack_gate(bytes: Triple) -> Gate {
+  [column, row, flags] = bytes
+  Gate {
+    gap: Gap { row, leads_down: has_bit(flags, 1), column },
+    is_open: has_bit(flags, 2),
+    is_on: [has_bit(flags, 4), has_bit(flags, 8), has_bit(flags, 16)],
+  }
+}
+
+// No two people have the same post, so its letter stands for them.
+fn pack_hand(hand: Hand) -> Triple {
+  [hand.person.post.letter[0], hand.starts_in.letter[0], bit(hand.has_suit, 1)]
+}
+
+fn unpack_hand(bytes: Triple) -> Hand? {
+  [post, room, flags] = bytes
+  person = try Person.all.first_where(it => it.post.letter[0] == post)
+  Hand { person, starts_in: try place_with(room), has_suit: has_bit(flags, 1) }
+}
