@@ -2,13 +2,14 @@
 import ./events { Event }
 import ./kept_games
 import ./motion
+import ./pick { Pick }
 import ./progress
 import ./rules/solver
 import ./screen
 import ./session { Session }
 import ./shifts/campaign { shifts }
 
-var session = pick_up(progress.last_shift_index())
+var session = pick_up(:numbered(progress.last_shift_index()))
 pub var event = arrival(@session)
 
 // Counts the events, so that the map plays its animations afresh even for one that's repeated.
@@ -17,8 +18,8 @@ pub var event_count = 0
 // The door that the pointer or the focus is on, whose wiring is shown.
 pub var eyed_door: Size? = none
 
-pub live shift_index = @session.turn.shift_index
-pub live shift = shifts[@shift_index]
+pub live current = @session.turn.pick
+pub live shift = @current.shift()
 pub live game = @session.turn.game
 pub live station = @game.station
 pub live has_won = @game.is_won()
@@ -33,13 +34,13 @@ pub live plan = if screen.is_upright and @shift.plan.columns() > @shift.plan.row
 }
 
 // The shift after this one. After the last, it's the first that hasn't been completed, if any.
-pub live next_shift = if @shift_index + 1 < shifts.size {
-  some(@shift_index + 1)
-} else {
-  shifts.find_where(other => progress.best_of(other) is none)
+pub live next_shift = match @current {
+  :numbered(index) if index + 1 < shifts.size => some(index + 1)
+  :numbered(_) => shifts.find_where(other => progress.best_of(other) is none)
+  :made(_) => none
 }
 
-fn pick_up(index: Size) -> Session { Session.resume(index, kept_games.way_of(shifts[index])) }
+fn pick_up(pick: Pick) -> Session { Session.resume(pick, kept_games.way_of(pick)) }
 
 // A game that's picked up isn't acted out again.
 fn arrival(fresh: Session) -> Event {
@@ -49,14 +50,14 @@ fn arrival(fresh: Session) -> Event {
 // This is only called when the game changes, so that looking at a shift never replaces what
 // another tab has done there.
 fn keep_game() {
-  kept_games.keep(shifts[@session.turn.shift_index], @session.turn.game)
+  kept_games.keep(@session.turn.pick, @session.turn.game)
 }
 
-pub fn go_to(index: Size) {
-  if index == @shift_index { return }
-  @session = pick_up(index)
+pub fn go_to(pick: Pick) {
+  if pick == @current { return }
+  @session = pick_up(pick)
   @eyed_door = none
-  progress.remember_playing(@shift)
+  progress.remember_playing(pick)
   announce(arrival(@session))
 }
 
@@ -66,7 +67,7 @@ pub fn press(door: Size) {
     :refused(exposure) => announce(:refused(door, exposure))
     :made(_) => {
       turn = @session.turn
-      if turn.game.is_won() { progress.record(shifts[turn.shift_index], turn.game) }
+      if turn.game.is_won() { progress.record(turn.pick, turn.game) }
       keep_game()
       announce(turn.cause)
     }

@@ -1,6 +1,7 @@
 // What the browser remembers between visits.
 import json { Json }
 import storage
+import ./pick { Pick }
 import ./rules/game { Game }
 import ./rules/stars
 import ./shifts/campaign { shifts }
@@ -53,9 +54,11 @@ pub fn stars_of(shift: Shift) -> Int {
 }
 
 // Only a win is ever saved, and only under the shift that it's a game of.
-pub fn record(shift: Shift, game: Game) {
-  proved require game.station.status() == :complete and game.start == shift.start()
+pub fn record(pick: Pick, game: Game) {
+  proved require game.station.status() == :complete and game.start == pick.shift().start()
 
+  :numbered(index) = pick else return
+  shift = shifts[index]
   @scores.change(it => it.keep_best(shift.title, shift.par, game.changes))
 }
 
@@ -63,4 +66,4 @@ pub fn last_shift_index() -> Size {
   shifts.find_where(shift => shift.title == @last_played.value) else 0
 }
 
-pub fn remember_playing(shift: Shift) { @last_played.set(shift.title) }
+pub fn remember_playing(pick: Pick) { @last_played.set(pick.saved_name()) }

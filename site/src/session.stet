@@ -2,39 +2,37 @@
 // it holds, so the claims here cover every handler.
 import extra/undo
 import ./events { Event, Report }
+import ./pick { Pick }
 import ./rules/game { Game }
 import ./rules/station { Outcome }
 import ./rules/ways
-import ./shifts/campaign { shifts }
 
 const most_undos = 1000
 
 // A position, along with the event that led to it, so that Redo can act that out again.
-pub type Turn { pub readonly shift_index: Size, pub readonly game: Game, pub readonly cause: Event }
+pub type Turn { pub readonly pick: Pick, pub readonly game: Game, pub readonly cause: Event }
   // Whatever Undo brings back is a real game of the shift that's named.
-  claim @shift_index < shifts.size and @game.start == shifts[@shift_index].start()
+  claim @game.start == @pick.shift().start()
 
 pub type Session { pub readonly turn: Turn, history: undo.History<Turn> }
   claim @history.max_steps == most_undos
 
 // A shift begins at its start, and brings no history from another.
-pub fn Session.new(shift_index: Size) -> Session {
-  require shift_index < shifts.size
-  claim result.turn.shift_index == shift_index and is_at_start(result.turn)
+pub fn Session.new(pick: Pick) -> Session {
+  claim result.turn.pick == pick and is_at_start(result.turn)
   claim not result.can_undo() and not result.can_redo()
 
   Session {
-    turn: Turn { shift_index, game: Game(shifts[shift_index].start()), cause: :began },
+    turn: Turn { pick, game: Game(pick.shift().start()), cause: :began },
     history: undo.History<Turn>.new(max_steps: most_undos),
   }
 }
 
 // Picks a game up by making its changes again, so that Undo can step back through them. It's a
 // fresh start if the rules couldn't have produced them, or if they win.
-pub fn Session.resume(shift_index: Size, way: [Size]) -> Session {
-  require shift_index < shifts.size
-  spec end = ways.played(shifts[shift_index].start(), way)
-  claim result.turn.shift_index == shift_index and not result.can_redo()
+pub fn Session.resume(pick: Pick, way: [Size]) -> Session {
+  spec end = ways.played(pick.shift().start(), way)
+  claim result.turn.pick == pick and not result.can_redo()
   claim if end is some(station) and station.status() != :complete {
     result.turn.game.way == way and result.turn.game.station == station
   } else {
@@ -51,21 +49,21 @@ pub fn Session.resume(shift_index: Size, way: [Size]) -> Session {
   // Whatever was kept, it never brings back a win.
   claim result.turn.game.changes == 0 or result.turn.game.station.status() != :complete
 
-  var session = Session(shift_index)
+  var session = Session(pick)
   for at, door in way {
-    invariant session.turn.shift_index == shift_index and session.turn.game.way == way[..at]
+    invariant session.turn.pick == pick and session.turn.game.way == way[..at]
     invariant if at == 0 {
       not session.can_undo()
     } else {
       undone(session)?.game.way == way[..at - 1]
     }
 
-    proof ways.beginning_plays(shifts[shift_index].start(), way, at + 1)
-    if door >= session.turn.game.station.base.doors.size { return Session(shift_index) }
-    if session.press(door) is not some(:made(_)) { return Session(shift_index) }
+    proof ways.beginning_plays(pick.shift().start(), way, at + 1)
+    if door >= session.turn.game.station.base.doors.size { return Session(pick) }
+    if session.press(door) is not some(:made(_)) { return Session(pick) }
   }
 
-  if session.turn.game.is_won() { Session(shift_index) } else { session }
+  if session.turn.game.is_won() { Session(pick) } else { session }
 }
 
 spec fn is_at_start(turn: Turn) -> Bool {
@@ -85,7 +83,7 @@ pub fn Session.press(edit self, door: Size) -> Outcome? {
 
   // A change that's made costs one. Any other leaves even the history as it was.
   claim if result is some(:made(change)) {
-    @turn.shift_index == old @turn.shift_index
+    @turn.pick == old @turn.pick
       and @turn.game.station == change.station
       and @turn.game.changes == before.changes + 1
       and @turn.game.way == before.way + [door]
@@ -100,7 +98,7 @@ pub fn Session.press(edit self, door: Size) -> Outcome? {
   outcome = try game.switch(door)
   if outcome is :made(change) {
     report = Report { door, before: @turn.game.station.state, walks: change.walks }
-    @advance(Turn { shift_index: @turn.shift_index, game, cause: :changed(report) })
+    @advance(Turn { pick: @turn.pick, game, cause: :changed(report) })
   }
 
   outcome
@@ -110,15 +108,13 @@ pub fn Session.press(edit self, door: Size) -> Outcome? {
 pub fn Session.start_over(edit self) -> Bool {
   claim result == (old @turn.game.changes > 0)
   claim if result {
-    @turn.shift_index == old @turn.shift_index
-      and is_at_start(@turn)
-      and is_one_step_on(old self, self)
+    @turn.pick == old @turn.pick and is_at_start(@turn) and is_one_step_on(old self, self)
   } else {
     identical(self, old self)
   }
 
   if @turn.game.changes == 0 { return false }
-  @advance(Turn { shift_index: @turn.shift_index, game: Game(@turn.game.start), cause: :began })
+  @advance(Turn { pick: @turn.pick, game: Game(@turn.game.start), cause: :began })
   true
 }
 

@@ -11,8 +11,8 @@ import ./surface
 pub view BaseMap() {
   live state = play.station.state
 
-  <div class="stage" key={play.shift_index}>
-    <surface.Surface seed={play.shift_index}/>
+  <div class="stage" key={play.current.saved_name()}>
+    <surface.Surface seed={if play.current is :numbered(index) { index } else { surface.made_seed }}/>
     <svg
       class="map"
       class.on-phone={screen.is_phone}

@@ -4,6 +4,9 @@ import random
 const width = 1200
 const height = 800
 
+// The editor and every made shift have the same ground.
+pub const made_seed = 100
+
 data Crater { x: Int, y: Int, radius: Int }
 
 fn craters(seed: Int) -> List<Crater> {

@@ -7,7 +7,12 @@ import ../shifts/campaign { shifts }
 
 pub view Briefing() {
   <section class="briefing">
-    <p class="eyebrow">"Shift {play.shift_index + 1} of {shifts.size}"</p>
+    <p class="eyebrow">
+      match play.current {
+        :numbered(index) => "Shift {index + 1} of {shifts.size}"
+        :made(_) => "A made shift"
+      }
+    </p>
     <h2>{play.shift.title}</h2>
     <p class="brief">{play.shift.brief}</p>
     <dl class="score">

@@ -14,10 +14,11 @@ view Stars(count: Int) {
 pub view ShiftPicker() {
   // On a phone the list scrolls, and the current shift may be off its end.
   task show_current {
-    restart on play.shift_index
+    restart on play.current
 
+    :numbered(index) = play.current else return
     await next_draw()
-    Window.scroll_into_view("shift-{play.shift_index}")
+    Window.scroll_into_view("shift-{index}")
   }
 
   <nav class="picker" aria-label="Shifts">
@@ -27,9 +28,9 @@ pub view ShiftPicker() {
         class="plain"
         aria-label="Shift {i + 1}"
         aria-description={progress.stars_of(shift).with_noun("star", "stars")}
-        aria-current={if i == play.shift_index { "step" }}
+        aria-current={if play.current == :numbered(i) { "step" }}
         data-tip={tip(i)}
-        on.click={play.go_to(i)}
+        on.click={play.go_to(:numbered(i))}
       >
         <b>{i + 1}</b>
         <Stars count={progress.stars_of(shift)}/>
@@ -79,7 +80,7 @@ view ResultCard(on.close) {
         if changes > par { "Try for par" } else { "Play again" }
       </button>
       if play.next_shift is some(next) {
-        <button class="primary" autofocus on.click={play.go_to(next)}>
+        <button class="primary" autofocus on.click={play.go_to(:numbered(next))}>
           "Next shift"<Icon name={icons.arrow_right}/>
         </button>
       }
