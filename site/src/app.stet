@@ -10,14 +10,16 @@ import ./panels/ratings { Result }
 import ./panels/top_bar { TopBar }
 import ./play
 import ./progress
+import ./saving
 import ./sound { Speaker }
 import ./synth { Synth }
 
 // No handler saves anything but by these, so none can go around what `record` requires.
 claim never uses Storage.set except [
-  kept_games.save,
+  kept_games.keep,
   progress.record,
   progress.remember_playing,
+  saving.try_again,
   sound.toggle,
 ]
 
@@ -34,6 +36,6 @@ view Page() {
       <Readouts/>
     </main>
     <tooltips.Tooltips/>
-    <kept_games.Savers/>
+    <saving.Savers/>
   </div>
 }
