@@ -132,7 +132,7 @@ fn crew_news(shift: Shift, station: Station, report: Report) -> List<Text> {
   news
 }
 
-fn listed(items: [Text]) -> Text {
+pub fn listed(items: [Text]) -> Text {
   if items.size < 2 { return items.join("") }
   "{items[..items.size - 1].join(", ")} and {items[items.size - 1]}"
 }

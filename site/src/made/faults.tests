@@ -20,9 +20,9 @@ pub fn opened(door: Size) -> Edit { :put_door(Gate { ..plain.gates[door], is_ope
 
 pub fn dusted(room: Size) -> Edit { :put_room(Site { ..plain.sites[room], is_dusty: true }) }
 
-fn emptied(room: Size) -> Edit { :put_room(Site { ..plain.sites[room], is_empty: true }) }
+pub fn emptied(room: Size) -> Edit { :put_room(Site { ..plain.sites[room], is_empty: true }) }
 
-fn placed(person: Person, starts_in: Place) -> Edit { :put_person(Hand { person, starts_in }) }
+pub fn placed(person: Person, starts_in: Place) -> Edit { :put_person(Hand { person, starts_in }) }
 
 fn after(changes: [Edit]) -> List<Fault> { of(tiny_with(changes)) }
 
