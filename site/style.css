@@ -6,6 +6,7 @@
 @import "./styles/panels.css";
 @import "./styles/ratings.css";
 @import "./styles/help.css";
+@import "./styles/made.css";
 @import "./styles/narrow.css";
 
 @palette { color: #ffb938; gray: cool }

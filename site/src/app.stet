@@ -2,9 +2,12 @@
 import widgets/tooltips
 import ./kept_games
 import ./keys
+import ./lobby
 import ./map/base_map { BaseMap }
 import ./motion
+import ./my_shifts
 import ./panels/briefing { Briefing, Readouts }
+import ./panels/links { Checking, LinkTrouble }
 import ./panels/message_bar { MessageBar }
 import ./panels/ratings { Result }
 import ./panels/top_bar { TopBar }
@@ -17,6 +20,7 @@ import ./synth { Synth }
 // No handler saves anything but by these, so none can go around what `record` requires.
 claim never uses Storage.set except [
   kept_games.keep,
+  my_shifts.add_or_rename,
   progress.record,
   progress.remember_playing,
   saving.try_again,
@@ -28,14 +32,19 @@ with Speaker = Synth {}
 view Page() {
   <div class="app dark" on.keydown={keys.hear(event)}>
     <TopBar/>
-    <main class="layout">
-      <Briefing/>
-      <BaseMap/>
-      if play.has_won and motion.has_ended { <Result/> }
-      <MessageBar/>
-      <Readouts/>
-    </main>
+    if lobby.is_checking { <Checking/> } else { <Board/> }
+    <LinkTrouble/>
     <tooltips.Tooltips/>
     <saving.Savers/>
   </div>
+}
+
+view Board() {
+  <main class="layout">
+    <Briefing/>
+    <BaseMap/>
+    if play.has_won and motion.has_ended { <Result/> }
+    <MessageBar/>
+    <Readouts/>
+  </main>
 }

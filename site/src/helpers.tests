@@ -1,6 +1,9 @@
 // Steps and readings that the page tests share.
-import test_tabs { BrowserTab, css, open_tab, wait }
+import test_tabs { BrowserTab, becomes_true, css, open_tab, wait }
 import ./cues { Cue }
+import ./made/link
+import ./made/puzzle { Design }
+import ./shifts/shift { Shift }
 import ./sound { Speaker }
 
 pub shared type FakeSpeaker { pub heard: List<Cue> = [] }
@@ -30,4 +33,23 @@ pub fn open_shift(number: Int) -> BrowserTab {
   tab = open_tab("/")
   tab.click("Shift {number}")
   tab
+}
+
+pub fn address_of(shift: Shift) -> Text { "/#{link.write(Design.of(shift))}" }
+
+pub fn wait_for_check(tab: BrowserTab) {
+  expect becomes_true(10s, () => tab.count(css(".checking")) == 0)
+}
+
+// Plays the shift as a made one, by following its link.
+pub fn visit_made(tab: BrowserTab, shift: Shift) {
+  tab.visit(address_of(shift))
+  wait_for_check(tab)
+}
+
+// The title, the changes and the par.
+pub fn heading(tab: BrowserTab) -> List<Text> { tab.texts(css(".briefing h2, .score dd")) }
+
+pub fn all_saved(tab: BrowserTab) -> List<(Text, Text?)> {
+  tab.stored_keys(:local).map(name => (copy name, tab.stored(:local, name)))
 }

@@ -1,5 +1,6 @@
 // The keyboard. Each door answers to its letter, so the other keys come from late in the alphabet.
 import widgets/shortcuts { Command }
+import ./lobby
 import ./play
 
 pub type Order = press(door: Size) | undo | redo | start_over | hint
@@ -26,6 +27,7 @@ live doors = List.filled_by(play.shift.plan.doorways.size, door => Command {
 var listener = shortcuts.Listener()
 
 pub fn hear(event: KeyEvent) {
+  if lobby.is_checking { return }
   order = @listener.press(event, @doors + general + habits) else return
   match order {
     :press(door) => if not event.repeat { play.press(door) }

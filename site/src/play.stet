@@ -54,10 +54,10 @@ fn keep_game() {
 }
 
 pub fn go_to(pick: Pick) {
-  if pick == @current { return }
+  // Asking to play a made shift again shouldn't only show how it ended.
+  if pick == @current and not (pick is :made(_) and @has_won) { return }
   @session = pick_up(pick)
   @eyed_door = none
-  progress.remember_playing(pick)
   announce(arrival(@session))
 }
 

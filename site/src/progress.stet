@@ -1,6 +1,7 @@
 // What the browser remembers between visits.
 import json { Json }
 import storage
+import ./my_shifts
 import ./pick { Pick }
 import ./rules/game { Game }
 import ./rules/stars
@@ -11,7 +12,6 @@ import ./shifts/shift { Shift }
 data Scores { fewest_changes: Map<Text, Int> = Map() }
 Scores is Json
 
-// Nobody can win in fewer changes than par, so such a score counts as none.
 fn Scores.best(self, title: Str, par: Int) -> Int? {
   claim if @fewest_changes.get(title) is some(saved) and saved >= par {
     result == saved
@@ -19,8 +19,7 @@ fn Scores.best(self, title: Str, par: Int) -> Int? {
     result is none
   }
 
-  saved = try @fewest_changes.get(title)
-  if saved >= par { saved } else { none }
+  stars.believed(@fewest_changes.get(title), par)
 }
 
 fn Scores.keep_best(edit self, title: Str, par: Int, changes: Int) {
@@ -37,7 +36,7 @@ fn Scores.keep_best(edit self, title: Str, par: Int, changes: Int) {
   // Whatever was saved before, a win always counts.
   claim if changes >= par { @best(title, par) is some(now) and now <= changes }
 
-  @fewest_changes[title] = min(changes, @best(title, par) else changes)
+  @fewest_changes[title] = stars.better(@fewest_changes.get(title), par, changes)
 }
 
 live scores = storage.slot("scores", Scores {})
@@ -57,10 +56,14 @@ pub fn stars_of(shift: Shift) -> Int {
 pub fn record(pick: Pick, game: Game) {
   proved require game.station.status() == :complete and game.start == pick.shift().start()
 
-  :numbered(index) = pick else return
-  shift = shifts[index]
-  @scores.change(it => it.keep_best(shift.title, shift.par, game.changes))
+  shift = pick.shift()
+  match pick {
+    :numbered(_) => @scores.change(it => it.keep_best(shift.title, shift.par, game.changes))
+    :made(made) => my_shifts.record(made, game.changes)
+  }
 }
+
+pub fn last_played_name() -> Text { @last_played.value }
 
 pub fn last_shift_index() -> Size {
   shifts.find_where(shift => shift.title == @last_played.value) else 0

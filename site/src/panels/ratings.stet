@@ -1,5 +1,6 @@
 // Stars, and the two places that show them: the list of shifts and the card at the end of one.
 import icons { Icon }
+import ../lobby
 import ../play
 import ../progress
 import ../rules/stars
@@ -28,9 +29,9 @@ pub view ShiftPicker() {
         class="plain"
         aria-label="Shift {i + 1}"
         aria-description={progress.stars_of(shift).with_noun("star", "stars")}
-        aria-current={if play.current == :numbered(i) { "step" }}
+        aria-current={if play.current == :numbered(i) and not lobby.is_checking { "step" }}
         data-tip={tip(i)}
-        on.click={play.go_to(:numbered(i))}
+        on.click={lobby.enter(:numbered(i))}
       >
         <b>{i + 1}</b>
         <Stars count={progress.stars_of(shift)}/>
@@ -80,7 +81,7 @@ view ResultCard(on.close) {
         if changes > par { "Try for par" } else { "Play again" }
       </button>
       if play.next_shift is some(next) {
-        <button class="primary" autofocus on.click={play.go_to(:numbered(next))}>
+        <button class="primary" autofocus on.click={lobby.enter(:numbered(next))}>
           "Next shift"<Icon name={icons.arrow_right}/>
         </button>
       }

@@ -1,0 +1,65 @@
+// The ways into a shift: picking it, following a link to it, and coming back to it.
+import router
+import ./checker
+import ./made/link
+import ./made/wording
+import ./my_shifts
+import ./pick { Pick }
+import ./play
+import ./progress
+
+// The made shift that was last picked, until it has been checked again.
+var returning_to = my_shifts.design_named(progress.last_played_name())
+
+// Why the link that was opened can't be played.
+pub var link_trouble: Text? = none
+
+live has_link = router.fragment().starts_with(link.opening)
+
+// While this is true, the game in hand is only a stand-in, and isn't shown.
+pub live is_checking = @has_link or @returning_to is not none
+
+pub fn enter(pick: Pick) {
+  if pick is :made(made) { my_shifts.add_or_rename(made) }
+  progress.remember_playing(pick)
+  play.go_to(pick)
+  @returning_to = none
+  drop_link()
+}
+
+pub fn dismiss_trouble() { @link_trouble = none }
+
+// This saves nothing, since the page may have been opened by a bad link.
+task come_back {
+  run while @returning_to is not none
+
+  design = @returning_to else return
+  await checker.search(design.puzzle)
+  if checker.verdict(design) is :fit(made) { play.go_to(:made(made)) }
+  @returning_to = none
+}
+
+task follow_link {
+  run while @has_link
+  restart on router.fragment()
+
+  @link_trouble = none
+  @link_trouble = match link.read(router.fragment()) {
+    :cut_short => "It has been cut short. Ask for the whole of it."
+    :unreadable => "It can't be read as a shift."
+    :design(design) => {
+      await checker.search(design.puzzle)
+      verdict = checker.verdict(design)
+      if verdict is :fit(made) { return enter(:made(made)) }
+      wording.sentences(verdict, design.puzzle).join(" ")
+    }
+  }
+
+  drop_link()
+}
+
+// A link that stayed in the address would be followed again at every reload.
+fn drop_link() {
+  if not @has_link { return }
+  router.replace(Href.on_this_site(router.url.cut('#').0) else "/")
+}

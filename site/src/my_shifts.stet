@@ -1,0 +1,33 @@
+// The made shifts that were played here. Each is saved under its puzzle's name.
+import json { Json }
+import ./made/check { Made }
+import ./made/puzzle { Design }
+import ./pick
+import ./rules/stars
+import ./saving
+
+data Saved { title: Text, fewest_changes: Int? = none }
+Saved is Json { is_saved = true }
+
+fn read(name: Str) -> Saved? { json.try_decode<Saved>(try saving.get(name)) }
+
+// Anyone can have edited this, so it can't be played until it has passed the check.
+pub fn design_named(name: Str) -> Design? {
+  Design { title: (try read(name)).title, puzzle: try pick.puzzle_named(name) }
+}
+
+// Lists the shift if it isn't listed. This starts from what's saved now, which another tab may have
+// changed.
+fn update(made: Made, change: fn(edit Saved)) {
+  name = pick.name_of(made.design.puzzle)
+  before = read(name)
+  var after = copy before else Saved { title: made.design.title }
+  change(edit after)
+  if after != before { saving.set(name, json.encode(after)) }
+}
+
+pub fn add_or_rename(made: Made) { update(made, it => it.title = made.design.title) }
+
+pub fn record(made: Made, changes: Int) {
+  update(made, it => it.fewest_changes = stars.better(it.fewest_changes, made.par, changes))
+}
