@@ -1,7 +1,11 @@
 // Page tests that nothing is out of reach in a small window.
 import test_tabs { BoundingBox, BrowserTab, css, open_blank_tab, open_tab, wait }
-import ./helpers { FakeSpeaker }
+import ./helpers { FakeSpeaker, visit_made }
 import ./shifts/campaign { shifts, solutions }
+import ./shifts/places { Person, Place }
+import ./shifts/plan
+import ./shifts/samples { sprawl }
+import ./shifts/shift { Hand, Shift }
 import ./sound { Speaker }
 
 with test_tabs, Speaker = FakeSpeaker {}
@@ -200,4 +204,51 @@ test "on an upright phone the result can be put away, and the next win brings it
   expect tab.texts(css(".score dd")) == ["3", "3"] and tab.count(css(".tick")) == 2
   type_keys(tab, "rcad")
   expect tab.is_visible("Next shift")
+}
+
+test "the largest made shift, with the widest title, fits a phone either way up" {
+  set_time_limit(120s)
+  tab = open_window(390, 700, each(false, true))
+  visit_made(tab, Shift {
+    ..sprawl,
+    title: "W".repeat(30),
+    interlocks: ["abcdefghi", "ab", "ac"],
+    crew: [Hand { person: :botanist, starts_in: :medbay }],
+  })
+
+  window = BoundingBox { x: 0.0, y: 0.0, width: 390.0, height: 700.0 }
+  expect tab.bounding_boxes(css(".top, .controls button")).all(part => holds(window, part))
+  expect too_wide(tab).all(kind => kind == "nav")
+  tab.resize(844, 390)
+  check_all_in_sight(tab, 10)
+  expect too_wide(tab).all(kind => kind == "nav")
+}
+
+// These are the rooms that keep some furniture on a phone.
+test "the names are clear in a made room of any shape, however many are in it" {
+  set_time_limit(120s)
+  place = each(Place.greenhouse, Place.air_plant, Place.breach)
+  tab = open_window(390, 700, true)
+  people: List<Person> = [:cook, :chemist, :doctor, :astronomer, :operator]
+  drawings: List<Text> = [
+    "# a K b L c M\n            d\n+       R e O",
+    "#   # a K b L\n            c\n+   R d O e M",
+    "#   #   #   +\na\nK b L c M d O\n            e\n            R",
+    "#   #   #   #\na\nK b L c M d O\n            e\n+           R",
+    "# a K b L c M\n            d\n#   +   R e O",
+    "# a K b L c M\n            d\n#   +   R e O\n\n#",
+    "#   # a K b L\n            c\n#   #   O d M\n        e\n+       R",
+    "#   # a K b L\n            c\n#   #   O d M\n        e\n#   #   R   +",
+    "#   #   # a K\n            b\n#   #   #   L\n            c\n+   R d O e M",
+  ]
+  for drawing in drawings {
+    other = if place == :greenhouse { "H" } else { "G" }
+    floor = plan.read(drawing.replace("#", place.letter).replace("+", other))
+    for count in 1..=people.size {
+      crew = people[..count].map(person => Hand { person, starts_in: place, has_suit: true })
+      visit_made(tab, Shift { ..sprawl, plan: floor, open: "bcde", crew })
+      expect tab.count(css(".walker")) == count
+      check_names(tab)
+    }
+  }
 }

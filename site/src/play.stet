@@ -26,11 +26,13 @@ pub live has_won = @game.is_won()
 pub live can_undo = @session.can_undo()
 pub live can_redo = @session.can_redo()
 
-// The floor plan as it's drawn, with its long side along the window's.
-pub live plan = if screen.is_upright and @shift.plan.columns() > @shift.plan.rows() {
-  @shift.plan.turned()
+live trimmed = @shift.plan.trimmed()
+
+// The floor plan as it's drawn. An upright window turns one that's wide.
+pub live plan = if screen.is_upright and @trimmed.columns() > @trimmed.rows() {
+  @trimmed.turned()
 } else {
-  @shift.plan
+  @trimmed
 }
 
 // The shift after this one. After the last, it's the first that hasn't been completed, if any.

@@ -126,8 +126,8 @@ fn crew_news(shift: Shift, station: Station, report: Report) -> List<Text> {
     if member.has_suit and not report.before.crew[i].has_suit { suited.push(name) }
   }
 
-  if arrivals.is_empty() { return ["Nobody moved."] }
   var news = arrivals.map((room, names) => "{listed(names)} walked to the {shift.room_name(room)}.")
+  if news.is_empty() { news.push("Nobody moved.") }
   if not suited.is_empty() { news.push("{listed(suited)} suited up.") }
   news
 }

@@ -24,7 +24,7 @@
 /* The side panel */
 
 .briefing { padding: 1rem 1.25rem 0.75rem }
-.briefing h2 { margin: 0 0 0.35rem; font-size: 1.5rem }
+.briefing h2 { margin: 0 0 0.35rem; font-size: 1.5rem; overflow-wrap: anywhere }
 .briefing p { margin: 0; color: #c2cbdc; font-size: 0.93rem; line-height: 1.4 }
 
 .briefing .eyebrow, .readouts h3, .score dt {
@@ -61,8 +61,8 @@
 .duties .failed :is(.mark, .crop, small) { color: var(--alarm) }
 
 /* An interlock's switches are strung on its wire. */
-.switches { display: flex; align-items: center; margin-top: 0.4rem }
-.switches span { width: 3.6rem; color: var(--wire); font-size: 0.85rem; font-weight: 600; text-transform: capitalize }
+.switches { display: flex; flex-wrap: wrap; row-gap: 0.3rem; align-items: center; padding-left: 3.6rem; margin-top: 0.4rem }
+.switches span { width: 3.6rem; margin-left: -3.6rem; color: var(--wire); font-size: 0.85rem; font-weight: 600; text-transform: capitalize }
 
 .switches button {
   position: relative;

@@ -24,6 +24,30 @@ fn leaf_colors(door: Door) -> (Text, Text) {
   (first.name, (door.interlocks.last() else first).name)
 }
 
+// A door's leaves and its letter. A third color goes where the leaves meet, and below the letter.
+pub view Leaves(doorway: Doorway, door: Door) {
+  (first_color, second_color) = leaf_colors(door)
+
+  <g transform={placement(doorway)}>
+    <rect class="reach" x="-40" y="-72" width="80" height="118" rx="16"/>
+    <rect class="leaf upper wired-{first_color}" x="-8" y="-24" width="16" height="24" rx="2"/>
+    <rect class="leaf lower wired-{second_color}" x="-8" y="0" width="16" height="24" rx="2"/>
+    if door.interlocks is [_, middle, _] {
+      <path class="leaf upper wired-{middle.name}" d="M -8 -9 V 0 H 8 V -9"/>
+      <path class="leaf lower wired-{middle.name}" d="M -8 9 V 0 H 8 V 9"/>
+    }
+  </g>
+  <g class="tag" transform={tag_point(doorway).translation()}>
+    <circle r="16"/>
+    <path class="wired-{first_color}" d="M 0 16 A 16 16 0 0 1 0 -16"/>
+    <path class="wired-{second_color}" d="M 0 -16 A 16 16 0 0 1 0 16"/>
+    if door.interlocks is [_, middle, _] {
+      <path class="wired-{middle.name}" d="M 14.8 6 A 16 16 0 0 1 -14.8 6"/>
+    }
+    <text y="6">{doorway.letter.upper_ascii()}</text>
+  </g>
+}
+
 // Each half of a tunnel has the air and the dust of the room that it opens on.
 pub view Tunnel(doorway: Doorway) {
   state = play.station.state
@@ -49,7 +73,6 @@ pub view Hatch(index: Size, doorway: Doorway) {
   live is_open = play.station.state.open[index]
   live rooms =
     "{play.shift.room_name(doorway.first_room)} to {play.shift.room_name(doorway.second_room)}"
-  (first_color, second_color) = leaf_colors(@door)
 
   <g
     class="door"
@@ -70,17 +93,7 @@ pub view Hatch(index: Size, doorway: Doorway) {
     on.focus={play.eye(index)}
     on.blur={play.eye(none)}
   >
-    <g transform={placement(doorway)}>
-      <rect class="reach" x="-40" y="-72" width="80" height="118" rx="16"/>
-      <rect class="leaf upper wired-{first_color}" x="-8" y="-24" width="16" height="24" rx="2"/>
-      <rect class="leaf lower wired-{second_color}" x="-8" y="0" width="16" height="24" rx="2"/>
-    </g>
-    <g class="tag" transform={tag_point(doorway).translation()}>
-      <circle r="16"/>
-      <path class="wired-{first_color}" d="M 0 16 A 16 16 0 0 1 0 -16"/>
-      <path class="wired-{second_color}" d="M 0 -16 A 16 16 0 0 1 0 16"/>
-      <text y="6">{play.shift.door_name(index)}</text>
-    </g>
+    <Leaves doorway={doorway} door={@door}/>
     if play.would_slam(index) {
       <g class="will-slam" transform={geometry.door_point(doorway).translation()}>
         <rect x="-36" y="-11" width="72" height="22" rx="11"/>

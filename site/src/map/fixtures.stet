@@ -1,6 +1,7 @@
 // What's in the rooms. None of it affects the rules, and it keeps clear of the doors and the signs.
 import ../screen
 import ../shifts/places { Place }
+import ./geometry
 
 // A prop is drawn from above, in a box that's 44 wide and 30 tall: first its body, then its colored
 // parts, and then its lines.
@@ -40,8 +41,10 @@ table props_in(place: Place) -> [Prop; 2] {
   :solar_field              => [:panel, :panel]
 }
 
-// On a phone, the front of each room is cleared for the crew's larger names.
-pub view Fixtures(place: Place, width: F64, height: F64) {
+// On a phone, the front of each room is cleared for the crew's larger names. In a tall room, that's
+// all but its top cell.
+pub view Fixtures(place: Place, width: F64, room_height: F64) {
+  height = if screen.is_phone { geometry.least_room_height } else { room_height }
   middle = "translate({width / 2.0} {height / 2.0 - if screen.is_phone { 10.0 } else { 0.0 }})"
 
   <g class="fixtures">

@@ -8,6 +8,8 @@ const cell_height = 208.0
 const inset = 32.0
 const threshold_depth = inset + 28.0
 
+pub const least_room_height = cell_height - 2.0 * inset
+
 pub data Point { x: F64, y: F64 }
 pub data Frame { x: F64, y: F64, width: F64, height: F64 }
 

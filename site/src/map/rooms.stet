@@ -67,7 +67,7 @@ pub view Module(room: Room, has_air: Bool, is_dusty: Bool, is_post: Bool) {
     <rect class="floor" width={width} height={height} rx="22"/>
     <rect class="tiling" width={width} height={height} rx="22"/>
     <rect class="vacuum" width={width} height={height} rx="22"/>
-    <fixtures.Fixtures place={room.place} width={width} height={height}/>
+    <fixtures.Fixtures place={room.place} width={width} room_height={height}/>
     <rect class="dust" width={width} height={height} rx="22"/>
     <rect class="trim" x="-3" y="-3" width={width + 6.0} height={height + 6.0} rx="25"/>
     <g class="sign" transform="translate(22 22)">

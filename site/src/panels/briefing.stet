@@ -25,6 +25,8 @@ pub view Briefing() {
 }
 
 pub view Readouts() {
+  locks = Interlock.all.filter(lock => play.station.base.doors.any(it => it.interlocks.has(lock)))
+
   <aside class="readouts">
     <section>
       <h3>"To do"</h3>
@@ -35,7 +37,8 @@ pub view Readouts() {
     </section>
     <section>
       <h3>"Interlocks"</h3>
-      for lock in Interlock.all[..play.shift.interlocks.size] { <Switches lock={lock}/> }
+      for lock in locks { <Switches lock={lock}/> }
+      if locks.is_empty() { <small class="muted">"No door is on one."</small> }
     </section>
   </aside>
 }

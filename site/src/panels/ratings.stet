@@ -68,7 +68,7 @@ view ResultCard(on.close) {
       if changes > par {
         "That took {changes} changes. It can be done in {par}."
       } else {
-        "That took {changes} changes, and it can't be done in fewer."
+        "That took {changes.with_noun("change", "changes")}, and it can't be done in fewer."
       }
     </p>
     if progress.is_all_done {

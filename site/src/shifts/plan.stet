@@ -95,6 +95,22 @@ pub fn Plan.columns(self) -> Int { (@rooms.map(room => room.right).max() else 0)
 
 pub fn Plan.rows(self) -> Int { (@rooms.map(room => room.bottom).max() else 0) + 1 }
 
+// The same plan with no empty columns to its left or rows above it.
+pub fn Plan.trimmed(self) -> Plan {
+  across = @rooms.map(room => room.left).min() else 0
+  down = @rooms.map(room => room.top).min() else 0
+  Plan {
+    rooms: @rooms.map(it => Room {
+      ..it,
+      left: it.left - across,
+      top: it.top - down,
+      right: it.right - across,
+      bottom: it.bottom - down,
+    }),
+    doorways: @doorways.map(it => Doorway { ..it, column: it.column - across, row: it.row - down }),
+  }
+}
+
 // The same plan with its rows and columns swapped, for a tall screen. Every room and doorway keeps
 // its position in the lists.
 pub fn Plan.turned(self) -> Plan {

@@ -24,3 +24,7 @@ test "no two places have the same letter" {
 test "a turned plan is the one that would have been drawn downward" {
   expect read("Q a H   H").turned() == read("Q\na\nH\n\nH")
 }
+
+test "a trimmed plan is the one that would have been drawn in the corner" {
+  expect read("\n\n        Q a H").trimmed() == read("Q a H")
+}
