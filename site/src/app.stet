@@ -1,4 +1,5 @@
 // A puzzle in which the player works the interlocked doors of a moon base.
+import widgets/dialog
 import widgets/tooltips
 import ./kept_games
 import ./keys
@@ -21,11 +22,17 @@ import ./synth { Synth }
 claim never uses Storage.set except [
   kept_games.keep,
   my_shifts.add_or_rename,
+  my_shifts.keep_listed,
+  my_shifts.remove,
   progress.record,
   progress.remember_playing,
   saving.try_again,
   sound.toggle,
 ]
+
+// Stars and games are only deleted once the player has said yes.
+claim before my_shifts.remove(_) { dialog.confirm returned true }
+claim never uses saving.remove except [my_shifts.remove]
 
 with Speaker = Synth {}
 
@@ -34,6 +41,7 @@ view Page() {
     <TopBar/>
     if lobby.is_checking { <Checking/> } else { <Board/> }
     <LinkTrouble/>
+    <dialog.ConfirmDialog/>
     <tooltips.Tooltips/>
     <saving.Savers/>
   </div>

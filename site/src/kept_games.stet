@@ -21,3 +21,5 @@ pub fn keep(pick: Pick, game: Game) {
 
   saving.set(key_of(pick.saved_name()), json.encode(Kept { doors: game.way }))
 }
+
+pub fn forget(saved_name: Str) { saving.remove(key_of(saved_name)) }

@@ -1,9 +1,10 @@
 // The ways into a shift: picking it, following a link to it, and coming back to it.
 import router
+import widgets/dialog
 import ./checker
 import ./made/link
 import ./made/wording
-import ./my_shifts
+import ./my_shifts { Entry }
 import ./pick { Pick }
 import ./play
 import ./progress
@@ -25,6 +26,21 @@ pub fn enter(pick: Pick) {
   play.go_to(pick)
   @returning_to = none
   drop_link()
+}
+
+pub action ask_to_remove(entry: Entry) {
+  skip if running
+
+  is_sure = await dialog.confirm(
+    if entry.design is some(design) { "Remove “{design.title}”?" } else { "Remove this entry?" },
+    detail: "Its stars and its kept game will be deleted.",
+    accept: "Remove",
+    is_destructive: true,
+  )
+  if not is_sure { return }
+  my_shifts.remove(entry.name)
+  if @returning_to?.puzzle == entry.design?.puzzle { @returning_to = none }
+  if play.current.saved_name() == entry.name { play.go_to(:numbered(0)) }
 }
 
 pub fn dismiss_trouble() { @link_trouble = none }

@@ -1,5 +1,7 @@
 // The made shifts that were played here. Each is saved under its puzzle's name.
 import json { Json }
+import storage
+import ./kept_games
 import ./made/check { Made }
 import ./made/puzzle { Design }
 import ./pick
@@ -8,6 +10,22 @@ import ./saving
 
 data Saved { title: Text, fewest_changes: Int? = none }
 Saved is Json { is_saved = true }
+
+// One that can't be read has no design.
+pub data Entry { key name: Text, design: Design?, fewest_changes: Int? }
+
+pub var entries = read_all()
+live other_tabs = storage.watch(pick.made_prefix, on.outside_change: @entries = read_all())
+
+fn read_all() -> List<Entry> {
+  saving.names_starting(pick.made_prefix)
+    .map(name => Entry {
+      name,
+      design: design_named(name),
+      fewest_changes: read(name)?.fewest_changes,
+    })
+    .sorted_by(entry => entry.design?.title.lower_ascii() else "")
+}
 
 fn read(name: Str) -> Saved? { json.try_decode<Saved>(try saving.get(name)) }
 
@@ -23,11 +41,23 @@ fn update(made: Made, change: fn(edit Saved)) {
   before = read(name)
   var after = copy before else Saved { title: made.design.title }
   change(edit after)
-  if after != before { saving.set(name, json.encode(after)) }
+  if after == before { return }
+  saving.set(name, json.encode(after))
+  @entries = read_all()
+}
+
+pub fn keep_listed(made: Made) {
+  update(made, _ => {})
 }
 
 pub fn add_or_rename(made: Made) { update(made, it => it.title = made.design.title) }
 
 pub fn record(made: Made, changes: Int) {
   update(made, it => it.fewest_changes = stars.better(it.fewest_changes, made.par, changes))
+}
+
+pub fn remove(name: Str) {
+  kept_games.forget(name)
+  saving.remove(name)
+  @entries = read_all()
 }

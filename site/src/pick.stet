@@ -5,7 +5,7 @@ import ./made/puzzle { Puzzle }
 import ./shifts/campaign { shifts }
 import ./shifts/shift { Shift }
 
-const made_prefix = "made/"
+pub const made_prefix = "made/"
 
 pub type Pick = numbered(index: Size) | made(Made)
 

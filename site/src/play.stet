@@ -2,6 +2,7 @@
 import ./events { Event }
 import ./kept_games
 import ./motion
+import ./my_shifts
 import ./pick { Pick }
 import ./progress
 import ./rules/solver
@@ -53,6 +54,9 @@ fn arrival(fresh: Session) -> Event {
 // another tab has done there.
 fn keep_game() {
   kept_games.keep(@session.turn.pick, @session.turn.game)
+
+  // Another tab may have removed its entry, without which this game could never be deleted.
+  if @current is :made(made) { my_shifts.keep_listed(made) }
 }
 
 pub fn go_to(pick: Pick) {

@@ -22,6 +22,17 @@ pub fn set(name: Str, text: Str) {
   }
 }
 
+pub fn remove(name: Str) {
+  _ = @unsaved.swap_remove(name)
+
+  // This only fails if the page is allowed no storage, and then there's nothing to remove.
+  _ = Storage.set(:local, name, none)
+}
+
+pub fn names_starting(prefix: Str) -> List<Text> {
+  Set.of(Storage.keys(:local) + @unsaved.keys()).keys().filter(name => name.starts_with(prefix))
+}
+
 // This draws nothing. Only a slot can tell the player that the browser can't save, and only a view
 // can have a slot for each key. So a text that failed gets a second try here.
 pub view Savers() {

@@ -10,7 +10,7 @@
 .top {
   display: flex;
   align-items: center;
-  gap: 1rem;
+  gap: 0.25rem;
   padding: 0.6rem 1.25rem;
 }
 

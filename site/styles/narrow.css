@@ -1,3 +1,9 @@
+/* Where the top bar is tight, its buttons only have their icons. */
+@media (68rem < width < 80rem), (max-width: 42rem), (max-height: 30rem) and (orientation: landscape) {
+  .top > button { flex: none; width: 2.4rem; min-width: 0; padding-inline: 0 }
+  .top > button span { display: none }
+}
+
 /* In a narrow window, the shifts get a row of their own and the buttons go under the message. */
 @media (max-width: 68rem) {
   .top { flex-wrap: wrap; gap: 0 0.25rem; padding-block: 0.35rem }
@@ -41,10 +47,8 @@
   .app { min-height: 19rem }
   .top { flex-wrap: nowrap; gap: 0.25rem; padding: 0 0.75rem }
   .top h1 { flex: none; font-size: 1rem }
-  .top > button { flex: none }
-  .top .wide-only { display: none }
   .picker { order: 0; flex: 1; gap: 0; justify-content: safe center; min-width: 0 }
-  .picker button { width: 2.4rem }
+  .picker button { flex: 1 0 2.1rem; max-width: 2.4rem }
   .picker .stars svg { width: 0.6rem; height: 0.6rem }
 
   .layout {
@@ -71,7 +75,8 @@
 /* An upright phone stacks everything. src/screen.stet has the same query, and turns the map. */
 @media (max-width: 50rem) and (orientation: portrait) {
   .app { height: auto; min-height: 100dvh }
-  .top { padding-inline: 0.75rem }
+  .top { gap: 0; padding-inline: 0.75rem }
+  .top h1 { line-height: 1.1; white-space: normal }
 
   .layout {
     grid-template:

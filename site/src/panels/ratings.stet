@@ -1,4 +1,4 @@
-// Stars, and the two places that show them: the list of shifts and the card at the end of one.
+// Stars, the row of numbered shifts, and the card at the end of a shift.
 import icons { Icon }
 import ../lobby
 import ../play
@@ -6,7 +6,7 @@ import ../progress
 import ../rules/stars
 import ../shifts/campaign { shifts }
 
-view Stars(count: Int) {
+pub view Stars(count: Int) {
   <span class="stars" role="img" aria-label={count.with_noun("star", "stars")}>
     for i in 0..stars.most { <Icon name={icons.star} class.earned={i < count}/> }
   </span>

@@ -2,14 +2,19 @@
 import icons { Icon }
 import ../sound
 import ./help { Help }
+import ./made_list { MadeList }
 import ./ratings { ShiftPicker }
 
 pub view TopBar() {
   var shows_help = false
+  var shows_made = false
 
   <header class="top">
     <h1><img src="/icon.svg" alt="" width="26" height="26"/>"One Door at a Time"</h1>
     <ShiftPicker/>
+    <button class="ghost" aria-label="My shifts" data-tip="My shifts" on.click={@shows_made = true}>
+      <Icon name={icons.folder_open}/><span>"My shifts"</span>
+    </button>
     <button
       class="ghost icon"
       aria-label="Sound"
@@ -22,6 +27,7 @@ pub view TopBar() {
     <button class="ghost" aria-label="How to play" on.click={@shows_help = true}>
       <Icon name={icons.circle_help}/><span class="wide-only">"How to play"</span>
     </button>
+    if @shows_made { <MadeList on.close={@shows_made = false}/> }
     if @shows_help { <Help on.close={@shows_help = false}/> }
   </header>
 }
