@@ -8,6 +8,7 @@
 @import "./styles/help.css";
 @import "./styles/made.css";
 @import "./styles/narrow.css";
+@import "./styles/editor.css";
 
 @palette { color: #ffb938; gray: cool }
 

@@ -1,6 +1,8 @@
 // A puzzle in which the player works the interlocked doors of a moon base.
 import widgets/dialog
 import widgets/tooltips
+import ./editor/draft
+import ./editor/editor { Editor }
 import ./kept_games
 import ./keys
 import ./lobby
@@ -20,6 +22,7 @@ import ./synth { Synth }
 
 // No handler saves anything but by these, so none can go around what `record` requires.
 claim never uses Storage.set except [
+  draft.save,
   kept_games.keep,
   my_shifts.add_or_rename,
   my_shifts.keep_listed,
@@ -39,7 +42,7 @@ with Speaker = Synth {}
 view Page() {
   <div class="app dark" on.keydown={keys.hear(event)}>
     <TopBar/>
-    if lobby.is_checking { <Checking/> } else { <Board/> }
+    if lobby.is_editing { <Editor/> } else if lobby.is_checking { <Checking/> } else { <Board/> }
     <LinkTrouble/>
     <dialog.ConfirmDialog/>
     <tooltips.Tooltips/>

@@ -1,5 +1,6 @@
 // The keyboard. Each door answers to its letter, so the other keys come from late in the alphabet.
 import widgets/shortcuts { Command }
+import ./editor/draft
 import ./lobby
 import ./play
 
@@ -27,6 +28,7 @@ live doors = List.filled_by(play.shift.plan.doorways.size, door => Command {
 var listener = shortcuts.Listener()
 
 pub fn hear(event: KeyEvent) {
+  if lobby.is_editing { return hear_in_editor(event) }
   if lobby.is_checking { return }
   order = @listener.press(event, @doors + general + habits) else return
   match order {
@@ -36,4 +38,10 @@ pub fn hear(event: KeyEvent) {
     :start_over => play.start_over()
     :hint => play.ask_for_hint()
   }
+}
+
+fn hear_in_editor(event: KeyEvent) {
+  commands = (general + habits).filter(command => command.id is :undo | :redo)
+  order = @listener.press(event, commands) else return
+  if order == :undo { draft.step_back() } else { draft.step_forward() }
 }

@@ -12,21 +12,32 @@ import ./progress
 // The made shift that was last picked, until it has been checked again.
 var returning_to = my_shifts.design_named(progress.last_played_name())
 
+pub var is_editing = false
+
 // Why the link that was opened can't be played.
 pub var link_trouble: Text? = none
 
 live has_link = router.fragment().starts_with(link.opening)
 
-// While this is true, the game in hand is only a stand-in, and isn't shown.
+// While this is true, the game in hand is only a stand-in.
 pub live is_checking = @has_link or @returning_to is not none
+pub live shows_game = not @is_checking and not @is_editing
 
 pub fn enter(pick: Pick) {
   if pick is :made(made) { my_shifts.add_or_rename(made) }
   progress.remember_playing(pick)
   play.go_to(pick)
   @returning_to = none
+  @is_editing = false
   drop_link()
 }
+
+pub fn open_editor() {
+  @is_editing = true
+  drop_link()
+}
+
+pub fn close_editor() { @is_editing = false }
 
 pub action ask_to_remove(entry: Entry) {
   skip if running
@@ -59,6 +70,7 @@ task follow_link {
   run while @has_link
   restart on router.fragment()
 
+  @is_editing = false
   @link_trouble = none
   @link_trouble = match link.read(router.fragment()) {
     :cut_short => "It has been cut short. Ask for the whole of it."

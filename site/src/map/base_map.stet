@@ -16,7 +16,7 @@ pub view BaseMap() {
     <svg
       class="map"
       class.on-phone={screen.is_phone}
-      viewBox={geometry.view_box(play.plan)}
+      viewBox={geometry.view_box(play.plan.columns(), play.plan.rows())}
       role="group"
       aria-label="Map of the base"
     >
@@ -29,7 +29,7 @@ pub view BaseMap() {
           is_post={@state.crew.any(member => member.post == i)}
         />
       }
-      for i, doorway in play.plan.doorways key i { <doorways.Tunnel doorway={doorway}/> }
+      for i, doorway in play.plan.doorways key i { <doorways.Tunnel doorway={doorway} has_air={@state.has_air} is_dusty={@state.is_dusty}/> }
       if play.eyed_door is some(door) and not play.is_refused(door) {
         <doorways.Wires from={door}/>
       }

@@ -49,16 +49,14 @@ pub view Leaves(doorway: Doorway, door: Door) {
 }
 
 // Each half of a tunnel has the air and the dust of the room that it opens on.
-pub view Tunnel(doorway: Doorway) {
-  state = play.station.state
-
+pub view Tunnel(doorway: Doorway, has_air: [Bool], is_dusty: [Bool]) {
   <g class="tunnel" transform={placement(doorway)}>
     <rect class="hull" x="-25" y="-27" width="50" height="54"/>
     for (x, room) in [(-33, doorway.first_room), (0, doorway.second_room)] key x {
       <rect
         class="sill"
-        class.airless={not state.has_air[room]}
-        class.dusty={state.is_dusty[room]}
+        class.airless={not has_air[room]}
+        class.dusty={is_dusty[room]}
         x={x}
         y="-19"
         width="33.5"

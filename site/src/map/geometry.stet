@@ -1,5 +1,5 @@
 // Where things are on the map, in the drawing's own units.
-import ../shifts/plan { Doorway, Plan, Room }
+import ../shifts/plan { Doorway, Room }
 
 const cell_width = 232.0
 const cell_height = 208.0
@@ -54,6 +54,6 @@ pub fn threshold(doorway: Doorway, room: Int) -> Point {
   }
 }
 
-pub fn view_box(plan: Plan) -> Text {
-  "0 0 {F64(plan.columns()) * cell_width} {F64(plan.rows()) * cell_height}"
+pub fn view_box(columns: Int, rows: Int) -> Text {
+  "0 0 {F64(columns) * cell_width} {F64(rows) * cell_height}"
 }

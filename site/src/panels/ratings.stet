@@ -29,7 +29,7 @@ pub view ShiftPicker() {
         class="plain"
         aria-label="Shift {i + 1}"
         aria-description={progress.stars_of(shift).with_noun("star", "stars")}
-        aria-current={if play.current == :numbered(i) and not lobby.is_checking { "step" }}
+        aria-current={if play.current == :numbered(i) and lobby.shows_game { "step" }}
         data-tip={tip(i)}
         on.click={lobby.enter(:numbered(i))}
       >

@@ -1,5 +1,6 @@
 // The bar along the top of the page.
 import icons { Icon }
+import ../lobby
 import ../sound
 import ./help { Help }
 import ./made_list { MadeList }
@@ -12,6 +13,15 @@ pub view TopBar() {
   <header class="top">
     <h1><img src="/icon.svg" alt="" width="26" height="26"/>"One Door at a Time"</h1>
     <ShiftPicker/>
+    <button
+      class="ghost"
+      aria-label="Make a shift"
+      aria-current={if lobby.is_editing { "page" }}
+      data-tip="Make a shift"
+      on.click={lobby.open_editor()}
+    >
+      <Icon name={icons.pencil_ruler}/><span>"Make a shift"</span>
+    </button>
     <button class="ghost" aria-label="My shifts" data-tip="My shifts" on.click={@shows_made = true}>
       <Icon name={icons.folder_open}/><span>"My shifts"</span>
     </button>

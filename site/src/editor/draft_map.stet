@@ -1,0 +1,112 @@
+// The draft, drawn as the game would draw it, but on the whole grid and never turned.
+import ../made/faults { Fault }
+import ../made/puzzle
+import ../map/doorways
+import ../map/geometry
+import ../map/people
+import ../map/rooms
+import ../map/surface
+import ../map/trail
+import ../rules/crew { Member }
+import ../screen
+import ./draft
+
+// These only say where people stand, since their posts may be missing.
+live standing = draft.puzzle.crew.map(hand => {
+  room = draft.plan.find(hand.starts_in)
+  Member { room, post: room }
+})
+
+pub view DraftMap() {
+  live has_air = draft.puzzle.sites.map(site => not site.is_empty)
+  live is_dusty = draft.puzzle.sites.map(site => site.is_dusty)
+  live doors = draft.puzzle.bare_shift().base().doors
+
+  <div class="stage">
+    <surface.Surface seed={surface.made_seed}/>
+    <svg
+      class="map"
+      class.on-phone={screen.is_phone}
+      viewBox={geometry.view_box(puzzle.columns, puzzle.rows)}
+      role="group"
+      aria-label="Map of the draft"
+    >
+      <rooms.Patterns/>
+      for site in draft.puzzle.sites key site.room.place {
+        <rooms.Module
+          room={site.room}
+          has_air={not site.is_empty}
+          is_dusty={site.is_dusty}
+          is_post={draft.puzzle.crew.any(hand => hand.person.post == site.room.place)}
+        />
+      }
+      for i, doorway in draft.plan.doorways key i {
+        <doorways.Tunnel doorway={doorway} has_air={@has_air} is_dusty={@is_dusty}/>
+        <g class="door" class.open={draft.puzzle.gates[i].is_open}>
+          <doorways.Leaves doorway={doorway} door={@doors[i]}/>
+        </g>
+      }
+      if draft.verdict is :faulty(found) {
+        for i, fault in found key i { <Marks fault={fault}/> }
+      }
+      for i, hand in draft.puzzle.crew key hand.person {
+        <g
+          class="walker"
+          class.in-vacuum={not @has_air[@standing[i].room]}
+          data-person={hand.person.name}
+          transform={trail.spot(draft.plan, @standing, i).translation()}
+        >
+          <people.Figure person={hand.person} has_suit={hand.has_suit}/>
+          if trail.shows_names(draft.plan, @standing, @standing[i].room) {
+            <text y="40">{hand.person.called}</text>
+          }
+        </g>
+      }
+    </svg>
+  </div>
+}
+
+view Marks(fault: Fault) {
+  match fault {
+    :no_post(member) => <PersonMark member={member}/>
+    :exposed(members) => for member in members { <PersonMark member={member}/> }
+    :already_won => for member in 0..@standing.size { <PersonMark member={member}/> }
+    :clash(_, doors) => for door in doors { <DoorMark door={door}/> }
+    :about_to_enter(_, entered) => for room in entered { <RoomMark room={room}/> }
+    :already_lost(room, _) => <RoomMark room={room}/>
+    :no_title | :long_title | :no_greenhouse | :no_crew => {}
+  }
+}
+
+view PersonMark(member: Size) {
+  <circle
+    class="fault"
+    data-on={draft.puzzle.crew[member].person.called}
+    r="33"
+    transform={trail.spot(draft.plan, @standing, member).translation()}
+  />
+}
+
+view DoorMark(door: Size) {
+  doorway = draft.plan.doorways[door]
+
+  <circle
+    class="fault"
+    data-on={doorway.letter.upper_ascii()}
+    r="33"
+    transform={geometry.door_point(doorway).translation()}
+  />
+}
+
+view RoomMark(room: Size) {
+  frame = geometry.room_frame(draft.plan.rooms[room])
+
+  <rect
+    class="fault"
+    data-on={draft.plan.rooms[room].place.title}
+    transform="translate({frame.x} {frame.y})"
+    width={frame.width}
+    height={frame.height}
+    rx="22"
+  />
+}

@@ -1,0 +1,87 @@
+// The screen where a shift is made.
+import icons { Icon }
+import ../checker
+import ../lobby
+import ../made/puzzle { Design }
+import ../made/wording
+import ../play
+import ../story { Message }
+import ./draft
+import ./draft_map { DraftMap }
+
+pub view Editor() {
+  task find_par {
+    restart on draft.puzzle
+
+    await checker.search(draft.puzzle)
+  }
+
+  <main class="layout editor">
+    <Heading/>
+    <DraftMap/>
+    <VerdictBar/>
+  </main>
+}
+
+view Heading() {
+  <section class="heading">
+    <h2 class="sr-only">"Make a shift"</h2>
+    <label>
+      "Title"
+      <input
+        autocomplete="off"
+        value={draft.design.title}
+        on.input={draft.retitle(value)}
+        on.blur={draft.end_typing()}
+      />
+    </label>
+    <div class="row">
+      <button on.click={draft.clear()}>"Clear"</button>
+      <button
+        disabled={lobby.is_checking}
+        data-tip="Replace the draft with the start of {play.shift.title}"
+        on.click={draft.replace_with(Design.of(play.shift))}
+      >
+        "Copy current shift"
+      </button>
+      <button on.click={lobby.close_editor()}>"Close"</button>
+    </div>
+  </section>
+}
+
+fn message() -> Message {
+  words = wording.sentences(draft.verdict, draft.puzzle)
+  match draft.verdict {
+    :faulty(_) => Message { tone: :alarm, headline: words[0], detail: words[1..].join(" ") }
+    :thinking => Message { headline: words[0], detail: "You can go on editing." }
+    :hopeless => Message { tone: :alarm, headline: words[0], detail: "Every way has been tried." }
+    :gave_up => Message { headline: words[0], detail: "Try it with fewer doors or people." }
+    :fit(_) => Message { tone: :success, headline: words[0], detail: "It's ready to play." }
+  }
+}
+
+view VerdictBar() {
+  live told = message()
+
+  <div class="message-bar tone-{@told.tone.name}">
+    <p class="message" role="status">
+      <strong>{@told.headline}</strong>
+      <span>{@told.detail}</span>
+    </p>
+    <div class="controls" role="group" aria-label="Controls">
+      <button disabled={not draft.can_undo} on.click={draft.step_back()}>
+        <Icon name={icons.undo_2}/>"Undo"
+      </button>
+      <button disabled={not draft.can_redo} on.click={draft.step_forward()}>
+        <Icon name={icons.redo_2}/>"Redo"
+      </button>
+      <button
+        class="primary"
+        disabled={draft.verdict is not :fit(_)}
+        on.click={if draft.verdict is :fit(made) { lobby.enter(:made(made)) }}
+      >
+        <Icon name={icons.play}/>"Play"
+      </button>
+    </div>
+  </div>
+}

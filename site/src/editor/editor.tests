@@ -1,0 +1,116 @@
+import test_tabs { BrowserTab, becomes_true, css, open_tab, role, wait }
+import ../helpers { FakeSpeaker, heading, press_doors, visit_made }
+import ../made/link
+import ../my_shifts { listed }
+import ../shifts/campaign { shifts, solutions }
+import ../shifts/samples { endless, sprawl, tiny }
+import ../shifts/shift { Shift }
+import ../sound { Speaker }
+
+with test_tabs, Speaker = FakeSpeaker {}
+
+pub fn saved_draft(shift: Shift) -> Text {
+  "\{\"title\":\"{shift.title}\",\"code\":\"{link.code_of(Design.of(shift).puzzle)}\"}"
+}
+
+pub fn open_draft(shift: Shift) -> BrowserTab {
+  tab = open_tab("/")
+  tab.store(:local, "draft", saved_draft(shift))
+  tab.click("Make a shift")
+  tab
+}
+
+pub fn told(tab: BrowserTab) -> Text { tab.texts(css(".message > *")).join(" ").trim() }
+
+const thinking = "Working out the par… You can go on editing."
+const blank = "There's no title. There's no Greenhouse. There's no crew."
+
+pub fn told_at_last(tab: BrowserTab) -> Text {
+  expect becomes_true(10s, () => told(tab) != thinking)
+  told(tab)
+}
+
+pub fn with_par(par: Int) -> Text { "Par {par}. It's ready to play." }
+
+test "copies of the 13 shifts get their pars, even from the middle of a game" {
+  set_time_limit(120s)
+  tab = open_tab("/")
+  tab.set_frame_rate(4)
+  for i, par in [3, 6, 6, 7, 6, 7, 8, 7, 8, 9, 10, 10, 13] {
+    tab.click("Shift {i + 1}")
+    for letter in solutions[i][..2].chars { tab.press("{letter}") }
+    for label in ["Make a shift", "Copy current shift"] { tab.click(label) }
+    expect told_at_last(tab) == with_par(par) and tab.value("Title") == shifts[i].title
+  }
+}
+
+test "shift 1's copy has stars of its own" {
+  tab = open_tab("/")
+  for label in ["Make a shift", "Copy current shift", "Play"] { tab.click(label) }
+  press_doors(tab, "cad")
+  expect listed(tab) == ["First Light 3"] and tab.count(css(".picker .earned")) == 0
+}
+
+test "Undo takes back a clearing, a copy and a burst of typing, and the keys leave the game alone" {
+  tab = open_draft(tiny)
+  tab.type("Title", "Small")
+  for label in ["Copy current shift", "Clear"] { tab.click(label) }
+  expect told(tab) == blank and tab.is_disabled("Play") and tab.count(css(".room")) == 0
+  for title in ["First Light", "Small", "Tiny"] {
+    tab.press("z")
+    expect tab.value("Title") == title and told(tab) == with_par(3)
+  }
+
+  expect tab.is_disabled("Undo") and tab.stored(:local, "draft") == saved_draft(tiny)
+  for key in ["y", "c"] { tab.press(key) }
+  expect tab.value("Title") == "Small"
+  tab.click("Close")
+  expect heading(tab) == ["First Light", "0", "3"]
+}
+
+test "a title may have 30 characters, and no more" {
+  tab = open_draft(tiny)
+  tab.type("Title", "é".repeat(30))
+  expect told(tab) == with_par(3)
+  tab.type("Title", "é".repeat(31))
+  expect told(tab) == "The title has more than 30 characters." and tab.is_disabled("Play")
+}
+
+test "a draft that's cleared in a search says at once what's missing, and no par comes later" {
+  set_time_limit(120s)
+  tab = open_draft(sprawl)
+  expect told(tab) == thinking and tab.is_disabled("Play")
+  tab.click("Clear")
+  always(() => told(tab) == blank, () => wait(10s))
+  tab.click("Undo")
+  expect told_at_last(tab) == with_par(10)
+}
+
+test "a search that gives up says so, and its draft can't be played" {
+  set_time_limit(120s)
+  tab = open_draft(endless)
+  expect told_at_last(tab)
+    == "The search gave up after 20,000 positions, so the par isn't known. Try it with fewer doors or people."
+  expect tab.is_disabled("Play")
+}
+
+test "a link leaves the draft alone, and another tab's edit can't be undone from this one" {
+  tab = open_draft(tiny)
+  visit_made(tab, shifts[1])
+  expect heading(tab)[0] == shifts[1].title and tab.stored(:local, "draft") == saved_draft(tiny)
+  for label in ["Make a shift", "Clear"] { tab.click(label) }
+  other = open_tab("/")
+  other.click("Make a shift")
+  other.type("Title", "Theirs")
+  expect tab.value("Title") == "Theirs" and tab.is_disabled("Undo")
+}
+
+test "a damaged draft is blank, and one that can't be saved can still be played" {
+  tab = open_tab("/")
+  tab.store(:local, "draft", each("[nonsense", `{"code":"UQAA.AAAE."}`))
+  tab.click("Make a shift")
+  expect told(tab) == blank
+  tab.set_storage_full(true)
+  tab.click("Copy current shift")
+  expect told(tab) == with_par(3) and tab.count(role(:alert)) == 1
+}
