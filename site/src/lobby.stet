@@ -28,7 +28,7 @@ pub fn enter(pick: Pick) {
   progress.remember_playing(pick)
   play.go_to(pick)
   @returning_to = none
-  @is_editing = false
+  close_editor()
   drop_link()
 }
 
@@ -37,7 +37,11 @@ pub fn open_editor() {
   drop_link()
 }
 
-pub fn close_editor() { @is_editing = false }
+// On a phone, the editor may have been scrolled a long way down.
+pub fn close_editor() {
+  if @is_editing { Window.scroll("html", 0, 0) }
+  @is_editing = false
+}
 
 pub action ask_to_remove(entry: Entry) {
   skip if running
@@ -70,7 +74,7 @@ task follow_link {
   run while @has_link
   restart on router.fragment()
 
-  @is_editing = false
+  close_editor()
   @link_trouble = none
   @link_trouble = match link.read(router.fragment()) {
     :cut_short => "It has been cut short. Ask for the whole of it."

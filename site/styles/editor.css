@@ -8,20 +8,47 @@
 .heading .row { --gap: 0.3rem }
 .heading button { flex: auto; padding-inline: 0.5rem; background: var(--line) }
 
+.inspector [tabindex="-1"] { outline: none }
+#inspector { display: grid; gap: 0.5rem }
+.inspector p { margin: 0; color: #c2cbdc; font-size: 0.93rem; line-height: 1.4 }
+.inspector .row { --gap: 0.9rem }
+.inspector small { color: var(--faint) }
+.inspector .key-list { padding: 0; border: 0; font-size: 0.75rem }
+.inspector button { padding-inline: 0.5rem; background: var(--line) }
+.inspector button[aria-pressed="true"] { color: var(--chalk); box-shadow: inset 0 0 0 2px var(--gold) }
+.inspector .lock { color: var(--wire); font-weight: 600; text-transform: capitalize }
+
+.choices { display: grid; grid-template-columns: repeat(auto-fill, minmax(max(5.75rem, 30%), 1fr)); gap: 0.25rem }
+.choices small { grid-column: 1 / -1 }
+.choices button { justify-content: start; gap: 0.2rem; padding-inline: 0.3rem 0; font-size: 0.75rem }
+.choices svg { color: var(--job, inherit) }
+.walls { display: grid; grid-template-columns: 3rem repeat(4, 1fr); align-items: center; gap: 0.25rem }
+
+/* The map */
+
+.spot { cursor: pointer; outline: none; -webkit-tap-highlight-color: transparent }
+.spot .reach { fill: transparent }
+.spot:hover .reach { fill: #ffffff14 }
+.spot[aria-pressed="true"] .reach { stroke: var(--gold); stroke-width: 6 }
+.spot:focus-visible .reach { stroke: #fff; stroke-width: 6; stroke-dasharray: 14 8 }
+.spot .vacant { fill: #0c0f1850; stroke: var(--faint); stroke-width: 3; stroke-dasharray: 10 9 }
+.spot circle.vacant { fill: var(--night); stroke-dasharray: none }
+.spot .plus { stroke: var(--chalk); stroke-width: 4; stroke-linecap: round }
+.spot .full { opacity: 0.3 }
+
 .fault { fill: #ff5d5d30; stroke: #f0343f; stroke-width: 7; pointer-events: none }
 
-/* On an upright phone the page scrolls under the verdict, which is always in sight. */
-@media (max-width: 50rem) and (orientation: portrait) {
-  .layout.editor {
-    grid-template:
-      "briefing" auto
-      "stage" 67vw
-      "readouts" 1fr
-      "message" auto
-      / minmax(0, 1fr);
-  }
-
+@media (max-width: 50rem), (max-height: 30rem) {
   .heading { gap: 0.3rem; padding: 0.4rem 0.75rem }
+  .heading button { font-size: 0.85rem }
+}
+
+/* On an upright phone, the panel scrolls between the map and the verdict. */
+@media (max-width: 50rem) and (orientation: portrait) {
+  :root:has(.editor) { --map-height: min(67vw, 38svh); scroll-padding-block: var(--map-height) 8rem }
+  .layout.editor { display: flex; flex-direction: column }
+  .editor .stage { position: sticky; top: 0; z-index: 1; height: var(--map-height) }
   .editor .message-bar { position: sticky; bottom: 0; min-height: 0 }
-  :root:has(.editor) { scroll-padding-bottom: 9rem }
+  .editor .message { max-height: 15svh; overflow-y: auto }
+  .inspector { flex: 1 0 auto }
 }

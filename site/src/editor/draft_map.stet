@@ -10,6 +10,7 @@ import ../map/trail
 import ../rules/crew { Member }
 import ../screen
 import ./draft
+import ./spot_buttons { SpotButton }
 
 // These only say where people stand, since their posts may be missing.
 live standing = draft.puzzle.crew.map(hand => {
@@ -20,7 +21,6 @@ live standing = draft.puzzle.crew.map(hand => {
 pub view DraftMap() {
   live has_air = draft.puzzle.sites.map(site => not site.is_empty)
   live is_dusty = draft.puzzle.sites.map(site => site.is_dusty)
-  live doors = draft.puzzle.bare_shift().base().doors
 
   <div class="stage">
     <surface.Surface seed={surface.made_seed}/>
@@ -42,10 +42,8 @@ pub view DraftMap() {
       }
       for i, doorway in draft.plan.doorways key i {
         <doorways.Tunnel doorway={doorway} has_air={@has_air} is_dusty={@is_dusty}/>
-        <g class="door" class.open={draft.puzzle.gates[i].is_open}>
-          <doorways.Leaves doorway={doorway} door={@doors[i]}/>
-        </g>
       }
+      for spot in draft.all_spots key spot.id() { <SpotButton spot={spot}/> }
       if draft.verdict is :faulty(found) {
         for i, fault in found key i { <Marks fault={fault}/> }
       }
@@ -104,9 +102,10 @@ view RoomMark(room: Size) {
   <rect
     class="fault"
     data-on={draft.plan.rooms[room].place.title}
-    transform="translate({frame.x} {frame.y})"
-    width={frame.width}
-    height={frame.height}
-    rx="22"
+    x={frame.x - 7.0}
+    y={frame.y - 7.0}
+    width={frame.width + 14.0}
+    height={frame.height + 14.0}
+    rx="29"
   />
 }

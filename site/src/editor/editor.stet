@@ -8,6 +8,7 @@ import ../play
 import ../story { Message }
 import ./draft
 import ./draft_map { DraftMap }
+import ./inspector { Inspector }
 
 pub view Editor() {
   task find_par {
@@ -19,13 +20,14 @@ pub view Editor() {
   <main class="layout editor">
     <Heading/>
     <DraftMap/>
+    <Inspector/>
     <VerdictBar/>
   </main>
 }
 
 view Heading() {
   <section class="heading">
-    <h2 class="sr-only">"Make a shift"</h2>
+    <h2 class="sr-only">"Your draft"</h2>
     <label>
       "Title"
       <input

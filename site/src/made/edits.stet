@@ -1,4 +1,5 @@
 // The changes that the editor can make to a puzzle.
+import ../rules/doors { Interlock }
 import ../shifts/places { Person, Place }
 import ../shifts/plan { Room }
 import ../shifts/shift { Hand }
@@ -62,4 +63,9 @@ pub fn move_wall(site: Site, wall: Wall, cells: Int) -> Edit {
   }
 
   :put_room(Site { ..site, room })
+}
+
+pub fn rewire(take gate: Gate, lock: Interlock, is_on: Bool) -> Edit {
+  gate.is_on[Int(lock)] = is_on
+  :put_door(gate)
 }

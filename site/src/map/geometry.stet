@@ -26,21 +26,24 @@ pub fn Point.toward(self, other: Point, share: F64) -> Point {
 
 pub fn Frame.center(self) -> Point { Point { x: @x + @width / 2.0, y: @y + @height / 2.0 } }
 
-pub fn room_frame(room: Room) -> Frame {
+pub fn room_frame(room: Room) -> Frame { cells_frame(room.left, room.top, room.right, room.bottom) }
+
+pub fn cells_frame(left: Int, top: Int, right: Int, bottom: Int) -> Frame {
   Frame {
-    x: F64(room.left) * cell_width + inset,
-    y: F64(room.top) * cell_height + inset,
-    width: F64(room.right - room.left + 1) * cell_width - 2.0 * inset,
-    height: F64(room.bottom - room.top + 1) * cell_height - 2.0 * inset,
+    x: F64(left) * cell_width + inset,
+    y: F64(top) * cell_height + inset,
+    width: F64(right - left + 1) * cell_width - 2.0 * inset,
+    height: F64(bottom - top + 1) * cell_height - 2.0 * inset,
   }
 }
 
 pub fn door_point(doorway: Doorway) -> Point {
-  (across, down) = if doorway.leads_down { (0.5, 1.0) } else { (1.0, 0.5) }
-  Point {
-    x: (F64(doorway.column) + across) * cell_width,
-    y: (F64(doorway.row) + down) * cell_height,
-  }
+  gap_point(doorway.column, doorway.row, doorway.leads_down)
+}
+
+pub fn gap_point(column: Int, row: Int, leads_down: Bool) -> Point {
+  (across, down) = if leads_down { (0.5, 1.0) } else { (1.0, 0.5) }
+  Point { x: (F64(column) + across) * cell_width, y: (F64(row) + down) * cell_height }
 }
 
 // A step inside one of the doorway's two rooms.

@@ -17,12 +17,12 @@ pub view TopBar() {
       class="ghost"
       aria-label="Make a shift"
       aria-current={if lobby.is_editing { "page" }}
-      data-tip="Make a shift"
+      data-tip="Make a shift of your own"
       on.click={lobby.open_editor()}
     >
       <Icon name={icons.pencil_ruler}/><span>"Make a shift"</span>
     </button>
-    <button class="ghost" aria-label="My shifts" data-tip="My shifts" on.click={@shows_made = true}>
+    <button class="ghost" aria-label="My shifts" data-tip="Shifts that you made or were sent" on.click={@shows_made = true}>
       <Icon name={icons.folder_open}/><span>"My shifts"</span>
     </button>
     <button
