@@ -10,7 +10,7 @@ import ./map/base_map { BaseMap }
 import ./motion
 import ./my_shifts
 import ./panels/briefing { Briefing, Readouts }
-import ./panels/links { Checking, LinkTrouble }
+import ./panels/links { Checking, LinkTrouble, SharedLink }
 import ./panels/message_bar { MessageBar }
 import ./panels/ratings { Result }
 import ./panels/top_bar { TopBar }
@@ -44,6 +44,7 @@ view Page() {
     <TopBar/>
     if lobby.is_editing { <Editor/> } else if lobby.is_checking { <Checking/> } else { <Board/> }
     <LinkTrouble/>
+    <SharedLink/>
     <dialog.ConfirmDialog/>
     <tooltips.Tooltips/>
     <saving.Savers/>

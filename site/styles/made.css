@@ -2,6 +2,7 @@
 
 dialog.notice { width: min(32rem, 100vw - 1.5rem); max-width: none; background: var(--panel); color: var(--chalk) }
 dialog.confirm { overflow-wrap: anywhere }
+.notice textarea { width: 100%; word-break: break-all; resize: none }
 .notice [tabindex="-1"] { outline: none }
 
 .entries { display: grid; gap: 0.4rem; padding: 0; list-style: none }

@@ -4,6 +4,7 @@ import ../checker
 import ../lobby
 import ../made/puzzle { Design }
 import ../made/wording
+import ../panels/links
 import ../play
 import ../story { Message }
 import ./draft
@@ -58,7 +59,11 @@ fn message() -> Message {
     :thinking => Message { headline: words[0], detail: "You can go on editing." }
     :hopeless => Message { tone: :alarm, headline: words[0], detail: "Every way has been tried." }
     :gave_up => Message { headline: words[0], detail: "Try it with fewer doors or people." }
-    :fit(_) => Message { tone: :success, headline: words[0], detail: "It's ready to play." }
+    :fit(_) => Message {
+      tone: :success,
+      headline: words[0],
+      detail: "It's ready to play or share.",
+    }
   }
 }
 
@@ -76,6 +81,12 @@ view VerdictBar() {
       </button>
       <button disabled={not draft.can_redo} on.click={draft.step_forward()}>
         <Icon name={icons.redo_2}/>"Redo"
+      </button>
+      <button
+        disabled={draft.verdict is not :fit(_)}
+        on.click={if draft.verdict is :fit(made) { links.share(made) }}
+      >
+        <Icon name={icons.share_2}/>"Share"
       </button>
       <button
         class="primary"

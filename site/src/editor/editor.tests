@@ -30,7 +30,11 @@ pub fn told_at_last(tab: BrowserTab) -> Text {
   told(tab)
 }
 
-pub fn with_par(par: Int) -> Text { "Par {par}. It's ready to play." }
+pub fn is_held_back(tab: BrowserTab) -> Bool {
+  tab.is_disabled("Play") and tab.is_disabled("Share")
+}
+
+pub fn with_par(par: Int) -> Text { "Par {par}. It's ready to play or share." }
 
 test "copies of the 13 shifts get their pars, even from the middle of a game" {
   set_time_limit(120s)
@@ -55,7 +59,7 @@ test "Undo takes back a clearing, a copy and a burst of typing, and the keys lea
   tab = open_draft(tiny)
   tab.type("Title", "Small")
   for label in ["Copy current shift", "Clear"] { tab.click(label) }
-  expect told(tab) == blank and tab.is_disabled("Play") and tab.count(css(".room")) == 0
+  expect told(tab) == blank and is_held_back(tab) and tab.count(css(".room")) == 0
   for title in ["First Light", "Small", "Tiny"] {
     tab.press("z")
     expect tab.value("Title") == title and told(tab) == with_par(3)
@@ -73,13 +77,13 @@ test "a title may have 30 characters, and no more" {
   tab.type("Title", "é".repeat(30))
   expect told(tab) == with_par(3)
   tab.type("Title", "é".repeat(31))
-  expect told(tab) == "The title has more than 30 characters." and tab.is_disabled("Play")
+  expect told(tab) == "The title has more than 30 characters." and is_held_back(tab)
 }
 
 test "a draft that's cleared in a search says at once what's missing, and no par comes later" {
   set_time_limit(120s)
   tab = open_draft(sprawl)
-  expect told(tab) == thinking and tab.is_disabled("Play")
+  expect told(tab) == thinking and is_held_back(tab)
   tab.click("Clear")
   always(() => told(tab) == blank, () => wait(10s))
   tab.click("Undo")
@@ -91,7 +95,7 @@ test "a search that gives up says so, and its draft can't be played" {
   tab = open_draft(endless)
   expect told_at_last(tab)
     == "The search gave up after 20,000 positions, so the par isn't known. Try it with fewer doors or people."
-  expect tab.is_disabled("Play")
+  expect is_held_back(tab)
 }
 
 test "a link leaves the draft alone, and another tab's edit can't be undone from this one" {

@@ -5,7 +5,7 @@ import ../my_shifts { listed }
 import ../shifts/campaign { shifts }
 import ../shifts/samples { sprawl, tiny }
 import ../sound { Speaker }
-import ./editor { open_draft, saved_draft, told, told_at_last, with_par }
+import ./editor { is_held_back, open_draft, saved_draft, told, told_at_last, with_par }
 
 with test_tabs, Speaker = FakeSpeaker {}
 
@@ -131,7 +131,7 @@ test "each edit that spoils Tiny is told and marked, and Undo takes it back" {
   for (script, marks, words) in cases {
     click_all(tab, script)
     expect told(tab) == words and marked(tab) == marks
-    expect tab.is_disabled("Play")
+    expect is_held_back(tab)
     while tab.is_enabled("Undo") { tab.click("Undo") }
     expect told(tab) == with_par(3) and tab.stored(:local, "draft") == saved_draft(tiny)
   }

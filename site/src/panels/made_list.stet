@@ -7,6 +7,7 @@ import ../made/check { Made }
 import ../made/wording
 import ../my_shifts { Entry }
 import ../rules/stars
+import ./links
 import ./ratings { Stars }
 
 pub view MadeList(on.close) {
@@ -55,6 +56,7 @@ view Row(entry: Entry, on.play) {
       <button aria-label="Play {@title}" on.click={lobby.enter(:made(made)); on.play()}>
         "Play"
       </button>
+      <button aria-label="Share {@title}" on.click={links.share(made)}>"Share"</button>
     }
     <button class="ghost icon" aria-label="Remove {@title}" on.click={lobby.ask_to_remove(entry)}>
       <Icon name={icons.trash_2}/>
