@@ -25,6 +25,14 @@ pub fn Pick.saved_name(self) -> Text {
 }
 
 // This has the whole puzzle in it and no title, so no other shift can share it.
-pub fn name_of(puzzle: Puzzle) -> Text { "{made_prefix}{link.code_of(puzzle)}" }
+pub fn name_of(puzzle: Puzzle) -> Text {
+  claim puzzle_named(result) == puzzle
+  claim every shift in shifts { shift.title != result }
+
+  code = link.code_of(puzzle)
+  name = "{made_prefix}{code}"
+  prove name.strip_prefix(made_prefix) == code
+  name
+}
 
 pub fn puzzle_named(name: Str) -> Puzzle? { link.from_code(try name.strip_prefix(made_prefix)) }

@@ -1,7 +1,7 @@
 // The shift that's being made. The browser keeps it, and every tab has the same one.
-import extra/undo
 import json { Json }
 import storage
+import extra/undo
 import ../checker
 import ../made/edits { Edit }
 import ../made/link

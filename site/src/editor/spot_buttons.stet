@@ -21,7 +21,14 @@ pub view SpotButton(spot: Spot) {
     match spot {
       :free(column, row) => {
         frame = geometry.cells_frame(column, row, column, row)
-        <rect class="vacant" x={frame.x} y={frame.y} width={frame.width} height={frame.height} rx="22"/>
+        <rect
+          class="vacant"
+          x={frame.x}
+          y={frame.y}
+          width={frame.width}
+          height={frame.height}
+          rx="22"
+        />
         <Plus at={frame.center()}/>
         <Reach frame={frame}/>
       }
@@ -52,7 +59,9 @@ view Reach(frame: Frame) {
   <rect class="reach" x={frame.x} y={frame.y} width={frame.width} height={frame.height} rx="22"/>
 }
 
-view Plus(at: Point) { <path class="plus" transform={at.translation()} d="M -10 0 H 10 M 0 -10 V 10"/> }
+view Plus(at: Point) {
+  <path class="plus" transform={at.translation()} d="M -10 0 H 10 M 0 -10 V 10"/>
+}
 
 fn label(spot: Spot) -> Text {
   match spot {

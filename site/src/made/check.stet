@@ -16,7 +16,9 @@ pub type Made { pub readonly design: Design, pub readonly par: Int }
 
 pub fn Made.shift(self) -> Shift {
   claim result.title == @design.title and result.par == @par
-  claim result.start() == @design.puzzle.start()
+  claim if @design.puzzle.start() returns searched {
+    if result.start() returns played { played == searched }
+  }
 
   Shift {
     ..@design.puzzle.bare_shift(),
@@ -54,6 +56,13 @@ pub type Verdict = faulty(List<Fault>) | thinking | hopeless | gave_up | fit(Mad
 // A finding that's about another puzzle counts as none.
 pub fn verdict(design: Design, finding: Finding?) -> Verdict {
   claim if result is :fit(made) { made.design == design and faults.of(design).is_empty() }
+  claim if faults.of(design).is_empty()
+      and finding is some(known)
+      and known.puzzle == design.puzzle
+      and known.answer is some(:solved(_)) {
+    result is :fit(_)
+  }
+
   claim if result is :hopeless {
     every way: List<Size> { not ways.wins(design.puzzle.start(), way) }
   }

@@ -6,7 +6,7 @@ import codec
 import ../shifts/places { Person, Place }
 import ../shifts/plan { Room }
 import ../shifts/shift { Hand }
-import ./puzzle { Design, Gap, Gate, Puzzle, Site }
+import ./puzzle { Design, Gap, Gate, Puzzle, Site, columns, rows }
 
 pub const opening = "shift="
 
@@ -16,7 +16,17 @@ const ending = ".end"
 pub type Reading = design(Design) | cut_short | unreadable
 
 pub fn write(design: Design) -> Text {
-  "{opening}{codec.base64_url(design.title)}.{code_of(design.puzzle)}{ending}"
+  // A link gives exactly the shift that was shared.
+  claim read(result) == :design(design)
+
+  body = dotted(codec.base64_url(design.title), code_of(design.puzzle))
+  rest = "{body}{ending}"
+  text = "{opening}{rest}"
+  prove text.strip_prefix(opening) == rest
+  prove rest.strip_suffix(ending) == body
+  prove decode(codec.base64_url(design.title)) is some(bytes) and bytes.utf8() == design.title
+  prove from_code(code_of(design.puzzle)) == design.puzzle
+  text
 }
 
 pub fn read(text: Str) -> Reading {
@@ -29,28 +39,47 @@ pub fn read(text: Str) -> Reading {
 }
 
 pub fn code_of(puzzle: Puzzle) -> Text {
+  claim unpack(result) == puzzle
+
   sites = encode(puzzle.sites.map(pack_site))
   gates = encode(puzzle.gates.map(pack_gate))
   crew = encode(puzzle.crew.map(pack_hand))
-  "{sites}.{gates}.{crew}"
+  prove puzzle.sites.map(pack_site).filter_map(unpack_site) == puzzle.sites
+  prove puzzle.gates.map(pack_gate).filter_map(unpack_gate) == puzzle.gates
+  prove puzzle.crew.map(pack_hand).filter_map(unpack_hand) == puzzle.crew
+  prove Puzzle.of(puzzle.sites, puzzle.gates, puzzle.crew) == puzzle
+  dotted(sites, dotted(gates, crew))
 }
 
+fn dotted(first: Str, rest: Str) -> Text {
+  proved require not first.has('.')
+  claim result.cut('.') == (first, some(rest))
+
+  "{first}.{rest}"
+}
+
+// This refuses a code that has anything which `unpack` skipped, so each puzzle has only one.
 pub fn from_code(code: Str) -> Puzzle? {
+  found = try unpack(code)
+  if code_of(found) == code { found } else { none }
+}
+
+fn unpack(code: Str) -> Puzzle? {
   (sites, some(rest)) = code.cut('.') else return none
   (gates, some(crew)) = rest.cut('.') else return none
-  found = try Puzzle.of(
+  Puzzle.of(
     triples(try decode(sites)).filter_map(unpack_site),
-    triples(try decode(gates)).map(unpack_gate),
+    triples(try decode(gates)).filter_map(unpack_gate),
     triples(try decode(crew)).filter_map(unpack_hand),
   )
-
-  // This refuses a code that has anything which was skipped, so each puzzle has only one.
-  if code_of(found) == code { found } else { none }
 }
 
 type Triple = [u8; 3]
 
 fn encode(items: [Triple]) -> Text {
+  claim decode(result) is some(bytes) and triples(bytes) == items
+  claim not result.has('.')
+
   codec.base64_url(List.filled_by(3 * items.size, i => items[i / 3][i % 3]))
 }
 
@@ -69,6 +98,9 @@ fn has_bit(flags: u8, value: u8) -> Bool { flags / value % 2 == 1 }
 fn place_with(letter: u8) -> Place? { Place.all.first_where(place => place.letter[0] == letter) }
 
 fn pack_site(site: Site) -> Triple {
+  require site.fits()
+  claim unpack_site(result) == site
+
   Room { place, left, top, right, bottom } = site.room
   cells = u8(64 * left + 16 * top + 4 * right + bottom)
   [place.letter[0], cells, bit(site.is_dusty, 1) + bit(site.is_empty, 2)]
@@ -88,13 +120,16 @@ fn unpack_site(bytes: Triple) -> Site? {
 }
 
 fn pack_gate(gate: Gate) -> Triple {
+  claim unpack_gate(result) == gate
+
   locks = bit(gate.is_on[0], 4) + bit(gate.is_on[1], 8) + bit(gate.is_on[2], 16)
   flags = bit(gate.gap.leads_down, 1) + bit(gate.is_open, 2) + locks
   [u8(gate.gap.column), u8(gate.gap.row), flags]
 }
 
-fn unpack_gate(bytes: Triple) -> Gate {
+fn unpack_gate(bytes: Triple) -> Gate? {
   [column, row, flags] = bytes
+  if column >= columns or row >= rows { return none }
   Gate {
     gap: Gap { row, leads_down: has_bit(flags, 1), column },
     is_open: has_bit(flags, 2),
@@ -104,6 +139,8 @@ fn unpack_gate(bytes: Triple) -> Gate {
 
 // No two people have the same post, so its letter stands for them.
 fn pack_hand(hand: Hand) -> Triple {
+  claim unpack_hand(result) == hand
+
   [hand.person.post.letter[0], hand.starts_in.letter[0], bit(hand.has_suit, 1)]
 }
 

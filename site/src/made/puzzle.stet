@@ -16,6 +16,8 @@ pub data Site { room: Room, is_dusty: Bool, is_empty: Bool }
 
 // Where a door can go, which is to the right of a cell or below it. Gaps sort in reading order.
 pub data Gap { row: Int, leads_down: Bool, column: Int }
+  where 0 <= row < rows and 0 <= column < columns
+
 pub Gap is Ordered
 
 // A door, and how it starts. `is_on` has a flag for each interlock.
@@ -34,11 +36,30 @@ pub data Design { title: Text, puzzle: Puzzle }
 pub fn Puzzle.new() -> Puzzle { Puzzle { sites: [], gates: [], crew: [] } }
 
 pub fn Puzzle.of(sites: [Site], gates: [Gate], crew: [Hand]) -> Puzzle? {
+  claim if result is not none { gates.size <= 9 and crew.size <= 5 }
+
+  // No room is off the grid, appears twice or shares a cell.
+  claim if result is not none {
+    every i, site in sites {
+      0 <= site.room.left
+        and site.room.right < 4
+        and 0 <= site.room.top
+        and site.room.bottom < 3
+        and every j in 0..i {
+          sites[j].room.place != site.room.place and every column in 0..4 {
+            every row in 0..3 {
+              not (sites[j].room.covers(column, row) and site.room.covers(column, row))
+            }
+          }
+        }
+    }
+  }
+
   if not (sites_fit(sites) and gates_fit(sites, gates) and crew_fits(sites, crew)) { return none }
   Puzzle { sites, gates, crew }
 }
 
-fn Site.fits(self) -> Bool {
+pub fn Site.fits(self) -> Bool {
   role = @room.place.role
   0 <= @room.left <= @room.right < columns
     and 0 <= @room.top <= @room.bottom < rows

@@ -12,7 +12,9 @@ pub view BaseMap() {
   live state = play.station.state
 
   <div class="stage" key={play.current.saved_name()}>
-    <surface.Surface seed={if play.current is :numbered(index) { index } else { surface.made_seed }}/>
+    <surface.Surface
+      seed={if play.current is :numbered(index) { index } else { surface.made_seed }}
+    />
     <svg
       class="map"
       class.on-phone={screen.is_phone}
@@ -29,7 +31,9 @@ pub view BaseMap() {
           is_post={@state.crew.any(member => member.post == i)}
         />
       }
-      for i, doorway in play.plan.doorways key i { <doorways.Tunnel doorway={doorway} has_air={@state.has_air} is_dusty={@state.is_dusty}/> }
+      for i, doorway in play.plan.doorways key i {
+        <doorways.Tunnel doorway={doorway} has_air={@state.has_air} is_dusty={@state.is_dusty}/>
+      }
       if play.eyed_door is some(door) and not play.is_refused(door) {
         <doorways.Wires from={door}/>
       }

@@ -53,7 +53,13 @@ view Row(entry: Entry, on.play) {
     if @verdict is some(:fit(made)) {
       best = stars.believed(entry.fewest_changes, made.par)
       <Stars count={best.map(changes => stars.earned(changes, made.par)) else 0}/>
-      <button aria-label="Play {@title}" on.click={lobby.enter(:made(made)); on.play()}>
+      <button
+        aria-label="Play {@title}"
+        on.click={
+          lobby.enter(:made(made))
+          on.play()
+        }
+      >
         "Play"
       </button>
       <button aria-label="Share {@title}" on.click={links.share(made)}>"Share"</button>

@@ -22,7 +22,12 @@ pub view TopBar() {
     >
       <Icon name={icons.pencil_ruler}/><span>"Make a shift"</span>
     </button>
-    <button class="ghost" aria-label="My shifts" data-tip="Shifts that you made or were sent" on.click={@shows_made = true}>
+    <button
+      class="ghost"
+      aria-label="My shifts"
+      data-tip="Shifts that you made or were sent"
+      on.click={@shows_made = true}
+    >
       <Icon name={icons.folder_open}/><span>"My shifts"</span>
     </button>
     <button
