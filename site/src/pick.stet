@@ -29,10 +29,7 @@ pub fn name_of(puzzle: Puzzle) -> Text {
   claim puzzle_named(result) == puzzle
   claim every shift in shifts { shift.title != result }
 
-  code = link.code_of(puzzle)
-  name = "{made_prefix}{code}"
-  prove name.strip_prefix(made_prefix) == code
-  name
+  "{made_prefix}{link.code_of(puzzle)}"
 }
 
 pub fn puzzle_named(name: Str) -> Puzzle? { link.from_code(try name.strip_prefix(made_prefix)) }

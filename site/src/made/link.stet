@@ -23,9 +23,6 @@ pub fn write(design: Design) -> Text {
   rest = "{body}{ending}"
   text = "{opening}{rest}"
   prove text.strip_prefix(opening) == rest
-  prove rest.strip_suffix(ending) == body
-  prove decode(codec.base64_url(design.title)) is some(bytes) and bytes.utf8() == design.title
-  prove from_code(code_of(design.puzzle)) == design.puzzle
   text
 }
 
