@@ -252,3 +252,18 @@ test "the names are clear in a made room of any shape, however many are in it" {
     }
   }
 }
+
+test "the editor, My shifts and a shared link fit a window of any width" {
+  set_time_limit(120s)
+  (width, height) = each((320, 568), (568, 320), (820, 1100), (1090, 700))
+  tab = open_window(width, height, false)
+  visit_made(tab, Shift { ..shifts[0], title: "W".repeat(30) })
+  labels: List<Text> = [
+    "My shifts", "Close", "Make a shift", "Copy current shift", "Row 1, column 1", "Edit the Hub",
+    "Edit door A", "Share",
+  ]
+  for label in labels {
+    tab.click(label)
+    expect too_wide(tab) == []
+  }
+}

@@ -216,3 +216,11 @@ test "rooms grow and shrink, and two that touch twice still get only one door" {
   tab.click("Row 1, column 1")
   expect tab.count(css(".choices button")) == 14 and tab.count("Add the Hub") == 0
 }
+
+test "nothing that's pressed at random breaks the editor" {
+  set_time_limit(120s)
+  tab = open_draft(shifts[each(0, 3, 12)])
+  tab.set_frame_rate(4)
+  tab.click("Edit the Hub")
+  tab.run_random_steps(50)
+}
