@@ -2,7 +2,7 @@
 
 A puzzle in a web page, drawn in HTML and SVG. The doors of a moon base are wired in interlocks, so opening one slams its partners, and air, vacuum and dust then spread through whatever is connected. In each of 13 shifts, get the crew to their posts in as few door changes as you can, and leave the greenhouse sealed and clean.
 
-Press a door, or type its letter. Point at one, or tab to it, to see what it's wired to. Z undoes, Y redoes, R restarts and T gives a hint, and all of those are free. Undo goes back up to 1,000 steps. The browser remembers your stars, which shift you're on, and each shift's half-played game.
+Press a door, or type its letter. Point at one, or tab to it, to see what it's wired to. Z undoes, Y redoes, R restarts and T gives a hint, and all of those are free. Undo goes back up to 1,000 steps. The browser remembers your stars, which shift you're on, and each shift's half-played game. You can also make shifts of your own, and send them to friends by a link, with no server.
 
     stet run --watch    # serves it at http://127.0.0.1:8080
     stet test
@@ -40,12 +40,13 @@ SPEC.md gives the first three. The rest are the owner's later rulings, and decis
 ### Making a shift
 
 - "Make a shift" opens the draft. There's one, which every tab shares and a reload keeps. It can be cleared, or replaced by a copy of the current shift's start. Undo takes back any edit, those two included, until the page is reloaded or another tab edits the draft. A burst of typing is one edit.
+- On its map, choose a free cell to put a room there, a room to resize it or add people, or a + between two rooms for a door. By keyboard, the arrows or Tab move, Enter chooses, Escape goes back to the map, and Z and Y undo and redo. This map is never turned.
 - A title has 1 to 30 characters, counted as code points. One that's all spaces counts as none.
 - Rooms are rectangles on a grid 4 wide and 3 high, and each appears once at most. A room may start dusty, empty or both. A breach is always empty, and the outdoors is both.
 - There are up to 9 doors, each between neighboring cells, and one at most between two rooms. They're lettered in reading order. Each starts open or shut, and is on any of the interlocks: none, one, two or all three.
-- There are one to five people, in the order that they were added, each with a starting room, and a suit or not.
+- There are one to five people, in the order that they were added, each with a starting room, and a suit or not. Moving someone keeps their place in that order.
 - Removing a room removes its doors and people. Shrinking one removes the doors of the cells that it gives up.
-- After each edit, the editor says what's wrong, and marks it on the map where it can: no title or too long a one, no greenhouse or crew, a missing post, two open doors on one interlock, someone in vacuum without a suit, air or dust about to move, or a shift that's already won or lost. If nothing is, it gives the par, or says that the shift can't be won. Only a draft with a par can be played or shared.
+- After each edit, the editor says what's wrong, and marks it on the map where it can: no title or too long a one, no greenhouse or crew, a missing post, two open doors on one interlock, someone in vacuum without a suit, air or dust about to move, or a shift that's already won or lost. It only says "already won" when nothing else is wrong with the puzzle. If nothing is wrong, it gives the par, or says that the shift can't be won. Only a draft with a par can be played or shared.
 - A search, for a par or a hint, gives up once it has tried every door from 20,000 positions. It then says so, and never that there's no way.
 
 ### Made shifts and links
@@ -77,22 +78,30 @@ These hold for every base and every run of changes. The claims are in site/src/r
 - People only move through open doors. They get to their post whenever open doors lead there, and never leave it. Otherwise they wait just where the rules above say, ties included, and no walk ends further from the post than it began.
 - A shift counts as won or lost exactly as described above, and then takes no more changes. A loss names a greenhouse, and what really got into it. Each room that air, vacuum or dust gets into has a path worked out for it, which is a shortest one from the cause.
 - A start is accepted exactly when its parts fit the base, no interlock has two doors open, nobody is in vacuum without a suit, and no air or dust is about to move. It's kept as it was given.
-- When the solver gives a way, that way wins and no shorter one does. When it says that there's none, there's none.
+- When the solver gives a way, that way wins and no shorter one does. When it says that there's none, there's none, so giving up is never passed off as that.
 - Working out a door change always ends, and never panics.
 
-These hold for the 13 shifts, whatever is pressed. The claims are in session.stet, progress.stet, kept_games.stet, app.stet, rules/game.stet, rules/stars.stet and shifts/shift.stet.
+These hold for made shifts, whatever a link or saved data holds. The claims are in site/src/made/ and pick.stet.
+
+- One that can be played starts by the rules above, can be won in its par, and can't be won in fewer. It's exactly the design that was checked, and the check found no fault in it. Finding the faults is only tested.
+- The check only says that a shift can't be won if that's true of that very shift. It passes any that has no fault and whose search found a way.
+- Reading the text of a link gives exactly the title and the puzzle that it was written from.
+- The name that a puzzle is saved under leads back to just that puzzle, and is no numbered shift's.
+- A puzzle is never accepted with more than 9 doors or 5 people, or with a room that's off the grid, appears twice or shares a cell. Its other limits are only tested.
+
+These hold for the 13 shifts and for made ones, whatever is pressed. The claims are in session.stet, progress.stet, kept_games.stet, app.stet, rules/game.stet, rules/stars.stet and shifts/shift.stet.
 
 - The outdoors starts dusty.
 - The count of changes is the length of a real way from the shift's start to the position in hand, even after Undo, Redo or Restart. A change that's made costs one. A refused one leaves the game and its history as they were.
 - Straight after a change or a restart, Undo brings back exactly what there was before, and there's nothing to redo. Undo and Redo each reverse the other.
 - Picking a game up from its list of doors gives exactly the game that they lead to, with its true count, if the rules allow every change and it doesn't end in a win. Undo then takes back the last change. Any other list gives the shift's start, with nothing to undo. There's never anything to redo.
-- Only a won game is passed on to be scored, and a game is only passed on to be scored or kept with the shift that it's a game of. Apart from those two, the page only writes to storage where it remembers the shift and the sound setting.
-- A saved score is believed exactly when it's at least the par that it's read with. Adding a score keeps the better of it and an old one that's believed, replaces one that isn't, and leaves the other shifts' alone. A score's stars follow the rule above.
+- Only a won game is passed on to be scored, and a game is only passed on to be scored or kept with the shift that it's a game of. Apart from those two, the page only writes to storage where it remembers the shift, the sound setting, the draft and the entries of My shifts, or tries a failed save again. An entry and its game are only deleted after a question was answered yes.
+- A saved score is believed exactly when it's at least the par that it's read with. Adding a score keeps the better of it and an old one that's believed, replaces one that isn't, and, among the 13, leaves the other shifts' alone. A score's stars follow the rule above.
 
 Where the proofs stop:
 
-- Apart from a door change, they're about calls that return. They don't show that the solver ends, or that a shift's start doesn't panic.
-- They don't cover the few lines that join these parts to the page: which handler a button calls, that the solver is asked about the position in hand and its first door is the hint, that every win and every change does get saved, that a score is read with its own shift's par, and what's then written to the browser or read back.
+- Apart from a door change, they're about calls that return. They don't show that the solver ends, or that a shift's start doesn't panic. For a made shift, that rests on its faults having been found.
+- They don't cover the few lines that join these parts to the page: which handler a button calls, that the solver is asked about the position in hand and its first door is the hint, that every win and every change does get saved, that a score is read with its own shift's par, that a link gets into and out of the address unharmed, and what's then written to the browser or read back.
 - The claims about Undo and Redo look one step each way. That the older steps are kept is only tested.
 - No claim says what's drawn or said.
 - The claims about saving rest on Stet's model of a page, which is experimental.
@@ -108,7 +117,12 @@ A shift that starts by breaking a rule is a panic, and so is a floor plan with a
 - The handlers. Three shifts are played at random through the page, with Undo, Redo, Restart, hints, reloads and visits to each other, and after each step the doors, air, dust, crew, count and saved scores are compared with the model's. Three tabs also save scores in turn, and the scores that are already saved are read back under each shift's title.
 - Saving a game and reading it back, with several tabs, with damaged text, and with storage that's full.
 - The paths that are drawn. Every different refusal and loss that the 13 shifts can have is brought about, on a wide screen and an upright phone. Its line has to go through the middle of each door and end, with its ring, on the first person or in the greenhouse. Everyone else who's exposed has to be ringed and named too.
-- The layout's rules, measured in every shift: a phone on its side at the start and with the longest message, the names all along a best solution, and the result card.
+- The layout's rules, measured in every shift: the controls at 390 by 700, a phone on its side at the start and with the longest message, the names all along a best solution, and the result card.
+- The faults. On random puzzles, there's none exactly when the rules accept a start that's worked out separately, and it's still to play. The plain model agrees on their pars. Which fault is named, its words and its marks have examples.
+- The editor, by mouse, finger and keyboard, with the eight cases that it was asked for with. That a search gives up at just 20,000 positions, for a par and for a hint.
+- That a link which is cut anywhere is refused and saves nothing, and that links and entries in today's format are still read.
+- My shifts, with several tabs, damaged entries and full storage.
+- A made shift's layout: the largest on a phone either way up, and the names in nine shapes of room, with one to five people.
 - All else that the page draws and says, the keys, and that the layout fits windows from 320 pixels wide. Page tests read these back, and one plays the whole campaign.
 - Which sounds play, and when. Nobody has listened to them.
 
@@ -118,8 +132,12 @@ A shift that starts by breaking a rule is a panic, and so is a floor plan with a
 |-|-|
 | rules/ | The rules and the solver, with nothing about the page. station.stet is the place to start, and the lemmas are in rules/proofs/ |
 | shifts/ | The puzzles, whose floor plans are drawn in text. A new one goes in campaign.stet, and its solution in campaign.tests |
-| session.stet, play.stet, motion.stet, progress.stet, kept_games.stet | The game in hand and its history, the handlers, the animation, and what's saved |
+| made/ | A made shift as a plain value: its limits, edits, faults, check and link |
+| editor/ | The draft, and the editor's views |
+| pick.stet, lobby.stet, checker.stet | Which shift is played, the ways into one, and the searches for pars |
+| session.stet, play.stet, motion.stet | The game in hand and its history, the handlers, and the animation |
+| progress.stet, kept_games.stet, my_shifts.stet, saving.stet | What's saved |
 | events.stet, story.stet, cues.stet | What a change did, as data, in words and in sounds |
 | map/, panels/ | The views. Their styles are in site/styles/ |
 
-The page uses Stet's look, icons, dialog, tooltips, shortcuts and undo. It leaves out two parts that might have fitted. extra/zoomable zooms on a double click, which is also how a door is opened and shut again, so the map is turned to fit a phone instead. Toasts go away by themselves, and a refusal's words should stay for as long as its path is drawn.
+The page uses Stet's look, icons, dialog, tooltips, shortcuts and undo. It leaves out four parts that might have fitted. extra/zoomable zooms on a double click, which is also how a door is opened and shut again, so the map is turned to fit a phone instead. Toasts go away by themselves, and a refusal's words should stay for as long as its path is drawn. My shifts is a short list with no columns, so it isn't an extra/data_table. The editor shows its few rooms, people and interlocks all at once, where a combobox would bring up a phone's keyboard.
