@@ -52,12 +52,12 @@ SPEC.md gives the first three. The rest are the owner's later rulings, and decis
 ### Made shifts and links
 
 - A made shift plays like the 13. Nobody walks until the first change, or takes a suit from the room that they start in. Its result has no "Next shift", and its stars aren't in the total.
-- Whatever a link or saved data holds, a shift that can be played starts legally, can be won, and shows its true par. So a par is never saved or sent, and is worked out again on each visit.
+- Whatever a link or saved data holds, a shift that can be played starts legally, can be won, and shows its true par. So a par is never saved or sent, and is worked out again on each visit. That took under a second for a copy of shift 12, 3 seconds for nine free doors and five people, and 4.5 to give up. An entry shows its stars, and can be played, once its par is known.
 - "My shifts" lists those that were played here or opened by link, by title, with their stars. Stars and a kept game belong to the puzzle. A new title keeps them and renames the entry. Any other difference makes another shift, even the crew's order or where the base is on the grid. No shift shows or harms another's stars or game.
 - Removing an entry asks first, and deletes its stars and its game. If it's the shift in hand, the page goes to shift 1. Another tab that's playing it goes on, and lists it again at its next change.
 - A damaged entry says so, can't be played, can be removed, and harms no other. Tabs never wipe each other's entries.
 - "Share" shows a link, and copies it if the browser allows. Opening it plays exactly that shift, and leaves the draft alone. A link that's cut short or unreadable, or whose shift fails the check, gets a message that says why, and changes nothing that's saved.
-- A reload returns to the shift that was last picked, even from the editor or after coming by a link.
+- A reload returns to the shift that was last picked, even from the editor or after coming by a link. If that one's entry is gone or damaged, it's shift 1.
 
 ### The layout
 
