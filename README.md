@@ -2,7 +2,7 @@
 
 A puzzle in a web page, drawn in HTML and SVG. The doors of a moon base are wired in interlocks, so opening one slams its partners, and air, vacuum and dust then spread through whatever is connected. In each of 13 shifts, get the crew to their posts in as few door changes as you can, and leave the greenhouse sealed and clean.
 
-Press a door, or type its letter. Point at one, or tab to it, to see what it's wired to. Z undoes, Y redoes, R restarts and T gives a hint, and all of those are free. Undo goes back up to 1,000 steps. The browser remembers your stars, which shift you're on, and each shift's half-played game. You can also make shifts of your own, and send them to friends by a link, with no server.
+Press a door, or type its letter. Point at one, or tab to it, to see what it's wired to. Z undoes, Y redoes, R restarts and T gives a hint, and all of those are free. Undo goes back up to 1,000 steps. Press a letter in "Your changes" to take just that change out. The browser remembers your stars, which shift you're on, and each shift's half-played game. You can also make shifts of your own, and send them to friends by a link, with no server.
 
     stet run --watch    # serves it at http://127.0.0.1:8080
     stet test
@@ -10,6 +10,10 @@ Press a door, or type its letter. Point at one, or tab to it, to see what it's w
     stet release        # writes the site to site/dist
 
 It's written in Stet, whose pages are experimental. It has only been tried in Chromium. The tests need that, and Node 22.15 or later.
+
+## An open question
+
+What should taking a change out do when a later door can't be pressed again, because it's now refused or the shift has already ended? The ticket doesn't say. For now that door is left out, the rest are kept, and the message says so. The alternative is to refuse to take the change out.
 
 ## The rules
 
@@ -26,13 +30,24 @@ SPEC.md gives the first three. The rest are the owner's later rulings, and decis
 - Par is the fewest changes possible, and earns three stars. Up to two more earns two, and any other win earns one. A loss earns none, and each shift's best score is the one that's kept.
 - A saved score that's under its shift's par counts as no score, and the next win replaces it. So raising a shift's par under its old title would take stars away.
 
+### Taking a change out
+
+- "Your changes", below Interlocks, always matches the game that's shown. It has the letter of each change that stands, oldest first, and shows the last 20 at most. Each is a button that's labeled with its place in the whole game, such as "Take out change 2, door B".
+- Pressing one takes that change out, and presses the other doors again from the shift's start, in the same order. It's free, and works once the shift is won or lost. The map goes straight to the result, with no walks, and the message includes "Took out door B."
+- Those presses follow the usual rules. One that's now refused is left out, and the later ones go on. If the shift is won or lost part of the way through, it ends there, and the rest are left out. The message names each door that was left out, and everyone who would have been exposed.
+- A refusal's path is only drawn if no change was made after it, since otherwise it wouldn't be true of the map.
+- A win or a loss is shown and scored like any other, even if the last result card was put away. Taking a change out, or undoing that, never costs stars.
+- It's one step for Undo and Redo, and leaves nothing to redo. Straight after it, one Undo brings back exactly the game that there was, with any doors that were left out.
+- Its result is the game that's kept. So after a reload, Undo steps back through that game's changes.
+- A key that's held down takes out one change.
+
 ### Kept games
 
 - Each shift keeps its game. After a reload or a visit to another shift, its doors, air, dust, crew and count are as they were left, and no walks or sounds are replayed. If any changes stand, the message says that the game was picked up.
 - Undo then steps back through the changes that led there, up to its limit. There's nothing to redo, and what came before a Restart is gone.
 - A lost game comes back lost, with its reason and path, and can be undone. A won game comes back at its start, and keeps its stars.
 - A kept game that can't be read, that the rules couldn't have produced or that ends in a win gives a fresh start of that shift, and earns nothing.
-- A tab never wipes another shift's game, or changes the game that another tab is showing. If two play the same shift, the one that last changed its game is kept. A change, an Undo, a Redo and a Restart count for that. A visit, a hint and a refusal don't.
+- A tab never wipes another shift's game, or changes the game that another tab is showing. If two play the same shift, the one that last changed its game is kept. A change, taking one out, an Undo, a Redo and a Restart count for that. A visit, a hint and a refusal don't.
 - A game has no limit on its length, and picking it up plays it again. That took about 0.3 seconds for 10,000 changes, and 8 for 50,000.
 - If the browser can't save, the player is told and play goes on. The tab still has each shift's game until it's reloaded, and then gets the last that was saved.
 - A browser that's killed may lose the last minute's games and stars. Of two tabs that win within a few milliseconds, one's score may not be saved.
