@@ -7,6 +7,11 @@ pub type Cue = slide | slam | drain | fill | alarm | wilt | fanfare
 // The fanfare isn't among these, since it waits for the crew to arrive.
 pub fn of(event: Event, station: Station) -> List<Cue> {
   if event is :refused(_, _) { return [:alarm] }
+  if event is :took_out(removal) {
+    if station.status() is :spoiled(_, _) { return [:wilt] }
+    if removal.last is some(:refused(_, _)) { return [:alarm] }
+  }
+
   :changed(report) = event else return []
   is_open = station.state.open[report.door]
   flows = report.flows(station)

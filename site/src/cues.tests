@@ -1,4 +1,5 @@
 import ./events { replay }
+import ./session { taken_out }
 import ./shifts/campaign { shifts }
 
 fn heard(number: Int, letters: Str) -> List<Cue> {
@@ -13,3 +14,12 @@ expect heard(3, "dcb") == [:slide, :slam, :wilt]
 expect heard(4, "c") == [:alarm]
 expect heard(5, "ab") == [:slide, :slam, :fill]
 expect heard(13, "bd") == [:slide, :drain]
+
+fn heard_without(number: Int, letters: Str, place: Int) -> List<Cue> {
+  turn = taken_out(number, letters, place).turn
+  of(turn.cause, turn.game.station)
+}
+
+expect heard_without(1, "bca", 1) == []
+expect heard_without(3, "cadb", 2) == [:wilt]
+expect heard_without(4, "bc", 1) == [:alarm]

@@ -6,12 +6,26 @@ import ./rules/station { Exposure, State, Station }
 // `walks` has the rooms that each member of the crew went through.
 pub data Report { door: Size, before: State, walks: List<List<Int>> }
 
+pub type Press = made(Report) | refused(door: Size, exposure: Exposure)
+
+// A change of `door` was taken out, and the other doors were pressed again. Those in `refused` and
+// `too_late` made no change this time, and `exposed` has everyone that a refusal protected. `last`
+// is the last press that was made or refused, so it's the only one that's true of the map.
+pub data Removal {
+  door: Size,
+  refused: List<Size> = [],
+  exposed: List<Size> = [],
+  too_late: List<Size> = [],
+  last: Press? = none,
+}
+
 pub type Event =
   | began
   | resumed(last: Report)
   | undone
   | changed(Report)
   | refused(door: Size, exposure: Exposure)
+  | took_out(Removal)
   | thinking
   | hinted(door: Size, changes_left: Int)
   | stuck
@@ -110,4 +124,9 @@ pub fn Report.slammed(self, after: Station) -> List<Int> {
   List
     .filled_by(@before.open.size, door => door)
     .filter(door => door != @door and @before.open[door] and not after.state.open[door])
+}
+
+// The flow that ruined the crop, if pressing the doors again did.
+pub fn Removal.blight(self, after: Station) -> Flow? {
+  if @last is some(:made(report)) { report.blight(after) } else { none }
 }

@@ -1,7 +1,7 @@
 // The shift in hand and its history. The page keeps one Session, and only this file can change what
 // it holds, so the claims here cover every handler.
 import extra/undo
-import ./events { Event, Report }
+import ./events { Event, Removal, Report }
 import ./pick { Pick }
 import ./rules/game { Game }
 import ./rules/station { Outcome }
@@ -116,6 +116,35 @@ pub fn Session.start_over(edit self) -> Bool {
   if @turn.game.changes == 0 { return false }
   @advance(Turn { pick: @turn.pick, game: Game(@turn.game.start), cause: :began })
   true
+}
+
+// Takes out the change at this place in the way, as one step.
+pub fn Session.take_out(edit self, at: Size) {
+  require at < @turn.game.way.size
+
+  (game, removal) = without(@turn.game, at)
+  @advance(Turn { pick: @turn.pick, game, cause: :took_out(removal) })
+}
+
+// Presses all the other doors again, from the start.
+fn without(original: Game, at: Size) -> (Game, Removal) {
+  require at < original.way.size
+
+  var game = Game(original.start), removal = Removal { door: original.way[at] }
+  for door in original.way[..at] + original.way[at + 1..] {
+    before = copy game.station.state
+    match game.switch(door) {
+      some(:made(change)) => removal.last = :made(Report { door, before, walks: change.walks })
+      some(:refused(exposure)) => {
+        removal.refused.push(door)
+        removal.exposed.extend(exposure.members)
+        removal.last = :refused(door, exposure)
+      }
+      none => removal.too_late.push(door)
+    }
+  }
+
+  (game, removal)
 }
 
 fn Session.advance(edit self, take next: Turn) { @history.record(replace(edit @turn, next)) }

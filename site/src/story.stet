@@ -1,5 +1,5 @@
 // Says in words what the last change did.
-import ./events { Element, Event, Flow, Report }
+import ./events { Element, Event, Flow, Removal, Report }
 import ./rules/solver
 import ./rules/station { Exposure, Station }
 import ./shifts/shift { Shift }
@@ -9,6 +9,7 @@ pub type Tone = calm | alarm | success
 pub data Message { tone: Tone = :calm, headline: Text, detail: Text }
 
 const picked_up = "Your game was picked up where you left it."
+const completed = "The shift is complete."
 
 pub fn tell(shift: Shift, station: Station, event: Event) -> Message {
   match event {
@@ -39,6 +40,7 @@ pub fn tell(shift: Shift, station: Station, event: Event) -> Message {
       detail: "It tried {solver.most_positions.with_commas()} positions. There may still be a way, so play on or undo, and ask again.",
     }
     :refused(door, exposure) => refusal(shift, door, exposure)
+    :took_out(removal) => removal_news(shift, station, removal)
     :changed(report) => match report.blight(station) {
       some(flow) => loss(shift, flow)
       none => Message {
@@ -74,6 +76,49 @@ fn loss(shift: Shift, flow: Flow) -> Message {
   }
 }
 
+fn removal_news(shift: Shift, station: Station, removal: Removal) -> Message {
+  headline = "Took out door {shift.door_name(removal.door)}."
+  notes = left_out(shift, removal)
+  if removal.blight(station) is some(flow) {
+    lost = loss(shift, flow)
+    return Message { ..lost, detail: ([lost.detail, headline] + notes).join(" ") }
+  }
+
+  if station.status() == :complete {
+    return Message { tone: :success, headline, detail: (notes + [completed]).join(" ") }
+  }
+
+  if notes.is_empty() { return Message { headline, detail: standing(station) } }
+  Message { tone: :alarm, headline, detail: notes.join(" ") }
+}
+
+fn left_out(shift: Shift, removal: Removal) -> List<Text> {
+  var notes = List<Text>()
+  if not removal.refused.is_empty() {
+    members = Set.of(removal.exposed).keys().sorted()
+    names: List<Text> = members.map(member => shift.crew[member].person.called)
+    lack = if names.size == 1 { "had no suit" } else { "had no suits" }
+    notes.push("Left out {doors_text(shift, removal.refused)}, refused as {listed(names)} {lack}.")
+  }
+
+  if removal.last is some(:refused(_, exposure)) {
+    notes.push("Vacuum would spread {route_text(shift, exposure.route)}.")
+  }
+
+  if not removal.too_late.is_empty() {
+    notes.push("Left out {doors_text(shift, removal.too_late)}, which came after the end.")
+  }
+
+  notes
+}
+
+// Each door is named once, however often it was pressed, to keep the message short.
+fn doors_text(shift: Shift, presses: [Size]) -> Text {
+  names = Set.of(presses).keys().map(door => shift.door_name(door))
+  doors = if names.size == 1 { "door {names[0]}" } else { "doors {listed(names)}" }
+  if names.size == presses.size { doors } else { "{presses.size} changes of {doors}" }
+}
+
 fn route_text(shift: Shift, route: [Int]) -> Text {
   route.map(room => shift.room_name(room)).join(" → ")
 }
@@ -101,7 +146,7 @@ fn effects(shift: Shift, station: Station, report: Report) -> Text {
 
   sentences.append(crew_news(shift, station, report))
   if station.status() == :complete {
-    sentences.push("The shift is complete.")
+    sentences.push(completed)
   } else if station.state.crew.all(member => member.is_at_post()) {
     sentences.push("Now seal the greenhouse.")
   }

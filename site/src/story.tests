@@ -1,4 +1,5 @@
 import ./events { replay }
+import ./session { taken_out }
 import ./shifts/campaign { shifts }
 import ./shifts/plan
 import ./shifts/shift { Hand }
@@ -51,3 +52,27 @@ test "vacuum is traced to the leak, and not to a nearer room that an air plant c
   expect told_in(shift, "b")
     == "The crop is lost. Vacuum spread Breach → Airlock → Air Plant → Greenhouse."
 }
+
+fn told_without(number: Int, letters: Str, place: Int) -> Text {
+  turn = taken_out(number, letters, place).turn
+  message = tell(shifts[number - 1], turn.game.station, turn.cause)
+  "{message.tone.name}: {message.headline} {message.detail}"
+}
+
+expect told_without(1, "bca", 1) == "calm: Took out door B. At work: 1 of 2."
+expect told_without(1, "bcad", 1) == "success: Took out door B. The shift is complete."
+
+expect told_without(3, "cadb", 2)
+  == "alarm: The crop is lost. Dust spread Hub → Greenhouse. Took out door A."
+
+expect told_without(4, "bc", 1)
+  == "alarm: Took out door B. Left out door C, refused as Ume and Ravi had no suits. Vacuum would spread Landing Pad → Airlock."
+
+expect told_without(5, "abea", 1)
+  == "alarm: Took out door A. Left out doors B and E, refused as Wen and Oona had no suits."
+
+expect told_without(13, "ebccg", 2)
+  == "alarm: The crop is lost. Dust spread Hub → Greenhouse. Took out door B. Left out 2 changes of door C, refused as Ume had no suit."
+
+expect told_without(2, "cabedadbedc", 8)
+  == "success: Took out door B. Left out doors D and C, which came after the end. The shift is complete."
