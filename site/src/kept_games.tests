@@ -5,13 +5,13 @@ import ./sound { Speaker }
 
 with test_tabs, Speaker = FakeSpeaker {}
 
-fn changes(tab: BrowserTab) -> Text { tab.texts(css(".score dd"))[0] }
+pub fn changes(tab: BrowserTab) -> Text { tab.texts(css(".score dd"))[0] }
 
-fn open_doors(tab: BrowserTab) -> List<Text> { tab.texts(css(".door.open .tag")) }
+pub fn open_doors(tab: BrowserTab) -> List<Text> { tab.texts(css(".door.open .tag")) }
 
-fn duties(tab: BrowserTab) -> List<Text> { tab.texts(css(".duties small")) }
+pub fn duties(tab: BrowserTab) -> List<Text> { tab.texts(css(".duties small")) }
 
-fn message(tab: BrowserTab) -> List<Text> { tab.texts(css(".message > *")) }
+pub fn message(tab: BrowserTab) -> List<Text> { tab.texts(css(".message > *")) }
 
 fn stars(tab: BrowserTab) -> Int { tab.count(css(".picker .earned")) }
 

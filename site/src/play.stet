@@ -71,13 +71,20 @@ pub fn press(door: Size) {
   outcome = @session.press(door) else return
   match outcome {
     :refused(exposure) => announce(:refused(door, exposure))
-    :made(_) => {
-      turn = @session.turn
-      if turn.game.is_won() { progress.record(turn.pick, turn.game) }
-      keep_game()
-      announce(turn.cause)
-    }
+    :made(_) => finish_turn()
   }
+}
+
+pub fn take_out(at: Size) {
+  @session.take_out(at)
+  finish_turn()
+}
+
+fn finish_turn() {
+  turn = @session.turn
+  if turn.game.is_won() { progress.record(turn.pick, turn.game) }
+  keep_game()
+  announce(turn.cause)
 }
 
 pub fn start_over() {

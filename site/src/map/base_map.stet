@@ -52,6 +52,9 @@ view Aftermath() {
       if report.blight(play.station) is some(flow) { <flows.Blight flow={flow}/> }
     }
     :resumed(last) => if last.blight(play.station) is some(flow) { <flows.Blight flow={flow}/> }
+    :took_out(removal) => {
+      if removal.blight(play.station) is some(flow) { <flows.Blight flow={flow}/> }
+    }
     else => {}
   }
 }

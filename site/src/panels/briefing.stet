@@ -4,6 +4,7 @@ import ../map/people
 import ../play
 import ../rules/doors { Interlock }
 import ../shifts/campaign { shifts }
+import ./change_list { ChangeList }
 
 pub view Briefing() {
   <section class="briefing">
@@ -40,6 +41,7 @@ pub view Readouts() {
       for lock in locks { <Switches lock={lock}/> }
       if locks.is_empty() { <small class="muted">"No door is on one."</small> }
     </section>
+    <ChangeList/>
   </aside>
 }
 

@@ -1,0 +1,135 @@
+// Page tests of taking a change out. The numbered cases are those that it was asked for with.
+import test_tabs { BrowserTab, css, open_blank_tab, open_tab, wait }
+import ../helpers { FakeSpeaker, open_shift, position, press_doors, rooms, wait_for_check }
+import ../kept_games { changes, duties, message, open_doors }
+import ../my_shifts { listed }
+import ../sound { Speaker }
+
+with test_tabs, Speaker = FakeSpeaker {}
+
+pub fn letters(tab: BrowserTab) -> Text { tab.texts(css(".changes button")).join(" ") }
+
+fn result_stars(tab: BrowserTab) -> Int { tab.count(css(".result .earned")) }
+
+fn stars_of(tab: BrowserTab, number: Int) -> Int {
+  tab.count(css("[aria-label='Shift {number}'] .earned"))
+}
+
+test "case 1: a wasted change comes out of a win, and Undo costs no stars" {
+  tab = open_tab("/")
+  expect tab.texts(css(".readouts h3")) == ["To do", "Interlocks", "Your changes"]
+  press_doors(tab, "bcad")
+  expect result_stars(tab) == 2 and letters(tab) == "B C A D"
+  tab.click("Take out change 1, door B")
+  expect letters(tab) == "C A D" and changes(tab) == "3" and result_stars(tab) == 3
+  tab.click("Undo")
+  wait(4s)
+  expect letters(tab) == "B C A D" and result_stars(tab) == 2 and stars_of(tab, 1) == 3
+  tab.click("Redo")
+  expect letters(tab) == "C A D" and result_stars(tab) == 3
+  tab.reload()
+  expect letters(tab) == "" and tab.is_visible("None yet.") and stars_of(tab, 1) == 3
+}
+
+test "case 3: it leaves nothing to redo, and its result is the game that's kept" {
+  tab = open_shift(2)
+  press_doors(tab, "aecdb")
+  tab.click("Undo")
+  tab.click("Take out change 3, door C")
+  expect message(tab)[0] == "Took out door C."
+  for i in 0..2 {
+    if i == 1 { tab.reload() }
+    expect letters(tab) == "A E D" and tab.is_disabled("Redo") and open_doors(tab) == ["A", "D"]
+    expect duties(tab)[..3] == ["Waiting: Corridor", "Waiting: Quarters", "At work"]
+  }
+
+  tab.click("Undo")
+  expect letters(tab) == "A E"
+}
+
+test "case 4: it can save a crop that was lost" {
+  tab = open_shift(3)
+  press_doors(tab, "dcb")
+  expect duties(tab)[3] == "The crop is lost" and tab.count(css(".danger-path")) == 1
+  tab.click("Take out change 1, door D")
+  expect duties(tab)[3] == "Clean, but not sealed" and tab.count(css(".danger-path")) == 0
+  expect rooms(tab, "dusty") == ["Stores"] and open_doors(tab) == ["B", "C"] and changes(tab) == "2"
+  press_doors(tab, "b")
+  expect letters(tab) == "C B B"
+}
+
+test "case 5: it can lose the crop, whose path is drawn and named" {
+  tab = open_shift(3)
+  press_doors(tab, "cadb")
+  tab.click("Take out change 2, door A")
+  expect message(tab) == ["The crop is lost.", "Dust spread Hub → Greenhouse. Took out door A."]
+  expect tab.attribute(css(".danger-path .casing"), "points") == "348,104 404,104 524,104 580,104"
+  expect letters(tab) == "C D B" and tab.count(css(".gust")) == 0
+  tab.click("Undo")
+  expect duties(tab)[3] == "Clean, but not sealed" and tab.count(css(".danger-path")) == 0
+  expect rooms(tab, "dusty") == ["Stores", "Corridor"]
+}
+
+fn first_label(tab: BrowserTab) -> Text? {
+  tab.attribute(css(".changes button:first-child"), "aria-label")
+}
+
+test "case 6: the last 20 are shown, by their places in the whole game" {
+  tab = open_tab("/")
+  for _ in 0..25 { tab.press("b") }
+  expect tab.count(css(".changes button")) == 20 and first_label(tab) == "Take out change 6, door B"
+  expect tab.is_visible("These are the last 20. Press one to take it out.")
+  tab.click("Take out change 6, door B")
+  expect changes(tab) == "24" and open_doors(tab) == []
+  expect tab.count(css(".changes button")) == 20 and first_label(tab) == "Take out change 5, door B"
+  tab.click("Restart")
+  expect letters(tab) == ""
+}
+
+test "case 7: by touch on a phone, it earns a made shift's stars, and no numbered shift's" {
+  set_time_limit(120s)
+  tab = open_blank_tab()
+  tab.add_touch_screen()
+  tab.resize(390, 700)
+  tab.visit("/")
+  tab.set_frame_rate(4)
+  for label in ["Shift 4", "Make a shift", "Copy current shift"] { tab.tap(label) }
+  wait(2s)
+  tab.tap("Play")
+  wait_for_check(tab)
+  for letter in "ABADEFBC".chars { tab.tap("Door {letter}") }
+  wait(4s)
+  expect result_stars(tab) == 2
+  tab.tap("Take out change 1, door A")
+  expect changes(tab) == "7" and listed(tab) == ["Step Outside 3"]
+  tab.tap("Shift 4")
+  expect stars_of(tab, 4) == 0 and letters(tab) == ""
+}
+
+test "taking a needed change out of a win costs no stars" {
+  tab = open_tab("/")
+  press_doors(tab, "cad")
+  tab.click("Take out change 2, door A")
+  expect letters(tab) == "C D" and tab.count(css(".result")) == 0 and stars_of(tab, 1) == 3
+  tab.reload()
+  expect letters(tab) == "C D" and stars_of(tab, 1) == 3
+}
+
+test "no walk or door's sound is replayed, even by Redo, and a walk that's under way ends" {
+  tab = open_tab("/")
+  for key in ["b", "c", "a"] { tab.press(key) }
+  wait(500ms)
+  expect tab.count(css(".walking")) == 1
+  heard = Speaker.heard.size
+  tab.click("Take out change 1, door B")
+  if each(false, true) {
+    for key in ["z", "y"] { tab.press(key) }
+  }
+
+  for _ in 0..3 {
+    expect position(tab, "[data-person=chemist]") == (348, 104) and tab.count(css(".walking")) == 0
+    wait(400ms)
+  }
+
+  expect Speaker.heard.size == heard
+}
