@@ -55,7 +55,8 @@ view Board() {
   <main class="layout">
     <Briefing/>
     <BaseMap/>
-    if play.has_won and motion.has_ended { <Result/> }
+    // One win can follow straight on another, and each has its own card.
+    if play.has_won and motion.has_ended { <Result key={play.event_count}/> }
     <MessageBar/>
     <Readouts/>
   </main>

@@ -29,11 +29,12 @@ test "Space that's held on the last door leaves the result showing" {
 }
 
 // Each of these controls can bring up the result, which then takes the focus.
-table Finisher | label: Str        | keys_before: Str {
-  door         | "Door D"          | "ca"
-  switch       | "Switch D, amber" | "ca"
-  redo         | "Redo"            | "cadz"
-  undo         | "Undo"            | "cadr"
+table Finisher | label: Str                  | keys_before: Str {
+  door         | "Door D"                    | "ca"
+  switch       | "Switch D, amber"           | "ca"
+  redo         | "Redo"                      | "cadz"
+  undo         | "Undo"                      | "cadr"
+  take_out     | "Take out change 2, door C" | "ccad"
 }
 
 // The key repeats before the crew have arrived, and again after.

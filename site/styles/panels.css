@@ -88,6 +88,6 @@
 .switches button[aria-pressed="true"] { background: var(--wire); color: var(--night) }
 
 /* A change is square, so that it isn't taken for a switch. */
-.changes [role="group"] { display: flex; flex-wrap: wrap; gap: 0.25rem; margin-top: 0.4rem }
+.changes [role="group"] { display: flex; flex-wrap: wrap; gap: 0.25rem; margin-top: 0.4rem; outline: none }
 .changes button { display: grid; place-content: center; width: 2rem; height: 2rem; border-radius: 6px; background: var(--line); font-weight: 800 }
 .changes button:hover { background: #3a4560 }

@@ -8,7 +8,8 @@ pub view ChangeList() {
 
   <section class="changes">
     <h3>"Your changes"</h3>
-    <div role="group" aria-label="Your changes">
+    // This takes the focus when the letter that had it is gone.
+    <div role="group" aria-label="Your changes" tabindex="-1">
       for at in max(0, count - most_shown)..count {
         letter = play.shift.door_name(play.game.way[at])
         <button

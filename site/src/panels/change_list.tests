@@ -31,6 +31,46 @@ test "case 1: a wasted change comes out of a win, and Undo costs no stars" {
   expect letters(tab) == "" and tab.is_visible("None yet.") and stars_of(tab, 1) == 3
 }
 
+// Presses Tab until this control has the focus.
+fn tab_to(tab: BrowserTab, label: Str) {
+  for _ in 0..60 {
+    if tab.is_focused(label) { return }
+    tab.press("tab")
+  }
+
+  panic("Tab never got to it")
+}
+
+test "case 2: by keyboard alone, down to an empty list and back" {
+  tab = open_tab("/")
+  key = each("enter", "space")
+  for letter in ["c", "a"] { tab.press(letter) }
+  tab_to(tab, "Take out change 1, door C")
+  tab.press(key)
+  expect changes(tab) == "1" and open_doors(tab) == ["A"]
+  expect duties(tab)[..2] == ["Waiting: Quarters", "Waiting: Quarters"]
+  expect tab.is_focused("Take out change 1, door A")
+  tab.press(key)
+  expect changes(tab) == "0" and open_doors(tab) == [] and letters(tab) == ""
+  expect tab.is_focused(css(".changes [role=group]"))
+  for _ in 0..2 { tab.press("z") }
+  expect letters(tab) == "C A" and duties(tab)[..2] == ["Waiting: Hub", "At work"]
+}
+
+test "a key that's held down takes out one change" {
+  tab = open_tab("/")
+  key = each("enter", "space")
+  press_doors(tab, "bca")
+
+  // Measuring moves the test to Chromium, since it's about what a real browser does with a key.
+  expect tab.bounding_box("Door D").width > 0.0
+  tab.focus("Take out change 1, door B")
+  tab.key_down(key)
+  for _ in 0..2 { tab.key_repeat(key) }
+  tab.key_up(key)
+  expect letters(tab) == "C A"
+}
+
 test "case 3: it leaves nothing to redo, and its result is the game that's kept" {
   tab = open_shift(2)
   press_doors(tab, "aecdb")
@@ -132,4 +172,14 @@ test "no walk or door's sound is replayed, even by Redo, and a walk that's under
   }
 
   expect Speaker.heard.size == heard
+}
+
+test "a win that comes of it is shown, though the last one's card was put away" {
+  tab = open_tab("/")
+  press_doors(tab, "bcad")
+  for label in ["Put the result away", "Take out change 1, door B"] { tab.click(label) }
+  expect result_stars(tab) == 3
+  for label in ["Put the result away", "Undo"] { tab.click(label) }
+  wait(4s)
+  expect result_stars(tab) == 2
 }
