@@ -136,7 +136,13 @@ fn announce(take news: Event) {
 pub fn eye(door: Size?) { @eyed_door = door }
 
 // Whether this door's refusal is being shown.
-pub fn is_refused(door: Size) -> Bool { @event is :refused(refused, _) and refused == door }
+pub fn is_refused(door: Size) -> Bool {
+  match @event {
+    :refused(refused, _) => refused == door
+    :took_out(removal) => removal.last is some(:refused(refused, _)) and refused == door
+    else => false
+  }
+}
 
 // Whether pressing the door that's being looked at would slam this one. A press that would be
 // refused slams nothing.

@@ -53,6 +53,7 @@ view Aftermath() {
     }
     :resumed(last) => if last.blight(play.station) is some(flow) { <flows.Blight flow={flow}/> }
     :took_out(removal) => {
+      if removal.last is some(:refused(_, exposure)) { <flows.Refusal exposure={exposure}/> }
       if removal.blight(play.station) is some(flow) { <flows.Blight flow={flow}/> }
     }
     else => {}

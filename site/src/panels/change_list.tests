@@ -183,3 +183,55 @@ test "a win that comes of it is shown, though the last one's card was put away" 
   wait(4s)
   expect result_stars(tab) == 2
 }
+
+// The path, the rings and the door's mark.
+fn refusal_drawn(tab: BrowserTab) -> (Text?, Int, List<Text>) {
+  path = tab.attribute(css(".danger-path .casing"), "points")
+  (path, tab.count(css(".target")), tab.texts(css(".door.refused .tag")))
+}
+
+test "a last door that's now refused is left out, and drawn as if it had been pressed by hand" {
+  tab = open_shift(4)
+  press_doors(tab, "c")
+  by_hand = refusal_drawn(tab)
+  press_doors(tab, "bc")
+  expect letters(tab) == "B C" and tab.count(css(".danger-path")) == 0
+  tab.click("Take out change 1, door B")
+  expect letters(tab) == "" and changes(tab) == "0" and open_doors(tab) == []
+  expect refusal_drawn(tab) == by_hand and by_hand.1 == 2 and by_hand.2 == ["C"]
+  tab.click("Undo")
+  expect letters(tab) == "B C" and open_doors(tab) == ["C"]
+}
+
+test "the doors after one that's now refused are kept, and its path isn't drawn on their map" {
+  tab = open_shift(13)
+  press_doors(tab, "fce")
+  tab.click("Take out change 1, door F")
+  expect message(tab) == ["Took out door F.", "Left out door C, refused as Ume had no suit."]
+  expect letters(tab) == "E" and tab.count(css(".danger-path, .door.refused")) == 0
+  tab.reload()
+  expect letters(tab) == "E" and changes(tab) == "1"
+}
+
+test "a win part of the way through is scored there, and Undo brings back the doors after it" {
+  tab = open_shift(2)
+  press_doors(tab, "cabedadbedc")
+  tab.click("Take out change 8, door B")
+  expect letters(tab) == "C A B E D A D E" and result_stars(tab) == 2 and stars_of(tab, 2) == 2
+  tab.click("Undo")
+  expect letters(tab) == "C A B E D A D B E D C" and stars_of(tab, 2) == 2
+}
+
+test "a loss part of the way through has the path of the door that caused it" {
+  tab = open_shift(7)
+  press_doors(tab, "bf")
+  by_hand = tab.attribute(css(".danger-path .casing"), "points")
+  tab.click("Restart")
+  press_doors(tab, "beffd")
+  tab.click("Take out change 2, door E")
+  for i in 0..2 {
+    if i == 1 { tab.reload() }
+    expect letters(tab) == "B F" and message(tab)[0] == "The crop is lost."
+    expect tab.attribute(css(".danger-path .casing"), "points") == by_hand
+  }
+}
