@@ -107,6 +107,37 @@ test "on a phone on its side, the whole map, the message and the controls show t
   check_all_in_sight(tab, 8)
 }
 
+// These are among the longest messages of 20,000 random games, with each of their changes taken
+// out.
+test "a phone on its side still shows everything when taking a change out leaves many doors out" {
+  set_time_limit(120s)
+  tab = open_window(844, 390, each(false, true))
+  cases: List<(Int, Text, Text)> = [
+    (10, "fbffdgcaacfhacdgah", "change 2, door B"),
+    (12, "abfcgegdagfhfedfgdhe", "change 1, door A"),
+    (13, "fgcaddcffagacgadgggg", "change 1, door F"),
+  ]
+  for (number, letters, change) in cases {
+    tab.click("Shift {number}")
+    type_keys(tab, letters)
+    tab.click("Take out {change}")
+    expect tab.has_text(css(".message"), "which came after the end.")
+    check_all_in_sight(tab, shifts[number - 1].plan.rooms.size)
+  }
+}
+
+test "a full list of changes fits any window, and moves neither the map nor the controls" {
+  set_time_limit(120s)
+  (width, height) = each((320, 568), (390, 700), (844, 390), (1366, 768))
+  tab = open_window(width, height, false)
+  tab.press("b")
+  before = tab.bounding_boxes(css(".stage, .controls"))
+  type_keys(tab, "b".repeat(24))
+  expect tab.bounding_boxes(css(".stage, .controls")) == before and too_wide(tab) == []
+  for place in [25, 5] { tab.click("Take out change {place}, door B") }
+  expect tab.texts(css(".score dd"))[0] == "23"
+}
+
 test "at 390 by 700, the four controls show whole at every shift's start" {
   set_time_limit(120s)
   tab = open_window(390, 700, each(false, true))

@@ -13,7 +13,16 @@ with test_tabs, Speaker = FakeSpeaker {}
 // These are a short shift, one whose crop can be lost, and one that refuses changes.
 type Choice = first | third | fourth
 
-type Step = press(Size) | play_to_win | undo | redo | restart | hint | go_to(Choice) | reload
+type Step =
+  | press(Size)
+  | take_out(Size)
+  | play_to_win
+  | undo
+  | redo
+  | restart
+  | hint
+  | go_to(Choice)
+  | reload
 
 table index_of(choice: Choice) -> Size {
   :first  => 0
@@ -21,7 +30,7 @@ table index_of(choice: Choice) -> Size {
   :fourth => 3
 }
 
-data Position { state: State, changes: Int }
+data Position { state: State, doors: List<Size> }
 
 // Undo and Redo move `at` along `line`. `kept` has the lines of the shifts that were left.
 data Model {
@@ -33,13 +42,20 @@ data Model {
 }
 
 fn first_position(index: Size) -> Position {
-  Position { state: shifts[index].start().state, changes: 0 }
+  Position { state: shifts[index].start().state, doors: [] }
 }
 
-// What's kept goes from the last restart to the position in hand, unless that's a win.
+// The positions that someone would go through who pressed these doors from the shift's start.
+fn line_of(index: Size, doors: [Size]) -> List<Position> {
+  var fresh = Model { index, line: [first_position(index)] }
+  for door in doors { fresh.press(door) }
+  fresh.line
+}
+
+// What's kept is the changes that stand, unless they win.
 fn Model.come_to(edit self, index: Size) {
   is_won = model_verdict(shifts[@index].start().base, @now().state) == :won
-  @kept[@index] = if is_won { @line[..1] } else { @line[@at - @now().changes..=@at] }
+  @kept[@index] = if is_won { @line[..1] } else { line_of(@index, @now().doors) }
   @index = index
   @line = @kept.get(index) else [first_position(index)]
   @at = @line.size - 1
@@ -48,6 +64,12 @@ fn Model.come_to(edit self, index: Size) {
 fn Model.now(self) -> Position { @line[@at] }
 
 fn Model.add(edit self, take position: Position) {
+  shift = shifts[@index]
+  if model_verdict(shift.start().base, position.state) == :won {
+    changes = position.doors.size
+    @best[shift.title] = min(changes, @best.get(shift.title) else changes)
+  }
+
   @line = @line[..=@at] + [position]
   @at += 1
 }
@@ -60,12 +82,14 @@ fn Model.press(edit self, door: Size) {
   shift = shifts[@index]
   if not @is_going() { return }
   (state, _) = model_switch(shift.start().base, @now().state, door) else return
-  changes = @now().changes + 1
-  if model_verdict(shift.start().base, state) == :won {
-    @best[shift.title] = min(changes, @best.get(shift.title) else changes)
-  }
+  @add(Position { state, doors: @now().doors + [door] })
+}
 
-  @add(Position { state, changes })
+fn Model.take_out(edit self, at: Size) {
+  var doors = copy @now().doors
+  _ = doors.remove(at)
+  line = line_of(@index, doors)
+  @add(line[line.size - 1])
 }
 
 // The fewest changes that win from here, and the doors that begin such a way.
@@ -104,6 +128,15 @@ fn check_hint(tab: BrowserTab, model: Model) {
 fn take_step(tab: BrowserTab, edit model: Model, step: Step) {
   match step {
     :press(number) => press(tab, edit model, number % shifts[model.index].plan.doorways.size)
+    :take_out(number) => {
+      doors = copy model.now().doors
+      if doors.is_empty() { return }
+      at = doors.size - 1 - number % min(doors.size, 20)
+      letter = shifts[model.index].door_name(doors[at])
+      tab.click("Take out change {at + 1}, door {letter}")
+      expect tab.has_text(css(".message"), "Took out door {letter}.")
+      model.take_out(at)
+    }
     :play_to_win => while model.is_going() {
       (_, doors) = model.best_doors() else break
       press(tab, edit model, doors[0])
@@ -118,7 +151,7 @@ fn take_step(tab: BrowserTab, edit model: Model, step: Step) {
     }
     :restart => {
       tab.press("r")
-      if model.now().changes > 0 { model.add(model.line[0]) }
+      if not model.now().doors.is_empty() { model.add(model.line[0]) }
     }
     :hint => check_hint(tab, model)
     :go_to(choice) => {
@@ -140,7 +173,9 @@ Saved is json.Json
 fn check_page(tab: BrowserTab, model: Model) {
   (shift, state) = (shifts[model.index], model.now().state)
   expect tab.texts(css(".briefing h2")) == [shift.title]
-  expect tab.texts(css(".score dd"))[0] == "{model.now().changes}"
+  expect tab.texts(css(".score dd"))[0] == "{model.now().doors.size}"
+  letters = model.now().doors.map(door => shift.door_name(door))
+  expect tab.texts(css(".changes button")) == letters[max(0, letters.size - 20)..]
   expect tab.texts(css(".door.open .tag")) == flagged(state.open).map(it => shift.door_name(it))
   expect rooms(tab, "dusty") == flagged(state.is_dusty).map(it => shift.room_name(it))
   expect rooms(tab, "airless")
@@ -203,6 +238,18 @@ test "the kept games follow the model, when the player comes and goes after ever
   }
 
   play_beside_model(:first, steps)
+}
+
+test "taking changes out follows the model, among all the other steps" {
+  set_time_limit(120s)
+  seed = each(18..27)
+  var rng = random.new(u64(seed)), steps = List<Step>()
+  for step in random_steps(u64(seed)).filter(it => it != :hint) {
+    steps.push(step)
+    if step == :play_to_win or rng.below(4) == 0 { steps.push(:take_out(rng.below(20))) }
+  }
+
+  play_beside_model(Choice.all[seed % 3], steps)
 }
 
 test "hints are right after a refusal, a detour, an Undo and a win" {
