@@ -1,7 +1,7 @@
 // The shift in hand and its history. The page keeps one Session, and only this file can change what
 // it holds, so the claims here cover every handler.
 import extra/undo
-import ./events { Event, Removal, Report }
+import ./events { Event, Press, Removal, Report }
 import ./pick { Pick }
 import ./rules/game { Game }
 import ./rules/station { Outcome }
@@ -121,9 +121,41 @@ pub fn Session.start_over(edit self) -> Bool {
 // Takes out the change at this place in the way, as one step.
 pub fn Session.take_out(edit self, at: Size) {
   require at < @turn.game.way.size
+  spec before = old @turn.game
+  spec others = before.way[..at] + before.way[at + 1..]
+  claim @turn.pick == old @turn.pick and @turn.game.way == ways.standing(before.start, others)
+  claim is_one_step_on(old self, self)
 
+  // It never adds to the count or touches an earlier change. If the rules allow all the later ones,
+  // it drops none.
+  claim at <= @turn.game.changes < before.changes and @turn.game.way[..at] == before.way[..at]
+  claim if ways.played(before.start, others) is not none { @turn.game.way == others }
+
+  // Its event has the right door, and as many left out as really were.
+  claim @turn.cause is :took_out(removal)
+    and removal.door == before.way[at]
+    and removal.refused.size + removal.too_late.size == others.size - @turn.game.changes
+
+  // It ends in a refusal only if that's what pressing the door would do now. If it ends in a
+  // change, that's the last one that stands, so a loss is traced from the position just before it.
+  claim @turn.cause is :took_out(removal) and is_last_press(@turn.game, removal.last)
+
+  proof ways.beginning_plays(before.start, before.way, at)
+  proof ways.beginning_stands(before.start, others, at)
+  proof ways.way_stands(before.start, others)
   (game, removal) = without(@turn.game, at)
   @advance(Turn { pick: @turn.pick, game, cause: :took_out(removal) })
+}
+
+spec fn is_last_press(game: Game, press: Press?) -> Bool {
+  match press {
+    none => game.way.is_empty()
+    some(:refused(door, exposure)) => not game.is_over()
+      and door < game.station.base.doors.size
+      and game.station.switch(door) == :refused(exposure)
+    some(:made(report)) => game.way.last() == report.door
+      and ways.played(game.start, game.way[..game.way.size - 1])?.state == report.before
+  }
 }
 
 // Presses all the other doors again, from the start.
@@ -131,7 +163,12 @@ fn without(original: Game, at: Size) -> (Game, Removal) {
   require at < original.way.size
 
   var game = Game(original.start), removal = Removal { door: original.way[at] }
-  for door in original.way[..at] + original.way[at + 1..] {
+  others = original.way[..at] + original.way[at + 1..]
+  for i, door in others {
+    invariant game.start == original.start and game.way == ways.standing(game.start, others[..i])
+    invariant removal.door == original.way[at] and is_last_press(game, removal.last)
+    invariant removal.refused.size + removal.too_late.size + game.changes == i
+
     before = copy game.station.state
     match game.switch(door) {
       some(:made(change)) => removal.last = :made(Report { door, before, walks: change.walks })
