@@ -51,10 +51,7 @@ pub proof fn beginning_plays(start: Station, doors: [Size], count: Size) {
 pub proof fn way_stands(start: Station, doors: [Size]) {
   claim if played(start, doors) is not none { standing(start, doors) == doors }
 
-  if doors.last() is some(last) {
-    way_stands(start, doors[..doors.size - 1])
-    prove doors[..doors.size - 1] + [last] == doors
-  }
+  if doors.size > 0 { way_stands(start, doors[..doors.size - 1]) }
 }
 
 // So does one that the doors begin with, whatever is pressed after it.
