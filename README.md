@@ -39,7 +39,8 @@ SPEC.md gives the first three. The rest are the owner's later rulings, and decis
 - A win or a loss is shown and scored like any other, even if the last result card was put away. Taking a change out, or undoing that, never costs stars.
 - It's one step for Undo and Redo, and leaves nothing to redo. Straight after it, one Undo brings back exactly the game that there was, with any doors that were left out.
 - Its result is the game that's kept. So after a reload, Undo steps back through that game's changes.
-- A key that's held down takes out one change.
+- A key that's held down takes out one change. The focus stays in the list, unless a win's "Next shift" takes it.
+- It plays the whole game again, which took under 0.2 seconds for 10,000 changes, and 0.6 for 50,000.
 
 ### Kept games
 
@@ -79,7 +80,7 @@ SPEC.md gives the first three. The rest are the owner's later rulings, and decis
 - On a phone on its side (844 by 390), the whole map, the message and the four controls show together.
 - At 390 by 700, with a finger or a mouse, the four controls show whole at every shift's start.
 - On an upright phone (390 by 700), the crew's names are at least 9 pixels high, and clear of the furniture and of each other. To make room, a phone's map, either way up, has less furniture, spreads people out, and has no names in a room that's too crowded for them, such as a small one with three people.
-- The result card is beside the map, and covers no room, except on an upright phone or tablet. It can be put away without leaving the shift.
+- The result card is beside the map, and covers no room, except on an upright phone or tablet. It can be put away without leaving the shift. On a phone on its side, that's the way to "Your changes" after a win.
 - A long message may move the map.
 
 ## What's proved
@@ -107,8 +108,10 @@ These hold for made shifts, whatever a link or saved data holds. The claims are 
 These hold for the 13 shifts and for made ones, whatever is pressed. The claims are in session.stet, progress.stet, kept_games.stet, app.stet, rules/game.stet, rules/stars.stet and shifts/shift.stet.
 
 - The outdoors starts dusty.
-- The count of changes is the length of a real way from the shift's start to the position in hand, even after Undo, Redo or Restart. A change that's made costs one. A refused one leaves the game and its history as they were.
-- Straight after a change or a restart, Undo brings back exactly what there was before, and there's nothing to redo. Undo and Redo each reverse the other.
+- The count of changes is the length of a real way from the shift's start to the position in hand, even after Undo, Redo, Restart or taking a change out. A change that's made costs one. A refused one leaves the game and its history as they were.
+- Straight after a change, a restart or taking a change out, Undo brings back exactly what there was before, and there's nothing to redo. Undo and Redo each reverse the other.
+- Taking a change out gives exactly the game that pressing the other doors from the start would. It always lowers the count, and never touches an earlier change. If the rules allow all the later ones, none is left out. What's passed on to be told has the right door, and the right number left out. Which doors and people it names is only tested.
+- A refusal that it passes on to be drawn is just what pressing that door would now give.
 - Picking a game up from its list of doors gives exactly the game that they lead to, with its true count, if the rules allow every change and it doesn't end in a win. Undo then takes back the last change. Any other list gives the shift's start, with nothing to undo. There's never anything to redo.
 - Only a won game is passed on to be scored, and a game is only passed on to be scored or kept with the shift that it's a game of. Apart from those two, the page only writes to storage where it remembers the shift, the sound setting, the draft and the entries of My shifts, or tries a failed save again. An entry and its game are only deleted after a question was answered yes.
 - A saved score is believed exactly when it's at least the par that it's read with. Adding a score keeps the better of it and an old one that's believed, replaces one that isn't, and, among the 13, leaves the other shifts' alone. A score's stars follow the rule above.
@@ -116,7 +119,7 @@ These hold for the 13 shifts and for made ones, whatever is pressed. The claims 
 Where the proofs stop:
 
 - Apart from a door change, they're about calls that return. They don't show that the solver ends, or that a shift's start doesn't panic. For a made shift, that rests on its faults having been found.
-- They don't cover the few lines that join these parts to the page: which handler a button calls, that the solver is asked about the position in hand and its first door is the hint, that every win and every change does get saved, that a score is read with its own shift's par, that a link gets into and out of the address unharmed, and what's then written to the browser or read back.
+- They don't cover the few lines that join these parts to the page: which handler a button calls and with which change, that the solver is asked about the position in hand and its first door is the hint, that every win and every change does get saved, that a score is read with its own shift's par, that a link gets into and out of the address unharmed, and what's then written to the browser or read back.
 - The claims about Undo and Redo look one step each way. That the older steps are kept is only tested.
 - No claim says what's drawn or said.
 - The claims about saving rest on Stet's model of a page, which is experimental.
@@ -129,10 +132,11 @@ A shift that starts by breaking a rule is a panic, and so is a floor plan with a
 
 - Reading the floor plans, and that every shift starts legally.
 - Each par, and so "it can't be done in fewer". The proved solver finds it, a written solution meets it, and a plain model of the rules, with a search of its own, agrees. The same model checks the solver on up to 300 positions from all over each shift, dead ends included, and plays random bases beside the real rules.
-- The handlers. Three shifts are played at random through the page, with Undo, Redo, Restart, hints, reloads and visits to each other, and after each step the doors, air, dust, crew, count and saved scores are compared with the model's. Three tabs also save scores in turn, and the scores that are already saved are read back under each shift's title.
+- The handlers. Three shifts are played at random through the page, with Undo, Redo, Restart, changes taken out, hints, reloads and visits to each other, and after each step the doors, air, dust, crew, count, list of changes and saved scores are compared with the model's. Three tabs also save scores in turn, and the scores that are already saved are read back under each shift's title.
+- "Your changes", by mouse, finger and keyboard, with the seven cases that it was asked for with. That it costs no stars, and what's said and drawn when doors are left out.
 - Saving a game and reading it back, with several tabs, with damaged text, and with storage that's full.
 - The paths that are drawn. Every different refusal and loss that the 13 shifts can have is brought about, on a wide screen and an upright phone. Its line has to go through the middle of each door and end, with its ring, on the first person or in the greenhouse. Everyone else who's exposed has to be ringed and named too.
-- The layout's rules, measured in every shift: the controls at 390 by 700, a phone on its side at the start and with the longest message, the names all along a best solution, and the result card.
+- The layout's rules, measured in every shift: the controls at 390 by 700, a phone on its side at the start and with the longest message, the names all along a best solution, and the result card. A full list of changes, and three of the longest messages about taking one out, are measured too.
 - The faults. On random puzzles, there's none exactly when the rules accept a start that's worked out separately, and it's still to play. The plain model agrees on their pars. Which fault is named, its words and its marks have examples.
 - The editor, by mouse, finger and keyboard, with the eight cases that it was asked for with. That a search gives up at just 20,000 positions, for a par and for a hint.
 - That a link which is cut anywhere is refused and saves nothing, and that links and entries in today's format are still read.
@@ -155,4 +159,4 @@ A shift that starts by breaking a rule is a panic, and so is a floor plan with a
 | events.stet, story.stet, cues.stet | What a change did, as data, in words and in sounds |
 | map/, panels/ | The views. Their styles are in site/styles/ |
 
-The page uses Stet's look, icons, dialog, tooltips, shortcuts and undo. It leaves out four parts that might have fitted. extra/zoomable zooms on a double click, which is also how a door is opened and shut again, so the map is turned to fit a phone instead. Toasts go away by themselves, and a refusal's words should stay for as long as its path is drawn. My shifts is a short list with no columns, so it isn't an extra/data_table. The editor shows its few rooms, people and interlocks all at once, where a combobox would bring up a phone's keyboard.
+The page uses Stet's look, icons, dialog, tooltips, shortcuts and undo. It leaves out four parts that might have fitted. extra/zoomable zooms on a double click, which is also how a door is opened and shut again, so the map is turned to fit a phone instead. Toasts go away by themselves, and a refusal's words should stay for as long as its path is drawn. My shifts and "Your changes" are short lists with no columns, so neither is an extra/data_table. The editor shows its few rooms, people and interlocks all at once, where a combobox would bring up a phone's keyboard.
