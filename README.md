@@ -67,7 +67,7 @@ SPEC.md gives the first three. The rest are the owner's later rulings, and decis
 
 ### Made shifts and links
 
-- A made shift plays like the 13. Nobody walks until the first change, or takes a suit from the room that they start in. Its result has no "Next shift", and its stars aren't in the total.
+- A made shift plays like the 13. Nobody walks until the first change, which is also when someone who starts in the suit room gets a suit. Its result has no "Next shift", and its stars aren't in the total.
 - Whatever a link or saved data holds, a shift that can be played starts legally, can be won, and shows its true par. So a par is never saved or sent, and is worked out again on each visit. That took under a second for a copy of shift 12, 3 seconds for nine free doors and five people, and 4.5 to give up. An entry shows its stars, and can be played, once its par is known.
 - "My shifts" lists those that were played here or opened by link, by title, with their stars. Stars and a kept game belong to the puzzle. A new title keeps them and renames the entry. Any other difference makes another shift, even the crew's order or where the base is on the grid. No shift shows or harms another's stars or game.
 - Removing an entry asks first, and deletes its stars and its game. If it's the shift in hand, the page goes to shift 1. Another tab that's playing it goes on, and lists it again at its next change.
@@ -85,44 +85,48 @@ SPEC.md gives the first three. The rest are the owner's later rulings, and decis
 
 ## What's proved
 
-These hold for every base and every run of changes. The claims are in site/src/rules/, and those about a flow's path are in events.stet.
+The rules, for every base and every run of changes. The claims are in site/src/rules/ and events.stet.
 
 - No interlock has two doors open. A change moves the chosen door, slams its open partners if it opens, and moves no other.
-- After a change, the dusty rooms are exactly those that a route of open doors joins to one that was dusty. The air follows its rule as exactly.
-- Nobody without a suit is ever in vacuum, or walks through it. A suit only comes from a suit room.
-- A change is refused exactly when someone without a suit would lose their air, so shutting a door never is. A refusal lists exactly those people, once each and in the crew's order, and has a shortest route to the first from the real cause, through the doors as they would have been. It never blames an empty room that an air plant would have filled.
-- People only move through open doors. They get to their post whenever open doors lead there, and never leave it. Otherwise they wait just where the rules above say, ties included, and no walk ends further from the post than it began.
-- A shift counts as won or lost exactly as described above, and then takes no more changes. A loss names a greenhouse, and what really got into it. Each room that air, vacuum or dust gets into has a path worked out for it, which is a shortest one from the cause.
-- A start is accepted exactly when its parts fit the base, no interlock has two doors open, nobody is in vacuum without a suit, and no air or dust is about to move. It's kept as it was given.
-- When the solver gives a way, that way wins and no shorter one does. When it says that there's none, there's none, so giving up is never passed off as that.
-- Working out a door change always ends, and never panics.
+- After a change, the dusty rooms are exactly those that open doors join to one that was dusty. The rooms with air are exactly those that the rule above gives.
+- Nobody without a suit is ever in vacuum, or walks through it. Someone who starts without one only gets it in a suit room.
+- A change is refused exactly when someone without a suit would lose their air, so shutting a door never is. A refusal lists exactly those people, once each and in the crew's order. It has a shortest path from the real cause to the first of them, and never blames an empty room that an air plant would have filled.
+- People only move through open doors. After each change, they get to their post if open doors lead there, and they never leave it. Otherwise they wait just where the rules above say, ties included, and never further from the post than they were.
+- A shift counts as won or lost exactly as described above, and then takes no more changes. A loss names the greenhouse, and what really got into it.
+- When air, vacuum or dust gets into a room, its path is a shortest one from the cause.
+- A shift may start exactly when no interlock has two doors open, nobody is in vacuum without a suit, and no air or dust is about to move. The outdoors starts dusty.
+- When the search behind the hints and the pars gives a way, that way wins and no shorter one does. When it says that there's none, there's none.
+- Working out where a door change leads always ends, and never panics.
 
-These hold for made shifts, whatever a link or saved data holds. The claims are in site/src/made/ and pick.stet.
+Made shifts, whatever a link or saved data holds. The claims are in site/src/made/ and pick.stet.
 
-- One that can be played starts by the rules above, can be won in its par, and can't be won in fewer. It's exactly the design that was checked, and the check found no fault in it. Finding the faults is only tested.
-- The check only says that a shift can't be won if that's true of that very shift. It passes any that has no fault and whose search found a way.
+- One that can be played starts by the rules above, can be won in its par, and can't be won in fewer.
+- A design never passes the check if a fault was found in it. Otherwise it passes once its search finds a way. Finding the faults is only tested. The check only says that a shift can't be won if that's true.
 - Reading the text of a link gives exactly the title and the puzzle that it was written from.
-- The name that a puzzle is saved under leads back to just that puzzle, and is no numbered shift's.
-- A puzzle is never accepted with more than 9 doors or 5 people, or with a room that's off the grid, appears twice or shares a cell. Its other limits are only tested.
+- No two puzzles have the same name to be saved under, and none has a numbered shift's.
+- A puzzle never has more than 9 doors or 5 people, or a room that's off the grid, appears twice or shares a cell. Its other limits are only tested.
 
-These hold for the 13 shifts and for made ones, whatever is pressed. The claims are in session.stet, progress.stet, kept_games.stet, app.stet, rules/game.stet, rules/stars.stet and shifts/shift.stet.
+Playing any shift, whatever is pressed. The claims are in session.stet and rules/game.stet.
 
-- The outdoors starts dusty.
-- The count of changes is the length of a real way from the shift's start to the position in hand, even after Undo, Redo, Restart or taking a change out. A change that's made costs one. A refused one leaves the game and its history as they were.
-- Straight after a change, a restart or taking a change out, Undo brings back exactly what there was before, and there's nothing to redo. Undo and Redo each reverse the other.
-- Taking a change out gives exactly the game that pressing the other doors from the start would. It always lowers the count, and never touches an earlier change. If the rules allow all the later ones, none is left out. What's passed on to be told has the right door, and the right number left out. Which doors and people it names is only tested.
-- A refusal that it passes on to be drawn is just what pressing that door would now give.
-- Picking a game up from its list of doors gives exactly the game that they lead to, with its true count, if the rules allow every change and it doesn't end in a win. Undo then takes back the last change. Any other list gives the shift's start, with nothing to undo. There's never anything to redo.
-- Only a won game is passed on to be scored, and a game is only passed on to be scored or kept with the shift that it's a game of. Apart from those two, the page only writes to storage where it remembers the shift, the sound setting, the draft and the entries of My shifts, or tries a failed save again. An entry and its game are only deleted after a question was answered yes.
-- A saved score is believed exactly when it's at least the par that it's read with. Adding a score keeps the better of it and an old one that's believed, replaces one that isn't, and, among the 13, leaves the other shifts' alone. A score's stars follow the rule above.
+- The count is always that of a real run of changes from the shift's start to the position in hand. A change that's made costs one. A refused one leaves the game and its history as they were.
+- Straight after a change, a Restart or taking a change out, there's nothing to redo, and one Undo brings back exactly the game that there was. Undo and Redo each reverse the other. That the older steps are kept is only tested.
+- Taking a change out gives exactly the game that pressing the other doors from the start would. It always lowers the count, and never touches an earlier change. If the rules allow all the later ones, none is left out.
+- Its report has the door that was taken out, and how many changes were left out. If it has a refusal to draw, that's just what pressing the door would now give. Which doors and people it names as left out or exposed is only tested.
+- Picking a game up from its list of doors gives exactly the game that they lead to, if the rules allow every change and it doesn't end in a win. Undo then takes back the last change. Any other list gives the shift's start, with nothing to undo. Either way, there's nothing to redo.
+
+Scores and saving. The claims are in progress.stet, kept_games.stet, rules/stars.stet and app.stet.
+
+- Only a won game is scored, and a game is only scored or kept as a game of its own shift.
+- A score's stars follow the rule above, and a saved score counts exactly when it's at least par.
+- Adding a win to the 13 shifts' scores keeps the better of it and an old score that counts, and leaves the other shifts' alone. For a made shift, only choosing the better of the two is proved.
+- The page only writes to storage to save scores, games, the last shift, the sound setting, the draft and My shifts. An entry and its game are only removed after a question was answered yes. That it's the entry that was asked about is only tested.
 
 Where the proofs stop:
 
-- Apart from a door change, they're about calls that return. They don't show that the solver ends, or that a shift's start doesn't panic. For a made shift, that rests on its faults having been found.
-- They don't cover the few lines that join these parts to the page: which handler a button calls and with which change, that the solver is asked about the position in hand and its first door is the hint, that every win and every change does get saved, that a score is read with its own shift's par, that a link gets into and out of the address unharmed, and what's then written to the browser or read back.
-- The claims about Undo and Redo look one step each way. That the older steps are kept is only tested.
-- No claim says what's drawn or said.
-- The claims about saving rest on Stet's model of a page, which is experimental.
+- **Nothing proves that stars, games, entries or the draft get saved, or come back.** That's only tested, as is sharing them between tabs, and REVIEWS.md has two cases where it fails. What's proved about saving also rests on Stet's model of a page, which is experimental.
+- The proofs begin once a floor plan or a design has been turned into a base. That the base has the rooms, wiring and crew that were drawn is only tested, and so are the editor's edits.
+- Nothing proves what's drawn or said, including "Your changes", or that the page uses the proved parts rightly. For example, it's only tested that a letter takes out its own change, that a hint is for the position in hand, that a score is judged by its own shift's par, and that a link gets into and out of the address unharmed.
+- Apart from a door change, nothing is proved to finish without a panic. That includes a search, and setting up a shift's start.
 
 ## What's checked as it runs
 
