@@ -5,7 +5,7 @@ import ./sound { Speaker }
 
 with test_tabs, Speaker = FakeSpeaker {}
 
-fn stars_for(tab: BrowserTab, number: Int) -> Int {
+pub fn stars_for(tab: BrowserTab, number: Int) -> Int {
   tab.count(css("[aria-label='Shift {number}'] .earned"))
 }
 

@@ -1,0 +1,75 @@
+// Page tests of what's saved after the browser has refused a save.
+import test_tabs { BrowserTab, css, open_tab, role }
+import ./editor/editor { saved_draft }
+import ./helpers { FakeSpeaker, open_shift, press_doors }
+import ./progress { stars_for }
+import ./shifts/campaign { shifts }
+import ./shifts/shift { Shift }
+import ./sound { Speaker }
+
+with test_tabs, Speaker = FakeSpeaker {}
+
+fn is_warned(tab: BrowserTab) -> Bool { tab.count(role(:alert)) > 0 }
+
+// Takes the steps with the storage full, dismisses the warning, and frees the storage.
+fn while_full(tab: BrowserTab, steps: fn()) {
+  tab.set_storage_full(true)
+  steps()
+  expect tab.texts(role(:alert)) == ["Your changes couldn't be saved on this device. Dismiss"]
+  tab.click("Dismiss")
+  tab.set_storage_full(false)
+}
+
+fn first_stars(tab: BrowserTab) -> List<Int> { [1, 2, 3, 4].map(number => stars_for(tab, number)) }
+
+fn copy_current(tab: BrowserTab) {
+  for label in ["Make a shift", "Copy current shift"] { tab.click(label) }
+}
+
+test "a tab whose save failed shows another tab's stars, and goes on saving its own" {
+  tab = open_tab("/")
+  while_full(tab, () => press_doors(tab, "cad"))
+  press_doors(open_shift(2), "aedbce")
+  expect first_stars(tab) == [3, 3, 0, 0]
+  for (number, letters) in [(3, "acebde"), (4, "badefbc"), (1, "cad")] {
+    tab.click("Shift {number}")
+    press_doors(tab, letters)
+  }
+
+  expect not is_warned(tab)
+  tab.reload()
+  expect first_stars(tab) == [3, 3, 3, 3]
+}
+
+test "each win that can't be saved is warned of, though the last warning was dismissed" {
+  tab = open_tab("/")
+  for _ in 0..3 {
+    while_full(tab, () => for key in "rcad".chars { tab.press("{key}") })
+  }
+}
+
+test "a tab whose draft failed to save takes another tab's, and edits that" {
+  tab = open_tab("/")
+  while_full(tab, () => copy_current(tab))
+  other = open_shift(5)
+  copy_current(other)
+  expect tab.value("Title") == "Thin Air" and tab.is_disabled("Undo")
+  tab.type("Title", "Thick Air")
+  expect tab.stored(:local, "draft") == saved_draft(Shift { ..shifts[4], title: "Thick Air" })
+  for it in [tab, other] {
+    for _ in 0..2 {
+      it.click("Make a shift")
+      expect it.value("Title") == "Thick Air"
+      expect it.texts(css(".room .name")) == shifts[4].plan.rooms.map(room => copy room.place.title)
+      it.reload()
+    }
+  }
+}
+
+test "a tab whose sound setting failed to save takes another tab's" {
+  tab = open_tab("/")
+  while_full(tab, () => tab.click("Sound"))
+  other = open_tab("/")
+  for _ in 0..2 { other.click("Sound") }
+  expect tab.attribute("Sound", "aria-pressed") == "true"
+}
