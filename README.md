@@ -11,10 +11,6 @@ Press a door, or type its letter. Point at one, or tab to it, to see what it's w
 
 It's written in Stet, whose pages are experimental. It has only been tried in Chromium. The tests need that, and Node 22.15 or later.
 
-## An open question
-
-What should taking a change out do when a later door can't be pressed again, because it's now refused or the shift has already ended? The ticket doesn't say. For now that door is left out, the rest are kept, and the message says so. The alternative is to refuse to take the change out.
-
 ## The rules
 
 SPEC.md gives the first three. The rest are the owner's later rulings, and decisions where those are silent.
