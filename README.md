@@ -46,7 +46,13 @@ SPEC.md gives the first three. The rest are the owner's later rulings, and decis
 - A kept game that can't be read, that the rules couldn't have produced or that ends in a win gives a fresh start of that shift, and earns nothing.
 - A tab never wipes another shift's game, or changes the game that another tab is showing. If two play the same shift, the one that last changed its game is kept. A change, taking one out, an Undo, a Redo and a Restart count for that. A visit, a hint and a refusal don't.
 - A game has no limit on its length, and picking it up plays it again. That took about 0.3 seconds for 10,000 changes, and 8 for 50,000.
-- If the browser can't save, the player is told and play goes on. The tab still has each shift's game until it's reloaded, and then gets the last that was saved.
+
+### When the browser can't save
+
+- The player is told, and play goes on. Each win that goes unsaved is warned of, even if the last warning was dismissed.
+- The tab keeps the stars that it couldn't save until it's reloaded, whatever other tabs save. It keeps a game, a draft or an entry until then too, or until another tab saves a later one.
+- It goes on showing the stars and the draft that other tabs save.
+- Whatever failed before, a win is saved if the browser can save. A win in one of the 13 also saves the tab's unsaved stars for the others.
 - A browser that's killed may lose the last minute's games and stars. Of two tabs that win within a few milliseconds, one's score may not be saved.
 
 ### Making a shift
@@ -114,8 +120,8 @@ Scores and saving. The claims are in progress.stet, kept_games.stet, rules/stars
 
 - Only a won game is scored, and a game is only scored or kept as a game of its own shift.
 - A score's stars follow the rule above, and a saved score counts exactly when it's at least par.
-- Adding a win to the 13 shifts' scores keeps the better of it and an old score that counts, and leaves the other shifts' alone. For a made shift, only choosing the better of the two is proved.
-- The page only writes to storage to save scores, games, the last shift, the sound setting, the draft and My shifts. An entry and its game are only removed after a question was answered yes. That it's the entry that was asked about is only tested.
+- Adding a win to the 13 shifts' scores keeps the better of it and an old score that counts, and leaves the other shifts' alone. Joining a tab's unsaved wins to the saved scores loses none that counts, from either. For a made shift, only choosing the better of the two is proved.
+- The page only writes to storage to save scores, games, the last shift, the sound setting, the draft and My shifts, and only through saving.stet. An entry and its game are only removed after a question was answered yes. That it's the entry that was asked about is only tested.
 
 Where the proofs stop:
 
@@ -135,6 +141,7 @@ A shift that starts by breaking a rule is a panic, and so is a floor plan with a
 - The handlers. Three shifts are played at random through the page, with Undo, Redo, Restart, changes taken out, hints, reloads and visits to each other, and after each step the doors, air, dust, crew, count, list of changes and saved scores are compared with the model's. Three tabs also save scores in turn, and the scores that are already saved are read back under each shift's title.
 - "Your changes", by mouse, finger and keyboard, with the seven cases that it was asked for with. That it costs no stars, and what's said and drawn when doors are left out.
 - Saving a game and reading it back, with several tabs, with damaged text, and with storage that's full.
+- Saving after a failure. Three tabs are used at random while the storage fills and is freed, and after each step their stars, drafts and warnings are compared with a model's.
 - The paths that are drawn. Every different refusal and loss that the 13 shifts can have is brought about, on a wide screen and an upright phone. Its line has to go through the middle of each door and end, with its ring, on the first person or in the greenhouse. Everyone else who's exposed has to be ringed and named too.
 - The layout's rules, measured in every shift: the controls at 390 by 700, a phone on its side at the start and with the longest message, the names all along a best solution, and the result card. A full list of changes, and three of the longest messages about taking one out, are measured too.
 - The faults. On random puzzles, there's none exactly when the rules accept a start that's worked out separately, and it's still to play. The plain model agrees on their pars. Which fault is named, its words and its marks have examples.

@@ -34,7 +34,7 @@ claim never uses Storage.set except [
 ]
 
 // Everything is saved in one way, which goes on working after the browser has refused a save.
-claim never uses Storage.set except [saving.remove, saving.set, saving.try_again]
+claim never uses Storage.set except [saving.remove, saving.set, saving.set_aside, saving.try_again]
 
 // Stars and games are only deleted once the player has said yes.
 claim before my_shifts.remove(_) { dialog.confirm returned true }

@@ -1,16 +1,16 @@
 // What the browser remembers between visits.
 import json { Json }
-import storage
 import ./my_shifts
 import ./pick { Pick }
 import ./rules/game { Game }
 import ./rules/stars
+import ./saving
 import ./shifts/campaign { shifts }
 import ./shifts/shift { Shift }
 
 // Shifts are saved by title, so that adding one doesn't move anyone's scores.
 data Scores { fewest_changes: Map<Text, Int> = Map() }
-Scores is Json
+Scores is Json { is_saved = true }
 
 fn Scores.best(self, title: Str, par: Int) -> Int? {
   claim if @fewest_changes.get(title) is some(saved) and saved >= par {
@@ -39,13 +39,41 @@ fn Scores.keep_best(edit self, title: Str, par: Int, changes: Int) {
   @fewest_changes[title] = stars.better(@fewest_changes.get(title), par, changes)
 }
 
-live scores = storage.slot("scores", Scores {})
-live last_played = storage.slot("last-played", "")
+spec fn Scores.is_as_good(self, other: Scores, shift: Shift) -> Bool {
+  was = other.best(shift.title, shift.par) else return true
+  @best(shift.title, shift.par) is some(now) and now <= was
+}
+
+fn Scores.with_wins(self, wins: Scores) -> Scores {
+  // Every score that counts, in either of the two, is kept or bettered.
+  claim every shift in shifts {
+    result.is_as_good(self, shift) and result.is_as_good(wins, shift)
+  }
+
+  var all = self
+  for at, shift in shifts {
+    invariant every it in shifts { all.is_as_good(self, it) }
+    invariant every it in shifts[..at] { all.is_as_good(wins, it) }
+
+    changes = wins.best(shift.title, shift.par) else continue
+    all.keep_best(shift.title, shift.par, changes)
+  }
+
+  all
+}
+
+live stored = saving.setting("scores", Scores {})
+
+// These are kept apart, so that they outlast whatever another tab saves.
+var unsaved_wins = Scores {}
+
+live scores = @stored.value.with_wins(@unsaved_wins)
+live last_played = saving.setting("last-played", "")
 
 pub live total_stars = shifts.sum(shift => stars_of(shift))
 pub live is_all_done = shifts.all(shift => best_of(shift) is not none)
 
-pub fn best_of(shift: Shift) -> Int? { @scores.value.best(shift.title, shift.par) }
+pub fn best_of(shift: Shift) -> Int? { @scores.best(shift.title, shift.par) }
 
 pub fn stars_of(shift: Shift) -> Int {
   best = best_of(shift) else return 0
@@ -58,7 +86,11 @@ pub fn record(pick: Pick, game: Game) {
 
   shift = pick.shift()
   match pick {
-    :numbered(_) => @scores.change(it => it.keep_best(shift.title, shift.par, game.changes))
+    :numbered(_) => {
+      @unsaved_wins.keep_best(shift.title, shift.par, game.changes)
+      is_saved = @stored.save(@stored.newest().with_wins(@unsaved_wins))
+      if is_saved { @unsaved_wins = Scores {} } else { saving.warn_again() }
+    }
     :made(made) => my_shifts.record(made, game.changes)
   }
 }
@@ -69,4 +101,4 @@ pub fn last_shift_index() -> Size {
   shifts.find_where(shift => shift.title == @last_played.value) else 0
 }
 
-pub fn remember_playing(pick: Pick) { @last_played.set(pick.saved_name()) }
+pub fn remember_playing(pick: Pick) { @last_played.save(pick.saved_name()) }

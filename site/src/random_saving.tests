@@ -103,6 +103,7 @@ test "what's done while the browser can save is saved and shared, whatever faile
   var rng = random.new(u64(each(0..10)))
   var model = Model { unsaved: List.filled(tab_count, Holding {}) }
   tabs = List.filled_by(tab_count, _ => open_tab("/"))
+  for tab in tabs { tab.set_frame_rate(4) }
   for number in 0..24 {
     take_step(tabs, edit model, rng.below(tab_count), random_step(edit rng, number))
     for who, tab in tabs { check_tab(tab, model, who) }

@@ -1,7 +1,7 @@
 // Page tests of what's saved after the browser has refused a save.
 import test_tabs { BrowserTab, css, open_tab, role }
 import ./editor/editor { saved_draft }
-import ./helpers { FakeSpeaker, open_shift, press_doors }
+import ./helpers { FakeSpeaker, all_saved, open_shift, press_doors }
 import ./progress { stars_for }
 import ./shifts/campaign { shifts }
 import ./shifts/shift { Shift }
@@ -72,4 +72,39 @@ test "a tab whose sound setting failed to save takes another tab's" {
   other = open_tab("/")
   for _ in 0..2 { other.click("Sound") }
   expect tab.attribute("Sound", "aria-pressed") == "true"
+}
+
+test "everything is saved under the name that it always had, and unreadable text is set aside" {
+  tab = open_tab("/")
+  tab.store(:local, "scores", "[nonsense")
+  for label in ["Sound", "Shift 1"] { tab.click(label) }
+  press_doors(tab, "cad")
+  copy_current(tab)
+  saved: List<(Text, Text?)> = [
+    ("draft", saved_draft(shifts[0])),
+    ("game/First Light", `{"doors":[2,0,3]}`),
+    ("last-played", `"First Light"`),
+    ("scores", `{"fewest_changes":{"First Light":3}}`),
+    ("scores.unread", "[nonsense"),
+    ("sound", "false"),
+  ]
+  expect all_saved(tab) == saved
+}
+
+test "a draft that failed to save doesn't come back when another tab undoes its own edit" {
+  (tab, other) = (open_tab("/"), open_shift(5))
+  copy_current(other)
+  while_full(tab, () => copy_current(tab))
+  for label in ["Clear", "Undo"] { other.click(label) }
+  expect tab.value("Title") == "Thin Air"
+}
+
+test "a win is added to scores that the tab hasn't heard of" {
+  tab = open_tab("/")
+  while_full(tab, () => press_doors(tab, "cad"))
+  tab.store(:local, "scores", `{"fewest_changes":{"Dirty Boots":7}}`, is_heard: false)
+  tab.click("Shift 2")
+  press_doors(tab, "aedbce")
+  tab.reload()
+  expect first_stars(tab) == [3, 3, 2, 0]
 }

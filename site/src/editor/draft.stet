@@ -1,17 +1,17 @@
 // The shift that's being made. The browser keeps it, and every tab has the same one.
 import json { Json }
-import storage
 import extra/undo
 import ../checker
 import ../made/edits { Edit }
 import ../made/link
 import ../made/puzzle { Design, Gap, Gate, Puzzle, sides }
+import ../saving
 import ./spots { Spot }
 
 data Saved { title: Text = "", code: Text = "" }
-Saved is Json
+Saved is Json { is_saved = true }
 
-live slot = storage.slot("draft", Saved {}, on.outside_change: forget_history())
+live slot = saving.setting("draft", Saved {}, on.outside_change: forget_history())
 
 var history = undo.History<Design>.new(max_steps: Size.largest())
 
@@ -33,7 +33,7 @@ pub live chosen = @all_spots.first_where(spot => spot == @last_chosen)
 
 fn save(next: Design) {
   @is_typing = false
-  @slot.set(Saved { title: next.title, code: link.code_of(next.puzzle) })
+  @slot.save(Saved { title: next.title, code: link.code_of(next.puzzle) })
 }
 
 // Otherwise Undo would wipe another tab's work.
