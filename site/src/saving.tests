@@ -1,7 +1,8 @@
 // Page tests of what's saved after the browser has refused a save.
 import test_tabs { BrowserTab, css, open_tab, role }
 import ./editor/editor { saved_draft }
-import ./helpers { FakeSpeaker, all_saved, open_shift, press_doors }
+import ./helpers { FakeSpeaker, all_saved, heading, open_shift, press_doors }
+import ./my_shifts { listed }
 import ./progress { stars_for }
 import ./shifts/campaign { shifts }
 import ./shifts/shift { Shift }
@@ -107,4 +108,61 @@ test "a win is added to scores that the tab hasn't heard of" {
   press_doors(tab, "aedbce")
   tab.reload()
   expect first_stars(tab) == [3, 3, 2, 0]
+}
+
+fn play_copy(tab: BrowserTab) {
+  copy_current(tab)
+  tab.click("Play")
+}
+
+test "winning a made shift again saves the best score that the tab has for it" {
+  tab = open_tab("/")
+  play_copy(tab)
+  while_full(tab, () => press_doors(tab, "cad"))
+  tab.click("Restart")
+  press_doors(tab, "bcad")
+  tab.reload()
+  expect listed(tab) == ["First Light 3"] and stars_for(tab, 1) == 0
+}
+
+test "a made shift's unsaved stars outlast another tab's worse win" {
+  tab = open_tab("/")
+  play_copy(tab)
+  while_full(tab, () => press_doors(tab, "cad"))
+  other = open_tab("/")
+  press_doors(other, "bcad")
+  expect listed(tab) == ["First Light 3"] and listed(other) == ["First Light 2"]
+  tab.click("Restart")
+  press_doors(tab, "bbbcad")
+  expect listed(other) == ["First Light 3"]
+}
+
+test "an entry that failed to save is saved by changing its game, or by playing it again" {
+  tab = open_tab("/")
+  copy_current(tab)
+  while_full(tab, () => tab.click("Play"))
+  letters = each("ca", "")
+  press_doors(tab, letters)
+  if letters != "" { expect listed(open_tab("/")) == ["First Light 0"] }
+  for label in ["Make a shift", "Play"] { tab.click(label) }
+  tab.reload()
+  expect tab.texts(css(".eyebrow")) == ["A made shift"] and listed(tab) == ["First Light 0"]
+  expect heading(tab) == ["First Light", "{letters.size}", "3"]
+}
+
+test "a draft that failed to save is saved by copying the same shift again" {
+  tab = open_tab("/")
+  while_full(tab, () => copy_current(tab))
+  copy_current(tab)
+  expect tab.stored(:local, "draft") == saved_draft(shifts[0])
+  tab.click("Undo")
+  expect tab.value("Title") == "" and tab.is_disabled("Undo")
+}
+
+test "a win that failed to save is saved when Undo or Redo brings it back" {
+  tab = open_tab("/")
+  while_full(tab, () => press_doors(tab, "cad"))
+  for key in each("zy", "rz").chars { tab.press("{key}") }
+  tab.reload()
+  expect stars_for(tab, 1) == 3
 }
