@@ -52,7 +52,8 @@ SPEC.md gives the first three. The rest are the owner's later rulings, and decis
 - The player is told, and play goes on. Each win that goes unsaved is warned of, even if the last warning was dismissed.
 - The tab keeps the stars that it couldn't save until it's reloaded, whatever other tabs save. It keeps a game, a draft or an entry until then too, or until another tab saves a later one.
 - It goes on showing the stars and the draft that other tabs save.
-- Whatever failed before, a win is saved if the browser can save. A win in one of the 13 also saves the tab's unsaved stars for the others.
+- Whatever failed before, a win is saved if the browser can save. So is one that Undo or Redo brings back. A win in one of the 13 also saves the tab's unsaved stars for the others.
+- Playing a made shift, or changing its game, saves its entry with the best score that the tab has for it. Removing an entry in any tab takes its unsaved stars too.
 - A browser that's killed may lose the last minute's games and stars. Of two tabs that win within a few milliseconds, one's score may not be saved.
 
 ### Making a shift
@@ -125,7 +126,7 @@ Scores and saving. The claims are in progress.stet, kept_games.stet, rules/stars
 
 Where the proofs stop:
 
-- **Nothing proves that stars, games, entries or the draft get saved, or come back.** That's only tested, as is sharing them between tabs, and REVIEWS.md has two cases where it fails. What's proved about saving also rests on Stet's model of a page, which is experimental.
+- **Nothing proves that stars, games, entries or the draft get saved, or come back.** That's only tested, as is sharing them between tabs. What's proved about saving also rests on Stet's model of a page, which is experimental.
 - The proofs begin once a floor plan or a design has been turned into a base. That the base has the rooms, wiring and crew that were drawn is only tested, and so are the editor's edits.
 - Nothing proves what's drawn or said, including "Your changes", or that the page uses the proved parts rightly. For example, it's only tested that a letter takes out its own change, that a hint is for the position in hand, that a score is judged by its own shift's par, and that a link gets into and out of the address unharmed.
 - Apart from a door change, nothing is proved to finish without a panic. That includes a search, and setting up a shift's start.
@@ -141,7 +142,7 @@ A shift that starts by breaking a rule is a panic, and so is a floor plan with a
 - The handlers. Three shifts are played at random through the page, with Undo, Redo, Restart, changes taken out, hints, reloads and visits to each other, and after each step the doors, air, dust, crew, count, list of changes and saved scores are compared with the model's. Three tabs also save scores in turn, and the scores that are already saved are read back under each shift's title.
 - "Your changes", by mouse, finger and keyboard, with the seven cases that it was asked for with. That it costs no stars, and what's said and drawn when doors are left out.
 - Saving a game and reading it back, with several tabs, with damaged text, and with storage that's full.
-- Saving after a failure. Three tabs are used at random while the storage fills and is freed, and after each step their stars, drafts and warnings are compared with a model's.
+- Saving after a failure. Three tabs are used at random while the storage fills and is freed, and after each step their stars, entries, drafts and warnings are compared with a model's.
 - The paths that are drawn. Every different refusal and loss that the 13 shifts can have is brought about, on a wide screen and an upright phone. Its line has to go through the middle of each door and end, with its ring, on the first person or in the greenhouse. Everyone else who's exposed has to be ringed and named too.
 - The layout's rules, measured in every shift: the controls at 390 by 700, a phone on its side at the start and with the longest message, the names all along a best solution, and the result card. A full list of changes, and three of the longest messages about taking one out, are measured too.
 - The faults. On random puzzles, there's none exactly when the rules accept a start that's worked out separately, and it's still to play. The plain model agrees on their pars. Which fault is named, its words and its marks have examples.

@@ -53,7 +53,9 @@ fn arrival(fresh: Session) -> Event {
 // This is only called when the game changes, so that looking at a shift never replaces what
 // another tab has done there.
 fn keep_game() {
-  kept_games.keep(@session.turn.pick, @session.turn.game)
+  turn = @session.turn
+  if turn.game.is_won() { progress.record(turn.pick, turn.game) }
+  kept_games.keep(turn.pick, turn.game)
 
   // Another tab may have removed its entry, without which this game could never be deleted.
   if @current is :made(made) { my_shifts.keep_listed(made) }
@@ -81,10 +83,8 @@ pub fn take_out(at: Size) {
 }
 
 fn finish_turn() {
-  turn = @session.turn
-  if turn.game.is_won() { progress.record(turn.pick, turn.game) }
   keep_game()
-  announce(turn.cause)
+  announce(@session.turn.cause)
 }
 
 pub fn start_over() {
@@ -102,9 +102,7 @@ pub fn step_back() {
 }
 
 pub fn step_forward() {
-  if not @session.redo() { return }
-  keep_game()
-  announce(@session.turn.cause)
+  if @session.redo() { finish_turn() }
 }
 
 pub fn ask_for_hint() {

@@ -22,9 +22,10 @@ pub fn get(name: Str) -> Text? {
   Storage.get(:local, name)
 }
 
-// Returns false if the browser wouldn't take it.
+// Returns false if the browser wouldn't take it. Call this even if `get` already gives the text,
+// which may not have been saved.
 pub fn set(name: Str, text: Str) -> ignorable Bool {
-  if Storage.set(:local, name, text) {
+  if Storage.get(:local, name) == text or Storage.set(:local, name, text) {
     _ = @unsaved.swap_remove(name)
     return true
   }

@@ -43,8 +43,7 @@ fn forget_history() {
 }
 
 pub fn replace_with(next: Design) {
-  if next == @design { return }
-  @history.record(@design)
+  if next != @design { @history.record(@design) }
   save(next)
 }
 
