@@ -104,6 +104,15 @@ test "a score that's under par counts as none, and the next win replaces it" {
   expect listed(tab) == ["Tiny 2"]
 }
 
+test "a score that isn't a whole number counts as none, and its entry can still be played" {
+  tab = open_tab(address_of(tiny))
+  tab.store(:local, key_for(tiny), `{"title":"Tiny","fewest_changes":"x"}`)
+  tab.reload()
+  expect listed(tab) == ["Tiny 0"] and heading(tab)[0] == "Tiny"
+  press_doors(tab, "abcc")
+  expect listed(tab) == ["Tiny 2"]
+}
+
 test "tabs keep each other's entries, titles and better scores" {
   (one, other) = (open_tab(address_of(tiny)), open_tab(address_of(loose)))
   third = open_tab(address_of(Shift { ..tiny, title: "Small" }))

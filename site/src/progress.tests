@@ -171,3 +171,18 @@ test "a shift whose score is under par is still to be done" {
   tab.click("Next shift")
   expect tab.texts(css("h2")) == ["Thin Air"]
 }
+
+test "a score that isn't a whole number counts as none, and the others stay" {
+  tab = open_blank_tab()
+  damaged = each(`"x"`, "null", "3.5")
+  tab.store(
+    :local,
+    "scores",
+    "\{\"fewest_changes\":\{\"First Light\":{damaged},\"Dirty Boots\":7}}",
+  )
+  tab.visit("/")
+  expect stars_for(tab, 1) == 0 and stars_for(tab, 3) == 2
+  press_doors(tab, "cad")
+  tab.reload()
+  expect stars_for(tab, 1) == 3 and stars_for(tab, 3) == 2
+}
