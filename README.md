@@ -25,6 +25,7 @@ SPEC.md gives the first three. The rest are the owner's later rulings, and decis
 - A change that lets dust or vacuum into the greenhouse is allowed, but loses the shift until it's undone. If both get in, the vacuum is blamed. A shift is won when everyone's at their post and the greenhouse's doors are shut. They only have to be shut at the end.
 - Par is the fewest changes possible, and earns three stars. Up to two more earns two, and any other win earns one. A loss earns none, and each shift's best score is the one that's kept.
 - A saved score that's under its shift's par counts as no score, and the next win replaces it. So raising a shift's par under its old title would take stars away.
+- A saved score that isn't a whole number counts as no score too, in the 13 or in a made shift's entry, and harms no other.
 
 ### Taking a change out
 
@@ -133,7 +134,7 @@ Where the proofs stop:
 
 ## What's checked as it runs
 
-A shift that starts by breaking a rule is a panic, and so is a floor plan with an unknown room or a door to nowhere, a door number that's out of range, or a search from a shift that's over. Saved scores that can't be read give a fresh start. Those that can are believed if they're at least par, even if someone has edited them.
+A shift that starts by breaking a rule is a panic, and so is a floor plan with an unknown room or a door to nowhere, a door number that's out of range, or a search from a shift that's over. Saved scores that can't be read at all give a fresh start. Those that can are believed if they're at least par, even if someone has edited them.
 
 ## What's only tested
 
@@ -142,6 +143,7 @@ A shift that starts by breaking a rule is a panic, and so is a floor plan with a
 - The handlers. Three shifts are played at random through the page, with Undo, Redo, Restart, changes taken out, hints, reloads and visits to each other, and after each step the doors, air, dust, crew, count, list of changes and saved scores are compared with the model's. Three tabs also save scores in turn, and the scores that are already saved are read back under each shift's title.
 - "Your changes", by mouse, finger and keyboard, with the seven cases that it was asked for with. That it costs no stars, and what's said and drawn when doors are left out.
 - Saving a game and reading it back, with several tabs, with damaged text, and with storage that's full.
+- Reading damaged scores, with JSON of every kind in place of any of them.
 - Saving after a failure. Three tabs are used at random while the storage fills and is freed, and after each step their stars, entries, drafts and warnings are compared with a model's.
 - The paths that are drawn. Every different refusal and loss that the 13 shifts can have is brought about, on a wide screen and an upright phone. Its line has to go through the middle of each door and end, with its ring, on the first person or in the greenhouse. Everyone else who's exposed has to be ringed and named too.
 - The layout's rules, measured in every shift: the controls at 390 by 700, a phone on its side at the start and with the longest message, the names all along a best solution, and the result card. A full list of changes, and three of the longest messages about taking one out, are measured too.
@@ -163,7 +165,7 @@ A shift that starts by breaking a rule is a panic, and so is a floor plan with a
 | editor/ | The draft, and the editor's views |
 | pick.stet, lobby.stet, checker.stet | Which shift is played, the ways into one, and the searches for pars |
 | session.stet, play.stet, motion.stet | The game in hand and its history, the handlers, and the animation |
-| progress.stet, kept_games.stet, my_shifts.stet, saving.stet | What's saved |
+| progress.stet, kept_games.stet, my_shifts.stet, saving.stet, salvage.stet | What's saved |
 | events.stet, story.stet, cues.stet | What a change did, as data, in words and in sounds |
 | map/, panels/ | The views. Their styles are in site/styles/ |
 

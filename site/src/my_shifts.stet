@@ -6,6 +6,7 @@ import ./made/check { Made }
 import ./made/puzzle { Design }
 import ./pick
 import ./rules/stars
+import ./salvage
 import ./saving
 
 data Saved { title: Text, fewest_changes: Int? = none }
@@ -38,8 +39,16 @@ fn read_all() -> List<Entry> {
     .sorted_by(entry => entry.design?.title.lower_ascii() else "")
 }
 
+// A damaged score doesn't cost the entry its title.
+fn decode(text: Str) -> Saved? {
+  if json.try_decode<Saved>(text) is some(whole) { return whole }
+  doc = try salvage.parse(text)
+  title = try doc.at("title").as_text()
+  Saved { title, fewest_changes: salvage.score(doc.at("fewest_changes")) }
+}
+
 fn read(name: Str) -> Saved? {
-  var saved = try json.try_decode<Saved>(try saving.get(name))
+  var saved = try decode(try saving.get(name))
   if @unsaved_wins.get(name) is some(win) {
     saved.fewest_changes = stars.better(saved.fewest_changes, win.par, win.changes)
   }

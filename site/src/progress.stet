@@ -4,6 +4,7 @@ import ./my_shifts
 import ./pick { Pick }
 import ./rules/game { Game }
 import ./rules/stars
+import ./salvage
 import ./saving
 import ./shifts/campaign { shifts }
 import ./shifts/shift { Shift }
@@ -11,6 +12,18 @@ import ./shifts/shift { Shift }
 // Shifts are saved by title, so that adding one doesn't move anyone's scores.
 data Scores { fewest_changes: Map<Text, Int> = Map() }
 Scores is Json { is_saved = true }
+
+// A damaged score is left out, and harms no other.
+fn read_scores(text: Str) -> Scores? {
+  if json.try_decode<Scores>(text) is some(whole) { return whole }
+  doc = try salvage.parse(text)
+  var found = Scores {}
+  for member in try doc.at("fewest_changes").as_object() {
+    found.fewest_changes[member.name] = salvage.score(member.value) else continue
+  }
+
+  found
+}
 
 fn Scores.best(self, title: Str, par: Int) -> Int? {
   claim if @fewest_changes.get(title) is some(saved) and saved >= par {
@@ -62,13 +75,13 @@ fn Scores.with_wins(self, wins: Scores) -> Scores {
   all
 }
 
-live stored = saving.setting("scores", Scores {})
+live stored = saving.setting("scores", Scores {}, read_scores)
 
 // These are kept apart, so that they outlast whatever another tab saves.
 var unsaved_wins = Scores {}
 
 live scores = @stored.value.with_wins(@unsaved_wins)
-live last_played = saving.setting("last-played", "")
+live last_played = saving.setting("last-played", "", json.try_decode<Text>)
 
 pub live total_stars = shifts.sum(shift => stars_of(shift))
 pub live is_all_done = shifts.all(shift => best_of(shift) is not none)

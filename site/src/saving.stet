@@ -53,19 +53,22 @@ fn set_aside(name: Str, text: Str) { _ = Storage.set(:local, "{name}.unread", te
 
 // A value that's kept as JSON, and is the same in every tab. Use this in place of `storage.slot`,
 // which stops hearing other tabs once a save has failed.
-pub helper setting<T: Json + Copy + Owned + Equal>(name: Str, default: T, on.outside_change) {
+pub helper setting<T: Json + Copy + Owned + Equal>(
+  name: Str,
+  default: T,
+  from_text: fn(Str) -> T?,
+  on.outside_change,
+) {
   pub var value = newest()
   live other_tabs = storage.watch(name, on.outside_change: catch_up())
 
-  pub fn newest() -> T {
-    json.try_decode<T>(get(name) else return default) else default
-  }
+  pub fn newest() -> T { from_text(get(name) else return default) else default }
 
   pub fn save(next: T) -> ignorable Bool {
     before = get(name)
     @value = next
     if not set(name, json.encode(next)) { return false }
-    if before is some(text) and json.try_decode<T>(text) is none { set_aside(name, text) }
+    if before is some(text) and from_text(text) is none { set_aside(name, text) }
     true
   }
 

@@ -11,7 +11,7 @@ import ./spots { Spot }
 data Saved { title: Text = "", code: Text = "" }
 Saved is Json { is_saved = true }
 
-live slot = saving.setting("draft", Saved {}, on.outside_change: forget_history())
+live slot = saving.setting("draft", Saved {}, json.try_decode<Saved>, on.outside_change: forget_history())
 
 var history = undo.History<Design>.new(max_steps: Size.largest())
 
