@@ -4,7 +4,9 @@ import ./helpers {
   FakeSpeaker, address_of, all_saved, heading, press_doors, visit_made, wait_for_check,
 }
 import ./made/faults { dusted, opened, tiny_with }
+import ./made/link { tiny_link }
 import ./made/puzzle { Design }
+import ./my_shifts { listed }
 import ./shifts/campaign { shifts }
 import ./shifts/samples { sprawl, tiny }
 import ./shifts/shift { Shift }
@@ -71,6 +73,34 @@ test "a link that's cut short anywhere gets a message, and the 13 can still be p
 
   press_doors(tab, "cad")
   expect tab.count(css(".picker .earned")) == 3
+}
+
+test "a link that ends a sentence opens its shift, and is shared without the punctuation" {
+  tab = open_tab("/")
+  for after in [".", ")", ").", ",", ";", ":", "!", "?", "]", "?!)]...,;:"] {
+    tab.click("Shift 2")
+    tab.visit("/#{tiny_link}{after}")
+    wait_for_check(tab)
+    expect heading(tab) == ["Tiny", "0", "3"] and listed(tab) == ["Tiny 0"]
+    expect tab.address() == "/"
+  }
+
+  for label in ["My shifts", "Share Tiny"] { tab.click(label) }
+  expect tab.value("Link").cut('#').1 == tiny_link
+}
+
+test "a whole link with anything else after it is unreadable, and only a cut one is cut short" {
+  tab = open_tab("/")
+  for after in ["x", ".x", "x.", ".end", "#", "%22", "%E2%80%A6", "%zz"] {
+    expect trouble_with(tab, "/#{tiny_link}{after}") == "It can't be read as a shift."
+  }
+
+  for (lost, after) in [(3, ""), (1, ")")] {
+    address = "/#{tiny_link[..tiny_link.size - lost]}{after}"
+    expect trouble_with(tab, address) == "It has been cut short. Ask for the whole of it."
+  }
+
+  expect all_saved(tab) == []
 }
 
 test "a link that's unreadable or fails the check says why, and changes nothing" {
