@@ -35,6 +35,15 @@ pub fn read(text: Str) -> Reading {
   :design(Design { title, puzzle: from_code(code) else return :unreadable })
 }
 
+pub proof fn a_whole_link_is_never_cut_short(design: Design, after: Str) {
+  claim read("{write(design)}{after}") != :cut_short
+}
+
+pub proof fn a_link_may_end_a_sentence(design: Design, after: Str) {
+  require after.bytes.all(mark => mark is '.' | ',' | ';' | ':' | '!' | '?' | ')' | ']')
+  claim read("{write(design)}{after}") == :design(design)
+}
+
 pub fn code_of(puzzle: Puzzle) -> Text {
   claim unpack(result) == puzzle
 

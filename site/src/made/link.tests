@@ -19,6 +19,35 @@ test "a link that's cut anywhere in its shift is known to be cut short" {
   }
 }
 
+const marks = ".,;:!?)]"
+
+fn run_of(picks: [u8]) -> Text { picks.map(at => marks[at % 8..=at % 8]).join("") }
+
+test "only punctuation may follow a whole link" (
+  seed: u64,
+  title: Text,
+  picks: List<u8>,
+  other: Text,
+) {
+  design = Design { title, puzzle: random_puzzle(seed) }
+  (text, run) = (write(design), run_of(picks))
+  expect read("{text}{run}") == :design(design)
+  if other.bytes.all(mark => marks.bytes.has(mark)) { return }
+  for after in ["{other}{run}", "{run}{other}", "{run}{other}.end", "{run}.end", "{run}{text}"] {
+    expect read("{text}{after}") == :unreadable
+  }
+}
+
+// The second title's base64 begins with "end".
+test "a link that's cut never opens, whatever punctuation follows" (seed: u64, picks: List<u8>) {
+  for title in ["Tiny", "zw@", ""] {
+    text = write(Design { title, puzzle: random_puzzle(seed) })
+    for size in opening.size..text.size {
+      expect read("{text[..size]}{run_of(picks)}") == :cut_short
+    }
+  }
+}
+
 test "a damaged link is refused, unless it's exactly the link of another design" (
   seed: u64,
   at: Size,
