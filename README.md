@@ -77,6 +77,7 @@ SPEC.md gives the first three. The rest are the owner's later rulings, and decis
 - Removing an entry asks first, and deletes its stars and its game. If it's the shift in hand, the page goes to shift 1. Another tab that's playing it goes on, and lists it again at its next change.
 - A damaged entry says so, can't be played, can be removed, and harms no other. Tabs never wipe each other's entries.
 - "Share" shows a link, and copies it if the browser allows. Opening it plays exactly that shift, and leaves the draft alone. A link that's cut short or unreadable, or whose shift fails the check, gets a message that says why, and changes nothing that's saved.
+- A whole link opens even if it's followed by any run of `.` `,` `;` `:` `!` `?` `)` `]`. With anything else after it, it "can't be read as a shift".
 - A reload returns to the shift that was last picked, even from the editor or after coming by a link. If that one's entry is gone or damaged, it's shift 1.
 
 ### The layout
@@ -106,7 +107,8 @@ Made shifts, whatever a link or saved data holds. The claims are in site/src/mad
 
 - One that can be played starts by the rules above, can be won in its par, and can't be won in fewer.
 - A design never passes the check if a fault was found in it. Otherwise it passes once its search finds a way. Finding the faults is only tested. The check only says that a shift can't be won if that's true.
-- Reading the text of a link gives exactly the title and the puzzle that it was written from.
+- Reading the text of a link gives exactly the title and the puzzle that it was written from, even with that punctuation after it.
+- A link that has lost its end never opens, and a whole one is never called cut short, whatever follows it.
 - No two puzzles have the same name to be saved under, and none has a numbered shift's.
 - A puzzle never has more than 9 doors or 5 people, or a room that's off the grid, appears twice or shares a cell. Its other limits are only tested.
 
@@ -149,7 +151,7 @@ A shift that starts by breaking a rule is a panic, and so is a floor plan with a
 - The layout's rules, measured in every shift: the controls at 390 by 700, a phone on its side at the start and with the longest message, the names all along a best solution, and the result card. A full list of changes, and three of the longest messages about taking one out, are measured too.
 - The faults. On random puzzles, there's none exactly when the rules accept a start that's worked out separately, and it's still to play. The plain model agrees on their pars. Which fault is named, its words and its marks have examples.
 - The editor, by mouse, finger and keyboard, with the eight cases that it was asked for with. That a search gives up at just 20,000 positions, for a par and for a hint.
-- That a link which is cut anywhere is refused and saves nothing, and that links and entries in today's format are still read.
+- That a link which is cut anywhere is called cut short and saves nothing, even with punctuation after it. That one with anything else after it is unreadable, and that links and entries in today's format are still read.
 - My shifts, with several tabs, damaged entries and full storage.
 - A made shift's layout: the largest on a phone either way up, and the names in nine shapes of room, with one to five people.
 - All else that the page draws and says, the keys, and that the layout fits windows from 320 pixels wide. Page tests read these back, and one plays the whole campaign.

@@ -13,39 +13,81 @@ pub const opening = "shift="
 // Without this, a link that had lost its last person would still be a shift.
 const ending = ".end"
 
+// A link that's copied from a sentence may have these after it.
+const punctuation = ascii_set(".,;:!?)]")
+
 pub type Reading = design(Design) | cut_short | unreadable
 
 pub fn write(design: Design) -> Text {
   // A link gives exactly the shift that was shared.
   claim read(result) == :design(design)
+  claim result.starts_with(opening) and result.ends_with(ending)
+  claim dots(result[opening.size..result.size - ending.size]) == 3
 
   body = dotted(codec.base64_url(design.title), code_of(design.puzzle))
   rest = "{body}{ending}"
   text = "{opening}{rest}"
   prove text.strip_prefix(opening) == rest
+  prove appears_at(rest, ending, body.size)
+  prove rest.trim_end_chars(punctuation) == rest
   text
 }
 
 pub fn read(text: Str) -> Reading {
   rest = text.strip_prefix(opening) else return :unreadable
-  body = rest.strip_suffix(ending) else return :cut_short
+  if not rest.contains(ending) { return :cut_short }
+  body = rest.trim_end_chars(punctuation).strip_suffix(ending) else return :unreadable
   (title_part, some(code)) = body.cut('.') else return :unreadable
   title_bytes = decode(title_part) else return :unreadable
   title = title_bytes.utf8() else return :unreadable
   :design(Design { title, puzzle: from_code(code) else return :unreadable })
 }
 
-pub proof fn a_whole_link_is_never_cut_short(design: Design, after: Str) {
-  claim read("{write(design)}{after}") != :cut_short
+pub proof fn a_whole_link_is_never_cut_short(design: Design, after: Str, text: Str) {
+  require text == "{write(design)}{after}"
+  claim read(text) != :cut_short
+
+  link = write(design)
+  rest = text[opening.size..]
+  prove appears_at(rest, ending, link.size - opening.size - ending.size)
 }
 
-pub proof fn a_link_may_end_a_sentence(design: Design, after: Str) {
+pub proof fn a_link_may_end_a_sentence(design: Design, after: Str, text: Str) {
+  require text == "{write(design)}{after}"
   require after.bytes.all(mark => mark is '.' | ',' | ';' | ':' | '!' | '?' | ')' | ']')
-  claim read("{write(design)}{after}") == :design(design)
+  claim read(text) == :design(design)
+
+  a_whole_link_is_never_cut_short(design, after, text)
+  link = write(design)
+  prove text[link.size - 1] == 'd'
+  prove text[opening.size..].trim_end_chars(punctuation) == link[opening.size..]
+  prove link[opening.size..].trim_end_chars(punctuation) == link[opening.size..]
 }
+
+// Whatever opens has three dots before its ending, and a link only has that many at its very end.
+pub proof fn a_cut_link_never_opens(design: Design, text: Str) {
+  require write(design).starts_with(text) and text != write(design)
+  claim read(text) is not :design(_)
+
+  link = write(design)
+  rest = text.strip_prefix(opening) else return
+  body = rest.trim_end_chars(punctuation).strip_suffix(ending) else return
+  (title, some(code)) = body.cut('.') else return
+  if from_code(code) is none { return }
+  prove body == "{title}.{code}"
+  prove dots(body) >= 3
+  whole = link[opening.size..link.size - ending.size]
+  prove dots(whole) == 3
+  prove whole[..body.size] == body and whole[body.size] == '.'
+  prove whole == body + whole[body.size..]
+  prove dots(whole[body.size..]) >= 1
+}
+
+spec fn dots(text: [u8]) -> Int { text.count(it => it == '.') }
 
 pub fn code_of(puzzle: Puzzle) -> Text {
   claim unpack(result) == puzzle
+  claim dots(result) == 2
 
   sites = encode(puzzle.sites.map(pack_site))
   gates = encode(puzzle.gates.map(pack_gate))
@@ -60,6 +102,7 @@ pub fn code_of(puzzle: Puzzle) -> Text {
 fn dotted(first: Str, rest: Str) -> Text {
   proved require not first.has('.')
   claim result.cut('.') == (first, some(rest))
+  claim dots(result) == dots(rest) + 1
 
   "{first}.{rest}"
 }
