@@ -57,7 +57,6 @@ pub proof fn a_link_may_end_a_sentence(design: Design, after: Str, text: Str) {
   require after.bytes.all(mark => mark is '.' | ',' | ';' | ':' | '!' | '?' | ')' | ']')
   claim read(text) == :design(design)
 
-  a_whole_link_is_never_cut_short(design, after, text)
   link = write(design)
   prove text[link.size - 1] == 'd'
   prove text[opening.size..].trim_end_chars(punctuation) == link[opening.size..]
