@@ -56,7 +56,7 @@ test "in a window of any width, only a finger ever has to scroll sideways, and o
   }
 }
 
-fn open_window(width: Int, height: Int, has_touch: Bool) -> BrowserTab {
+pub fn open_window(width: Int, height: Int, has_touch: Bool) -> BrowserTab {
   tab = open_blank_tab()
   if has_touch { tab.add_touch_screen() }
   tab.set_reduced_motion(true)
@@ -69,7 +69,7 @@ fn type_keys(tab: BrowserTab, letters: Str) {
   for letter in letters.chars { tab.press("{letter}") }
 }
 
-fn holds(outer: BoundingBox, inner: BoundingBox) -> Bool {
+pub fn holds(outer: BoundingBox, inner: BoundingBox) -> Bool {
   outer.x <= inner.x
     and outer.y <= inner.y
     and inner.x + inner.width <= outer.x + outer.width
