@@ -25,7 +25,7 @@ test "the rules aren't cut off on a small phone" {
 }
 
 // The kinds of element that hold something wider than themselves.
-fn too_wide(tab: BrowserTab) -> List<Text> {
+pub fn too_wide(tab: BrowserTab) -> List<Text> {
   kinds: List<Text> = [
     "html", "header", "nav", "main", "section", "aside", "footer", "dialog", "ul", "li", "p",
     "div[role=group]",
@@ -65,7 +65,7 @@ pub fn open_window(width: Int, height: Int, has_touch: Bool) -> BrowserTab {
   tab
 }
 
-fn type_keys(tab: BrowserTab, letters: Str) {
+pub fn type_keys(tab: BrowserTab, letters: Str) {
   for letter in letters.chars { tab.press("{letter}") }
 }
 
@@ -196,7 +196,7 @@ test "a phone leaves out the names only in a room that's too crowded, and a wide
 }
 
 // Every shift is already done, so that the card has its last line too.
-fn win_with_finale(tab: BrowserTab, index: Size) {
+pub fn win_with_finale(tab: BrowserTab, index: Size) {
   bests = shifts.map(shift => "\"{shift.title}\": {shift.par}").join(", ")
   tab.store(:local, "scores", "\{\"fewest_changes\": \{{bests}}}")
   tab.click("Shift {index + 1}")
