@@ -82,6 +82,8 @@ SPEC.md gives the first three. The rest are the owner's later rulings, and decis
 
 ### The layout
 
+- In any window from 320 by 256, by finger or mouse, every shift can be picked, every control pressed and the whole message read, in play, after a win and in the editor. That may take scrolling up and down. Outside the map, no words are drawn over other words or a button, though a dialog, a tip or a warning covers what's behind it until it goes.
+- A window under 560 pixels wide has one column, like an upright phone. If it's wider than high, the map isn't turned, and the result card is just below it. The editor only keeps its map and its verdict in sight in an upright window that's over 480 high.
 - On a phone on its side (844 by 390), the whole map, the message and the four controls show together.
 - At 390 by 700, with a finger or a mouse, the four controls show whole at every shift's start.
 - On an upright phone (390 by 700), the crew's names are at least 9 pixels high, and clear of the furniture and of each other. To make room, a phone's map, either way up, has less furniture, spreads people out, and has no names in a room that's too crowded for them, such as a small one with three people.
@@ -149,6 +151,7 @@ A shift that starts by breaking a rule is a panic, and so is a floor plan with a
 - Saving after a failure. Three tabs are used at random while the storage fills and is freed, and after each step their stars, entries, drafts and warnings are compared with a model's.
 - The paths that are drawn. Every different refusal and loss that the 13 shifts can have is brought about, on a wide screen and an upright phone. Its line has to go through the middle of each door and end, with its ring, on the first person or in the greenhouse. Everyone else who's exposed has to be ringed and named too.
 - The layout's rules, measured in every shift: the controls at 390 by 700, a phone on its side at the start and with the longest message, the names all along a best solution, and the result card. A full list of changes, and three of the longest messages about taking one out, are measured too.
+- Windows from 320 by 256. 55 sizes are measured by finger and by mouse, with a long message, after a win and in the editor, for panels that overlap or are squeezed away.
 - The faults. On random puzzles, there's none exactly when the rules accept a start that's worked out separately, and it's still to play. The plain model agrees on their pars. Which fault is named, its words and its marks have examples.
 - The editor, by mouse, finger and keyboard, with the eight cases that it was asked for with. That a search gives up at just 20,000 positions, for a par and for a hint.
 - That a link which is cut anywhere is called cut short and saves nothing, even with punctuation after it. That one with anything else after it is unreadable, and that links and entries in today's format are still read.

@@ -1,6 +1,6 @@
 // The shape of the window.
 
-// This has to match the query that stacks the layout, in styles/narrow.css.
+// This has to match the query for an upright phone, in styles/narrow.css.
 const upright_query = "(max-width: 50rem) and (orientation: portrait)"
 
 // A phone, either way up, draws the map so small that the crew's names have to be larger on it.

@@ -16,6 +16,8 @@
 .inspector .key-list { padding: 0; border: 0; font-size: 0.75rem }
 .inspector button { padding-inline: 0.5rem; background: var(--line) }
 .inspector button[aria-pressed="true"] { color: var(--chalk); box-shadow: inset 0 0 0 2px var(--gold) }
+.inspector .duties li { gap: 0.4rem }
+.inspector .duties b { overflow-wrap: anywhere }
 .inspector .lock { color: var(--wire); font-weight: 600; text-transform: capitalize }
 
 .choices { display: grid; grid-template-columns: repeat(auto-fill, minmax(max(5.75rem, 30%), 1fr)); gap: 0.25rem }
@@ -43,12 +45,17 @@
   .heading button { font-size: 0.85rem }
 }
 
-/* On an upright phone, the panel scrolls between the map and the verdict. */
-@media (max-width: 50rem) and (orientation: portrait) {
-  :root:has(.editor) { --map-height: min(67vw, 38svh); scroll-padding-block: var(--map-height) 8rem }
+@media (max-width: 50rem) and (orientation: portrait), (width < 35rem) {
   .layout.editor { display: flex; flex-direction: column }
-  .editor .stage { position: sticky; top: 0; z-index: 1; height: var(--map-height) }
-  .editor .message-bar { position: sticky; bottom: 0; min-height: 0 }
-  .editor .message { max-height: 15svh; overflow-y: auto }
+  .editor .stage { height: min(67vw, 100svh - 3rem) }
+  .editor .message-bar { min-height: 0 }
   .inspector { flex: 1 0 auto }
+}
+
+/* On an upright phone that has room for it, the panel scrolls between the map and the verdict. */
+@media (max-width: 50rem) and (orientation: portrait) and (height > 30rem) {
+  :root:has(.editor) { --map-height: min(67vw, 38svh); scroll-padding-block: var(--map-height) 8rem }
+  .editor .stage { position: sticky; top: 0; z-index: 1; height: var(--map-height) }
+  .editor .message-bar { position: sticky; bottom: 0 }
+  .editor .message { max-height: 15svh; overflow-y: auto }
 }

@@ -26,13 +26,14 @@
   white-space: nowrap;
 }
 
+/* If the window is too short for these rows, the page scrolls, so that they never overlap. */
 .layout {
   display: grid;
   grid-template:
-    "briefing stage" auto
-    "result stage" minmax(0, auto)
+    "briefing stage" max-content
+    "result stage" max-content
     "readouts stage" minmax(0, 1fr)
-    "readouts message" auto
+    "readouts message" max-content
     / 20.5rem minmax(0, 1fr);
   border-top: 1px solid var(--line);
 }

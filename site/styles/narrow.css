@@ -23,12 +23,13 @@
 /* A small window keeps a narrower panel beside the map. */
 @media (max-width: 50rem) {
   .layout { grid-template-columns: 16rem minmax(0, 1fr) }
+  .inspector { padding-inline: 0.75rem }
   .result { margin-inline: 0.75rem }
   .result footer button { padding-inline: 0.5rem; font-size: 0.9rem }
 }
 
 /* A phone, either way up, has a shorter briefing. */
-@media (max-width: 50rem) and (orientation: portrait), (max-height: 30rem) and (orientation: landscape) {
+@media (max-width: 50rem) and (orientation: portrait), (width < 35rem), (max-height: 30rem) and (orientation: landscape) {
   .briefing { display: grid; grid-template-columns: 1fr auto; gap: 0.2rem 0.5rem; align-items: center; padding: 0.5rem 0.75rem }
   .briefing .eyebrow { display: none }
   .briefing h2 { margin: 0; font-size: 1.1rem }
@@ -43,7 +44,7 @@
 }
 
 /* A phone on its side has one row above the map and one below, and only its To do list scrolls. */
-@media (max-height: 30rem) and (orientation: landscape) {
+@media (max-height: 30rem) and (min-width: 35rem) {
   .app { min-height: 19rem }
   .top { flex-wrap: nowrap; gap: 0.25rem; padding: 0 0.75rem }
   .top h1 { flex: none; font-size: 1rem }
@@ -53,13 +54,13 @@
 
   .layout {
     grid-template:
-      "briefing stage" minmax(0, auto)
+      "briefing stage" auto
       "readouts stage" minmax(3.5rem, 1fr)
-      "message message" auto
+      "message message" max-content
       / min(19rem, 42%) minmax(0, 1fr);
   }
 
-  .briefing { display: flex; flex-wrap: wrap; justify-content: space-between; overflow-y: auto }
+  .briefing { display: flex; flex-wrap: wrap; justify-content: space-between; min-height: 3.5rem; overflow-y: auto }
   .briefing h2 { font-size: 1rem }
   .briefing .brief { order: 1; font-size: 0.8rem }
   .readouts { padding: 0 0.75rem 0.75rem }
@@ -68,12 +69,13 @@
   .message { flex: 1; gap: 0 }
   .message strong { font-size: 0.95rem; line-height: 1.3 }
   .message span { font-size: 0.8rem; line-height: 1.2 }
-  .controls { flex: none; width: 16rem }
-  .controls button { font-size: 0.9rem }
+  .controls { flex: none; width: 16rem; container-type: inline-size }
+  .controls button { flex: 1; padding-inline: 0.25rem; font-size: 0.9rem }
 }
 
-/* An upright phone stacks everything. src/screen.stet has the same query, and turns the map. */
-@media (max-width: 50rem) and (orientation: portrait) {
+/* An upright phone stacks everything, as does any window that's too narrow for two columns.
+   src/screen.stet has the first of these queries, and turns the map. */
+@media (max-width: 50rem) and (orientation: portrait), (width < 35rem) {
   .app { height: auto; min-height: 100dvh }
   .top { gap: 0; padding-inline: 0.75rem }
   .top h1 { line-height: 1.1; white-space: normal }
@@ -92,6 +94,24 @@
   .message strong { font-size: 1rem }
   .message span { font-size: 0.85rem }
   .readouts { padding: 0.75rem }
+}
+
+/* In half of a phone's screen the map isn't turned, so it's short, and the result goes below it. */
+@media (width < 35rem) and (orientation: landscape) {
+  .picker { flex-wrap: wrap; gap: 0 }
+  .picker button { width: 2.4rem }
+
+  .layout {
+    grid-template:
+      "briefing" auto
+      "stage" min(67vw, 100svh - 3rem)
+      "result" auto
+      "message" auto
+      "readouts" 1fr
+      / minmax(0, 1fr);
+  }
+
+  .result { grid-area: result; margin: 0.5rem; box-shadow: none }
 }
 
 /* A second row of shifts would push the controls out of a phone-sized window that has a mouse. */
