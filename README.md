@@ -110,7 +110,7 @@ Made shifts, whatever a link or saved data holds. The claims are in site/src/mad
 - One that can be played starts by the rules above, can be won in its par, and can't be won in fewer.
 - A design never passes the check if a fault was found in it. Otherwise it passes once its search finds a way. Finding the faults is only tested. The check only says that a shift can't be won if that's true.
 - Reading the text of a link gives exactly the title and the puzzle that it was written from, even with that punctuation after it.
-- A link that has lost its end never opens, and a whole one is never called cut short, whatever follows it.
+- A link that's cut off anywhere never opens. A whole one is never called cut short, whatever follows it.
 - No two puzzles have the same name to be saved under, and none has a numbered shift's.
 - A puzzle never has more than 9 doors or 5 people, or a room that's off the grid, appears twice or shares a cell. Its other limits are only tested.
 
@@ -138,7 +138,7 @@ Where the proofs stop:
 
 ## What's checked as it runs
 
-A shift that starts by breaking a rule is a panic, and so is a floor plan with an unknown room or a door to nowhere, a door number that's out of range, or a search from a shift that's over. Saved scores that can't be read at all give a fresh start. Those that can are believed if they're at least par, even if someone has edited them.
+A shift that starts by breaking a rule is a panic, and so is a floor plan with an unknown room or a door to nowhere, a door number that's out of range, or a search from a shift that's over. Saved scores that can't be read at all give a fresh start, and the next win sets their text aside under "scores.unread". Those that can are believed if they're at least par, even if someone has edited them.
 
 ## What's only tested
 

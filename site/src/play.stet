@@ -50,8 +50,8 @@ fn arrival(fresh: Session) -> Event {
   if fresh.turn.cause is :changed(last) { :resumed(last) } else { :began }
 }
 
-// This is only called when the game changes, so that looking at a shift never replaces what
-// another tab has done there.
+// Saves the game, and its score if it's won. This is only called when the game changes, so that
+// looking at a shift never replaces what another tab has done there.
 fn keep_game() {
   turn = @session.turn
   if turn.game.is_won() { progress.record(turn.pick, turn.game) }

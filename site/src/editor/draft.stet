@@ -11,7 +11,8 @@ import ./spots { Spot }
 data Saved { title: Text = "", code: Text = "" }
 Saved is Json { is_saved = true }
 
-live slot = saving.setting("draft", Saved {}, json.try_decode<Saved>, on.outside_change: forget_history())
+live stored =
+  saving.setting("draft", Saved {}, json.try_decode<Saved>, on.outside_change: forget_history())
 
 var history = undo.History<Design>.new(max_steps: Size.largest())
 
@@ -20,8 +21,8 @@ var is_typing = false
 
 var last_chosen: Spot? = none
 
-pub live puzzle = link.from_code(@slot.value.code) else Puzzle()
-pub live design = Design { title: @slot.value.title, puzzle: @puzzle }
+pub live puzzle = link.from_code(@stored.value.code) else Puzzle()
+pub live design = Design { title: @stored.value.title, puzzle: @puzzle }
 pub live plan = @puzzle.plan()
 pub live verdict = checker.verdict(@design)
 pub live can_undo = @history.can_undo()
@@ -33,7 +34,7 @@ pub live chosen = @all_spots.first_where(spot => spot == @last_chosen)
 
 fn save(next: Design) {
   @is_typing = false
-  @slot.save(Saved { title: next.title, code: link.code_of(next.puzzle) })
+  @stored.save(Saved { title: next.title, code: link.code_of(next.puzzle) })
 }
 
 // Otherwise Undo would wipe another tab's work.
