@@ -9,7 +9,7 @@ Press a door, or type its letter. Point at one, or tab to it, to see what it's w
     stet prove
     stet release        # writes the site to site/dist
 
-It's written in Stet, whose pages are experimental. It has only been tried in Chromium. The tests need that, and Node 22.15 or later.
+It's written in Stet, whose pages are experimental. The tests need Chromium, and Node 22.15 or later.
 
 ## The rules
 
@@ -55,7 +55,6 @@ SPEC.md gives the first three. The rest are the owner's later rulings, and decis
 - It goes on showing the stars and the draft that other tabs save.
 - Whatever failed before, a win is saved if the browser can save. So is one that Undo or Redo brings back. A win in one of the 13 also saves the tab's unsaved stars for the others.
 - Playing a made shift, or changing its game, saves its entry with the best score that the tab has for it. Removing an entry in any tab takes its unsaved stars too.
-- A browser that's killed may lose the last minute's games and stars. Of two tabs that win within a few milliseconds, one's score may not be saved.
 
 ### Making a shift
 
@@ -85,10 +84,22 @@ SPEC.md gives the first three. The rest are the owner's later rulings, and decis
 - In any window from 320 by 256, by finger or mouse, every shift can be picked, every control pressed and the whole message read, in play, after a win and in the editor. That may take scrolling up and down. Outside the map, no words are drawn over other words or a button, though a dialog, a tip or a warning covers what's behind it until it goes.
 - A window under 560 pixels wide has one column, like an upright phone. If it's wider than high, the map isn't turned, and the result card is just below it. The editor only keeps its map and its verdict in sight in an upright window that's over 480 high.
 - On a phone on its side (844 by 390), the whole map, the message and the four controls show together.
-- At 390 by 700, with a finger or a mouse, the four controls show whole at every shift's start.
+- At 390 by 700, with a finger or a mouse, the four controls show whole at every shift's start, unless a made shift's title is as wide as 30 emoji.
 - On an upright phone (390 by 700), the crew's names are at least 9 pixels high, and clear of the furniture and of each other. To make room, a phone's map, either way up, has less furniture, spreads people out, and has no names in a room that's too crowded for them, such as a small one with three people.
 - The result card is beside the map, and covers no room, except on an upright phone or tablet. It can be put away without leaving the shift. On a phone on its side, that's the way to "Your changes" after a win.
 - A long message may move the map.
+
+## Known limits
+
+- A title of 30 emoji pushes the controls 11 pixels off the screen at 390 by 700.
+- A double click in "Your changes" takes out two changes. At 390 by 700, the map is mostly off the screen while that list is used.
+- An Undo back to a finished game repeats that game's message, which may be "Took out…".
+- "Make a shift" drops a link that's still being checked.
+- Five names in a small room overlap on a wide screen.
+- Typing a door's letter needs a Latin keyboard layout.
+- A browser that's killed may lose the last minute's games and stars, and the draft's last edits.
+- If two tabs win within a few milliseconds, one's score may not be saved.
+- The page has only been tried in Chromium.
 
 ## What's proved
 
