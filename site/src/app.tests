@@ -1,5 +1,5 @@
 import test_tabs { BrowserTab, css, open_blank_tab, open_tab, wait }
-import ./helpers { FakeSpeaker, position, press_doors }
+import ./helpers { FakeSpeaker, changes, position, press_doors }
 
 with test_tabs, Speaker = FakeSpeaker {}
 
@@ -76,8 +76,6 @@ test "the panel keeps the score, and follows the crew, the greenhouse and the in
   expect tab.texts(css(".duties .done b")) == ["Nadia to the Lab"]
   expect tab.texts(css(".switches [aria-pressed=true]")) == ["B"]
 }
-
-fn changes(tab: BrowserTab) -> Text { tab.texts(css(".score dd"))[0] }
 
 test "Undo and Redo move the doors, the crew and the score together" {
   tab = open_tab("/")

@@ -2,11 +2,9 @@
 import json
 import random
 import test_tabs { open_blank_tab }
-import ./helpers { FakeSpeaker, press_doors }
+import ./helpers { FakeSpeaker, listed, press_doors, stars_for }
 import ./made/puzzle { Design }
-import ./my_shifts { listed }
 import ./pick
-import ./progress { stars_for }
 import ./shifts/campaign { shifts }
 import ./shifts/samples { tiny }
 import ./sound { Speaker }

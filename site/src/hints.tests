@@ -1,11 +1,9 @@
 // Page tests of the hints.
 import test_tabs { BrowserTab, css, wait }
-import ./helpers { FakeSpeaker, open_shift, press_doors }
+import ./helpers { FakeSpeaker, message, open_shift, press_doors }
 import ./sound { Speaker }
 
 with test_tabs, Speaker = FakeSpeaker {}
-
-fn message(tab: BrowserTab) -> List<Text> { tab.texts(css(".message > *")) }
 
 test "a hint marks the next door of a best way, and costs no change" {
   tab = open_shift(1)

@@ -1,17 +1,11 @@
 // Page tests of leaving a shift and coming back to it.
 import test_tabs { BrowserTab, css, open_tab, role, wait }
-import ./helpers { FakeSpeaker, open_shift, position, press_doors, rooms }
+import ./helpers {
+  FakeSpeaker, changes, duties, message, open_doors, open_shift, position, press_doors, rooms,
+}
 import ./sound { Speaker }
 
 with test_tabs, Speaker = FakeSpeaker {}
-
-pub fn changes(tab: BrowserTab) -> Text { tab.texts(css(".score dd"))[0] }
-
-pub fn open_doors(tab: BrowserTab) -> List<Text> { tab.texts(css(".door.open .tag")) }
-
-pub fn duties(tab: BrowserTab) -> List<Text> { tab.texts(css(".duties small")) }
-
-pub fn message(tab: BrowserTab) -> List<Text> { tab.texts(css(".message > *")) }
 
 fn stars(tab: BrowserTab) -> Int { tab.count(css(".picker .earned")) }
 

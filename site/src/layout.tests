@@ -1,6 +1,8 @@
 // Page tests that nothing is out of reach in a small window.
 import test_tabs { BoundingBox, BrowserTab, css, open_blank_tab, open_tab, wait }
-import ./helpers { FakeSpeaker, visit_made }
+import ./helpers {
+  FakeSpeaker, holds, open_window, too_wide, type_keys, visit_made, win_with_finale,
+}
 import ./shifts/campaign { shifts, solutions }
 import ./shifts/places { Person, Place }
 import ./shifts/plan
@@ -24,15 +26,6 @@ test "the rules aren't cut off on a small phone" {
   expect not tab.overflows_horizontally(css("dialog"))
 }
 
-// The kinds of element that hold something wider than themselves.
-pub fn too_wide(tab: BrowserTab) -> List<Text> {
-  kinds: List<Text> = [
-    "html", "header", "nav", "main", "section", "aside", "footer", "dialog", "ul", "li", "p",
-    "div[role=group]",
-  ]
-  kinds.filter(kind => tab.count(css(kind)) > 0 and tab.overflows_horizontally(css(kind)))
-}
-
 test "in a window of any width, only a finger ever has to scroll sideways, and only the shifts" {
   set_time_limit(120s)
   has_touch = each(false, true)
@@ -54,26 +47,6 @@ test "in a window of any width, only a finger ever has to scroll sideways, and o
     expect too_wide(tab) == expected
     tab.click("Got it")
   }
-}
-
-pub fn open_window(width: Int, height: Int, has_touch: Bool) -> BrowserTab {
-  tab = open_blank_tab()
-  if has_touch { tab.add_touch_screen() }
-  tab.set_reduced_motion(true)
-  tab.resize(width, height)
-  tab.visit("/")
-  tab
-}
-
-pub fn type_keys(tab: BrowserTab, letters: Str) {
-  for letter in letters.chars { tab.press("{letter}") }
-}
-
-pub fn holds(outer: BoundingBox, inner: BoundingBox) -> Bool {
-  outer.x <= inner.x
-    and outer.y <= inner.y
-    and inner.x + inner.width <= outer.x + outer.width
-    and inner.y + inner.height <= outer.y + outer.height
 }
 
 // The doors that bring up each shift's longest message, from a search of all its positions.
@@ -149,10 +122,6 @@ test "at 390 by 700, the four controls show whole at every shift's start" {
   }
 }
 
-fn overlap(a: BoundingBox, b: BoundingBox) -> Bool {
-  a.x < b.x + b.width and b.x < a.x + a.width and a.y < b.y + b.height and b.y < a.y + a.height
-}
-
 // A name has to be inside a room, and clear of its furniture, its words and every other name. The
 // box round 9-pixel letters is 10 high.
 fn check_names(tab: BrowserTab) {
@@ -161,7 +130,7 @@ fn check_names(tab: BrowserTab) {
   things = tab.bounding_boxes(css(".fixtures > *, .sign, .airless .condition, .dusty .condition"))
   for i, name in names {
     expect name.height >= 10.0 and floors.any(floor => holds(floor, name))
-    expect not (things + names[..i]).any(other => overlap(name, other))
+    expect not (things + names[..i]).any(other => name.overlaps(other))
   }
 }
 
@@ -195,21 +164,13 @@ test "a phone leaves out the names only in a room that's too crowded, and a wide
   expect tab.count(css(".walker text")) == 5
 }
 
-// Every shift is already done, so that the card has its last line too.
-pub fn win_with_finale(tab: BrowserTab, index: Size) {
-  bests = shifts.map(shift => "\"{shift.title}\": {shift.par}").join(", ")
-  tab.store(:local, "scores", "\{\"fewest_changes\": \{{bests}}}")
-  tab.click("Shift {index + 1}")
-  type_keys(tab, solutions[index])
-}
-
 fn check_card(tab: BrowserTab, width: Int, height: Int) {
   window = BoundingBox { x: 0.0, y: 0.0, width: F64(width), height: F64(height) }
   card = tab.bounding_box(css(".result"))
   expect holds(window, card)
   expect tab.bounding_boxes(css(".result > *")).all(part => holds(card, part))
   for part in tab.bounding_boxes(css(".room .trim, .message, .controls")) {
-    expect holds(window, part) and not overlap(card, part)
+    expect holds(window, part) and not card.overlaps(part)
   }
 }
 

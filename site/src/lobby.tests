@@ -1,12 +1,11 @@
 // Page tests of coming to a shift by a link.
 import test_tabs { BrowserTab, css, open_tab, wait }
 import ./helpers {
-  FakeSpeaker, address_of, all_saved, heading, press_doors, visit_made, wait_for_check,
+  FakeSpeaker, address_of, all_saved, heading, listed, press_doors, visit_made, wait_for_check,
 }
 import ./made/faults { dusted, opened, tiny_with }
 import ./made/link { tiny_link }
 import ./made/puzzle { Design }
-import ./my_shifts { listed }
 import ./shifts/campaign { shifts }
 import ./shifts/samples { sprawl, tiny }
 import ./shifts/shift { Shift }

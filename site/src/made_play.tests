@@ -1,14 +1,12 @@
 // Page tests of what a made shift can have, and none of the 13 does.
 import test_tabs { BrowserTab, css, open_blank_tab, open_tab, wait }
-import ./helpers { FakeSpeaker, address_of, heading, position, press_doors, visit_made }
+import ./helpers { FakeSpeaker, address_of, heading, message, position, press_doors, visit_made }
 import ./shifts/plan
 import ./shifts/samples { endless, tiny }
 import ./shifts/shift { Hand, Shift }
 import ./sound { Speaker }
 
 with test_tabs, Speaker = FakeSpeaker {}
-
-fn message(tab: BrowserTab) -> List<Text> { tab.texts(css(".message > *")) }
 
 test "nobody walks until the first change, which may win" {
   tab = open_tab(address_of(Shift {

@@ -1,6 +1,6 @@
 // Page tests of the list of made shifts.
 import test_tabs { BrowserTab, css, open_tab, role, wait }
-import ./helpers { FakeSpeaker, address_of, all_saved, heading, press_doors, visit_made }
+import ./helpers { FakeSpeaker, address_of, all_saved, heading, listed, press_doors, visit_made }
 import ./made/faults { dusted, opened, tiny_with }
 import ./shifts/campaign { shifts }
 import ./shifts/samples { tiny }
@@ -12,19 +12,6 @@ with test_tabs, Speaker = FakeSpeaker {}
 const loose = Shift { ..tiny, title: "Loose", interlocks: ["ab"] }
 
 fn key_for(shift: Shift) -> Text { pick.name_of(Design.of(shift).puzzle) }
-
-// Each entry's title, and then its stars.
-pub fn listed(tab: BrowserTab) -> List<Text> {
-  tab.click("My shifts")
-  wait(1s)
-  titles = tab.texts(css(".entries b"))
-  found = List.filled_by(
-    titles.size,
-    i => "{titles[i]} {tab.count(css(".entries li:nth-child({i + 1}) .earned"))}",
-  )
-  tab.click("Close")
-  found
-}
 
 test "an entry keeps its best score, which is no numbered shift's" {
   tab = open_tab("/")

@@ -1,13 +1,9 @@
 import test_tabs { BrowserTab, css, open_blank_tab, open_tab, wait }
-import ./helpers { FakeSpeaker, open_shift, press_doors }
+import ./helpers { FakeSpeaker, open_shift, press_doors, stars_for }
 import ./shifts/campaign { solutions }
 import ./sound { Speaker }
 
 with test_tabs, Speaker = FakeSpeaker {}
-
-pub fn stars_for(tab: BrowserTab, number: Int) -> Int {
-  tab.count(css("[aria-label='Shift {number}'] .earned"))
-}
 
 test "a shift done in par gets three stars, once the crew have arrived" {
   tab = open_tab("/")

@@ -2,9 +2,7 @@
 // should be saved, and of what each tab should have.
 import random
 import test_tabs { BrowserTab, css, open_tab, role }
-import ./editor/editor { saved_draft }
-import ./helpers { FakeSpeaker, wait_for_check }
-import ./progress { stars_for }
+import ./helpers { FakeSpeaker, saved_draft, stars_for, wait_for_check }
 import ./shifts/samples { tiny }
 import ./sound { Speaker }
 

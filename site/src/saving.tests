@@ -1,9 +1,9 @@
 // Page tests of what's saved after the browser has refused a save.
 import test_tabs { BrowserTab, css, open_tab, role }
-import ./editor/editor { saved_draft }
-import ./helpers { FakeSpeaker, all_saved, heading, open_shift, press_doors }
-import ./my_shifts { listed }
-import ./progress { stars_for }
+import ./helpers {
+  FakeSpeaker, all_saved, copy_current, heading, listed, open_shift, press_doors, saved_draft,
+  stars_for,
+}
 import ./shifts/campaign { shifts }
 import ./shifts/shift { Shift }
 import ./sound { Speaker }
@@ -22,10 +22,6 @@ fn while_full(tab: BrowserTab, steps: fn()) {
 }
 
 fn first_stars(tab: BrowserTab) -> List<Int> { [1, 2, 3, 4].map(number => stars_for(tab, number)) }
-
-fn copy_current(tab: BrowserTab) {
-  for label in ["Make a shift", "Copy current shift"] { tab.click(label) }
-}
 
 test "a tab whose save failed shows another tab's stars, and goes on saving its own" {
   tab = open_tab("/")

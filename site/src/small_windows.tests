@@ -1,8 +1,7 @@
 // Page tests that everything can be reached and read in any window from 320 by 256.
 import random
 import test_tabs { BoundingBox, BrowserTab, css }
-import ./helpers { FakeSpeaker, heading }
-import ./layout { holds, open_window, too_wide, type_keys, win_with_finale }
+import ./helpers { FakeSpeaker, heading, holds, open_window, too_wide, type_keys, win_with_finale }
 import ./sound { Speaker }
 
 with test_tabs, Speaker = FakeSpeaker {}

@@ -1,40 +1,15 @@
 import test_tabs { BrowserTab, becomes_true, css, open_tab, role, wait }
-import ../helpers { FakeSpeaker, heading, press_doors, visit_made }
-import ../made/link
-import ../my_shifts { listed }
+import ../helpers {
+  FakeSpeaker, heading, is_held_back, listed, open_draft, press_doors, saved_draft, thinking, told,
+  told_at_last, visit_made, with_par,
+}
 import ../shifts/campaign { shifts, solutions }
 import ../shifts/samples { endless, sprawl, tiny }
-import ../shifts/shift { Shift }
 import ../sound { Speaker }
 
 with test_tabs, Speaker = FakeSpeaker {}
 
-pub fn saved_draft(shift: Shift) -> Text {
-  "\{\"title\":\"{shift.title}\",\"code\":\"{link.code_of(Design.of(shift).puzzle)}\"}"
-}
-
-pub fn open_draft(shift: Shift) -> BrowserTab {
-  tab = open_tab("/")
-  tab.store(:local, "draft", saved_draft(shift))
-  tab.click("Make a shift")
-  tab
-}
-
-pub fn told(tab: BrowserTab) -> Text { tab.texts(css(".message > *")).join(" ").trim() }
-
-const thinking = "Working out the par… You can go on editing."
 const blank = "There's no title. There's no Greenhouse. There's no crew."
-
-pub fn told_at_last(tab: BrowserTab) -> Text {
-  expect becomes_true(10s, () => told(tab) != thinking)
-  told(tab)
-}
-
-pub fn is_held_back(tab: BrowserTab) -> Bool {
-  tab.is_disabled("Play") and tab.is_disabled("Share")
-}
-
-pub fn with_par(par: Int) -> Text { "Par {par}. It's ready to play or share." }
 
 test "copies of the 13 shifts get their pars, even from the middle of a game" {
   set_time_limit(120s)

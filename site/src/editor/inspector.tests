@@ -1,11 +1,12 @@
 // Page tests of building and changing a draft.
 import test_tabs { BrowserTab, css, open_blank_tab, open_tab, wait }
-import ../helpers { FakeSpeaker, heading, press_doors }
-import ../my_shifts { listed }
+import ../helpers {
+  FakeSpeaker, heading, is_held_back, listed, open_draft, press_doors, saved_draft, tab_to, told,
+  told_at_last, with_par,
+}
 import ../shifts/campaign { shifts }
 import ../shifts/samples { sprawl, tiny }
 import ../sound { Speaker }
-import ./editor { is_held_back, open_draft, saved_draft, told, told_at_last, with_par }
 
 with test_tabs, Speaker = FakeSpeaker {}
 
@@ -56,15 +57,6 @@ test "Tiny is built by mouse or by finger on a phone, and played" {
 
   tab.type("Title", "Tiny")
   check_tiny(tab)
-}
-
-fn tab_to(tab: BrowserTab, label: Str) {
-  for _ in 0..30 {
-    if tab.is_focused(label) { break }
-    tab.press("tab")
-  }
-
-  expect tab.is_focused(label)
 }
 
 test "Tiny is built by keyboard alone on a laptop, and played" {

@@ -1,8 +1,9 @@
-// Page tests of taking a change out. The numbered cases are those that it was asked for with.
+// Page tests of taking a change out.
 import test_tabs { BrowserTab, css, open_blank_tab, open_tab, wait }
-import ../helpers { FakeSpeaker, open_shift, position, press_doors, rooms, wait_for_check }
-import ../kept_games { changes, duties, message, open_doors }
-import ../my_shifts { listed }
+import ../helpers {
+  FakeSpeaker, changes, duties, listed, message, open_doors, open_shift, position, press_doors,
+  rooms, stars_for, tab_to, wait_for_check,
+}
 import ../sound { Speaker }
 
 with test_tabs, Speaker = FakeSpeaker {}
@@ -11,11 +12,7 @@ pub fn letters(tab: BrowserTab) -> Text { tab.texts(css(".changes button")).join
 
 fn result_stars(tab: BrowserTab) -> Int { tab.count(css(".result .earned")) }
 
-fn stars_of(tab: BrowserTab, number: Int) -> Int {
-  tab.count(css("[aria-label='Shift {number}'] .earned"))
-}
-
-test "case 1: a wasted change comes out of a win, and Undo costs no stars" {
+test "a wasted change comes out of a win, and Undo costs no stars" {
   tab = open_tab("/")
   expect tab.texts(css(".readouts h3")) == ["To do", "Interlocks", "Your changes"]
   press_doors(tab, "bcad")
@@ -24,24 +21,14 @@ test "case 1: a wasted change comes out of a win, and Undo costs no stars" {
   expect letters(tab) == "C A D" and changes(tab) == "3" and result_stars(tab) == 3
   tab.click("Undo")
   wait(4s)
-  expect letters(tab) == "B C A D" and result_stars(tab) == 2 and stars_of(tab, 1) == 3
+  expect letters(tab) == "B C A D" and result_stars(tab) == 2 and stars_for(tab, 1) == 3
   tab.click("Redo")
   expect letters(tab) == "C A D" and result_stars(tab) == 3
   tab.reload()
-  expect letters(tab) == "" and tab.is_visible("None yet.") and stars_of(tab, 1) == 3
+  expect letters(tab) == "" and tab.is_visible("None yet.") and stars_for(tab, 1) == 3
 }
 
-// Presses Tab until this control has the focus.
-fn tab_to(tab: BrowserTab, label: Str) {
-  for _ in 0..60 {
-    if tab.is_focused(label) { return }
-    tab.press("tab")
-  }
-
-  panic("Tab never got to it")
-}
-
-test "case 2: by keyboard alone, down to an empty list and back" {
+test "changes come out by keyboard alone, down to an empty list, and Undo brings them back" {
   tab = open_tab("/")
   key = each("enter", "space")
   for letter in ["c", "a"] { tab.press(letter) }
@@ -71,7 +58,7 @@ test "a key that's held down takes out one change" {
   expect letters(tab) == "C A"
 }
 
-test "case 3: it leaves nothing to redo, and its result is the game that's kept" {
+test "taking a change out leaves nothing to redo, and its result is the game that's kept" {
   tab = open_shift(2)
   press_doors(tab, "aecdb")
   tab.click("Undo")
@@ -87,7 +74,7 @@ test "case 3: it leaves nothing to redo, and its result is the game that's kept"
   expect letters(tab) == "A E"
 }
 
-test "case 4: it can save a crop that was lost" {
+test "taking a change out can save a crop that was lost" {
   tab = open_shift(3)
   press_doors(tab, "dcb")
   expect duties(tab)[3] == "The crop is lost" and tab.count(css(".danger-path")) == 1
@@ -98,7 +85,7 @@ test "case 4: it can save a crop that was lost" {
   expect letters(tab) == "C B B"
 }
 
-test "case 5: it can lose the crop, whose path is drawn and named" {
+test "taking a change out can lose the crop, whose path is drawn and named" {
   tab = open_shift(3)
   press_doors(tab, "cadb")
   tab.click("Take out change 2, door A")
@@ -114,7 +101,7 @@ fn first_label(tab: BrowserTab) -> Text? {
   tab.attribute(css(".changes button:first-child"), "aria-label")
 }
 
-test "case 6: the last 20 are shown, by their places in the whole game" {
+test "the last 20 changes are shown, by their places in the whole game" {
   tab = open_tab("/")
   for _ in 0..25 { tab.press("b") }
   expect tab.count(css(".changes button")) == 20 and first_label(tab) == "Take out change 6, door B"
@@ -126,7 +113,7 @@ test "case 6: the last 20 are shown, by their places in the whole game" {
   expect letters(tab) == ""
 }
 
-test "case 7: by touch on a phone, it earns a made shift's stars, and no numbered shift's" {
+test "taking a change out by touch earns a made shift's stars, and no numbered shift's" {
   set_time_limit(120s)
   tab = open_blank_tab()
   tab.add_touch_screen()
@@ -143,16 +130,16 @@ test "case 7: by touch on a phone, it earns a made shift's stars, and no numbere
   tab.tap("Take out change 1, door A")
   expect changes(tab) == "7" and listed(tab) == ["Step Outside 3"]
   tab.tap("Shift 4")
-  expect stars_of(tab, 4) == 0 and letters(tab) == ""
+  expect stars_for(tab, 4) == 0 and letters(tab) == ""
 }
 
 test "taking a needed change out of a win costs no stars" {
   tab = open_tab("/")
   press_doors(tab, "cad")
   tab.click("Take out change 2, door A")
-  expect letters(tab) == "C D" and tab.count(css(".result")) == 0 and stars_of(tab, 1) == 3
+  expect letters(tab) == "C D" and tab.count(css(".result")) == 0 and stars_for(tab, 1) == 3
   tab.reload()
-  expect letters(tab) == "C D" and stars_of(tab, 1) == 3
+  expect letters(tab) == "C D" and stars_for(tab, 1) == 3
 }
 
 test "no walk or door's sound is replayed, even by Redo, and a walk that's under way ends" {
@@ -217,9 +204,9 @@ test "a win part of the way through is scored there, and Undo brings back the do
   tab = open_shift(2)
   press_doors(tab, "cabedadbedc")
   tab.click("Take out change 8, door B")
-  expect letters(tab) == "C A B E D A D E" and result_stars(tab) == 2 and stars_of(tab, 2) == 2
+  expect letters(tab) == "C A B E D A D E" and result_stars(tab) == 2 and stars_for(tab, 2) == 2
   tab.click("Undo")
-  expect letters(tab) == "C A B E D A D B E D C" and stars_of(tab, 2) == 2
+  expect letters(tab) == "C A B E D A D B E D C" and stars_for(tab, 2) == 2
 }
 
 test "a loss part of the way through has the path of the door that caused it" {

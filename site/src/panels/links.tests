@@ -1,7 +1,5 @@
 import test_tabs { BrowserTab, css, open_tab }
-import ../editor/editor { open_draft }
-import ../helpers { FakeSpeaker, address_of, heading, press_doors }
-import ../my_shifts { listed }
+import ../helpers { FakeSpeaker, address_of, heading, listed, open_draft, press_doors }
 import ../shifts/samples { tiny }
 import ../sound { Speaker }
 
