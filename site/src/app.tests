@@ -1,5 +1,5 @@
 import test_tabs { BrowserTab, css, open_blank_tab, open_tab, wait }
-import ./helpers { FakeSpeaker, changes, position, press_doors }
+import ./helpers { FakeSpeaker, changes, duties, message, open_doors, position, press_doors }
 
 with test_tabs, Speaker = FakeSpeaker {}
 
@@ -59,20 +59,18 @@ test "with reduced motion, the crew are there at once" {
 test "the message bar says what each change did" {
   tab = open_tab("/")
   press_doors(tab, "ca")
-  expect tab.texts(css(".message > *"))
-    == ["Door A opened, and slammed C.", "Nadia walked to the Lab."]
+  expect message(tab) == ["Door A opened, and slammed C.", "Nadia walked to the Lab."]
 }
 
 test "the panel keeps the score, and follows the crew, the greenhouse and the interlock" {
   tab = open_tab("/")
   expect tab.texts(css(".duties b"))
     == ["Tomás to the Galley", "Nadia to the Lab", "Protect the greenhouse"]
-  expect tab.texts(css(".duties small"))
-    == ["Waiting: Quarters", "Waiting: Quarters", "Sealed and clean"]
+  expect duties(tab) == ["Waiting: Quarters", "Waiting: Quarters", "Sealed and clean"]
   press_doors(tab, "ca")
   tab.click("Switch B, amber")
   expect tab.texts(css(".score dd")) == ["3", "3"]
-  expect tab.texts(css(".duties small")) == ["Waiting: Hub", "At work", "Clean, but not sealed"]
+  expect duties(tab) == ["Waiting: Hub", "At work", "Clean, but not sealed"]
   expect tab.texts(css(".duties .done b")) == ["Nadia to the Lab"]
   expect tab.texts(css(".switches [aria-pressed=true]")) == ["B"]
 }
@@ -82,12 +80,12 @@ test "Undo and Redo move the doors, the crew and the score together" {
   expect tab.is_disabled("Undo") and tab.is_disabled("Redo") and tab.is_disabled("Restart")
   press_doors(tab, "ca")
   tab.click("Undo")
-  expect tab.texts(css(".door.open .tag")) == ["C"] and changes(tab) == "1"
+  expect open_doors(tab) == ["C"] and changes(tab) == "1"
   expect position(tab, chemist) == (489, 312)
-  expect tab.texts(css(".message > *")) == ["Undone.", "At work: 0 of 2."]
+  expect message(tab) == ["Undone.", "At work: 0 of 2."]
   tab.click("Redo")
   wait(4s)
-  expect tab.texts(css(".door.open .tag")) == ["A"] and changes(tab) == "2"
+  expect open_doors(tab) == ["A"] and changes(tab) == "2"
   expect position(tab, chemist) == (348, 104)
 }
 
@@ -118,7 +116,7 @@ test "the keyboard presses doors and takes changes back, and a held key counts o
   tab.key_repeat("c")
   tab.key_up("c")
   tab.press("k")
-  expect tab.texts(css(".door.open .tag")) == ["C"] and changes(tab) == "1"
+  expect open_doors(tab) == ["C"] and changes(tab) == "1"
   tab.press("z")
   expect changes(tab) == "0"
   tab.press("y")

@@ -2,7 +2,7 @@
 import json
 import random
 import test_tabs { open_blank_tab }
-import ./helpers { FakeSpeaker, listed, press_doors, stars_for }
+import ./helpers { FakeSpeaker, listed, press_doors, saved_scores, stars_for }
 import ./made/puzzle { Design }
 import ./pick
 import ./shifts/campaign { shifts }
@@ -33,7 +33,7 @@ fn check_scores(damaged: Str, seed: u64) {
   for _ in 0..2 { members.push("\"Gone\":{damaged}") }
   rng.shuffle(edit members)
   tab = open_blank_tab()
-  tab.store(:local, "scores", "\{\"fewest_changes\":\{{members.join(",")}}}")
+  tab.store(:local, "scores", saved_scores(members.join(",")))
   entry = "\{\"fewest_changes\":{damaged},\"title\":\"Tiny\"}"
   tab.store(:local, pick.name_of(Design.of(tiny).puzzle), entry)
   tab.visit("/")

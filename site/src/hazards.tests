@@ -1,11 +1,12 @@
 // Page tests of what the map shows of air, dust and danger.
 import test_tabs { BrowserTab, css, wait }
-import ./helpers { FakeSpeaker, open_shift, position, press_doors, rooms }
+import ./helpers {
+  FakeSpeaker, changes, drawn_path, duties, message, open_doors, open_shift, position, press_doors,
+  rooms,
+}
 import ./sound { Speaker }
 
 with test_tabs, Speaker = FakeSpeaker {}
-
-fn drawn_path(tab: BrowserTab) -> Text? { tab.attribute(css(".danger-path .casing"), "points") }
 
 test "dust is drawn in just the rooms that it reaches, and Undo takes it away" {
   tab = open_shift(3)
@@ -33,21 +34,21 @@ test "a refusal draws the path from the vacuum to the person, and changes nothin
   expect drawn_path(tab) == "812,208 756,104 636,104 555,104"
   expect position(tab, "[data-person=botanist]") == (555, 104)
   expect tab.texts(css(".door.refused .tag")) == ["C"] and tab.count(css(".door.open")) == 0
-  expect tab.texts(css(".score dd"))[0] == "0" and tab.is_disabled("Undo")
+  expect changes(tab) == "0" and tab.is_disabled("Undo")
   expect rooms(tab, "airless") == ["Landing Pad"]
   press_doors(tab, "b")
   expect tab.count(css(".danger-path")) == 0 and tab.count(css(".door.refused")) == 0
 }
 
 test "a refusal names and rings everyone that it protects, in the order of the To do list" {
-  (number, letters, changes, rings, words) = each(
+  (number, letters, count, rings, words) = each(
     (4, "c", "0", 2, "Door C refused: Ume and Ravi have no suits."),
     (5, "fe", "1", 3, "Door E refused: Wen, Oona and Ume have no suits."),
     (13, "fcdb", "3", 3, "Door B refused: Ravi, Ume and Nadia have no suits."),
   )
   tab = open_shift(number)
   press_doors(tab, letters)
-  expect tab.texts(css(".message strong")) == [words] and tab.texts(css(".score dd"))[0] == changes
+  expect tab.texts(css(".message strong")) == [words] and changes(tab) == count
   expect tab.count(css(".target")) == rings and tab.count(css(".danger-path .casing")) == 1
 }
 
@@ -66,7 +67,7 @@ test "a door's wires are hidden while its refusal shows, and no other door's are
 test "a refusal's path goes through every room on the way" {
   tab = open_shift(12)
   press_doors(tab, "cefbe")
-  expect tab.texts(css(".message > *")) == [
+  expect message(tab) == [
     "Door E refused: Tomás has no suit.",
     "Vacuum would spread Breach → Medbay → Hub. Nothing has changed.",
   ]
@@ -79,7 +80,7 @@ test "a lost crop shows how it happened, and no door moves until it's undone" {
   expect drawn_path(tab) == "348,104 404,104 524,104 580,104"
   expect tab.texts(css(".duties .failed small")) == ["The crop is lost"]
   tab.press("a")
-  expect tab.texts(css(".score dd"))[0] == "3"
+  expect changes(tab) == "3"
 
   // Undoing a restart brings back the loss, and not a board that's silently locked.
   tab.click("Restart")
@@ -87,7 +88,7 @@ test "a lost crop shows how it happened, and no door moves until it's undone" {
   expect tab.texts(css(".message strong")) == ["The crop is lost."]
   tab.click("Undo")
   press_doors(tab, "a")
-  expect tab.texts(css(".door.open .tag")) == ["A", "D"]
+  expect open_doors(tab) == ["A", "D"]
 }
 
 test "a suit goes on partway through the walk, and comes off with Undo" {
@@ -99,7 +100,7 @@ test "a suit goes on partway through the walk, and comes off with Undo" {
   expect tab.count(suit) == 0
   wait(3s)
   expect tab.count(suit) == 1
-  expect tab.texts(css(".duties small"))[0] == "Waiting: Airlock, in a suit"
+  expect duties(tab)[0] == "Waiting: Airlock, in a suit"
   tab.click("Undo")
   expect tab.count(suit) == 0
 }

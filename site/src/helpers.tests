@@ -57,6 +57,10 @@ pub fn type_keys(tab: BrowserTab, letters: Str) {
   for letter in letters.chars { tab.press("{letter}") }
 }
 
+pub fn click_or_tap(tab: BrowserTab, label: Str, has_touch: Bool) {
+  if has_touch { tab.tap(label) } else { tab.click(label) }
+}
+
 // Presses Tab until this control has the focus.
 pub fn tab_to(tab: BrowserTab, label: Str) {
   for _ in 0..30 {
@@ -70,7 +74,7 @@ pub fn tab_to(tab: BrowserTab, label: Str) {
 // Every shift is already done, so that the card has its last line too.
 pub fn win_with_finale(tab: BrowserTab, index: Size) {
   bests = shifts.map(shift => "\"{shift.title}\": {shift.par}").join(", ")
-  tab.store(:local, "scores", "\{\"fewest_changes\": \{{bests}}}")
+  tab.store(:local, "scores", saved_scores(bests))
   tab.click("Shift {index + 1}")
   type_keys(tab, solutions[index])
 }
@@ -92,6 +96,10 @@ pub fn stars_for(tab: BrowserTab, number: Int) -> Int {
   tab.count(css("[aria-label='Shift {number}'] .earned"))
 }
 
+pub fn picker_stars(tab: BrowserTab) -> Int { tab.count(css(".picker .earned")) }
+
+pub fn result_stars(tab: BrowserTab) -> Int { tab.count(css(".result .earned")) }
+
 // The title of each entry in My shifts, and then its stars.
 pub fn listed(tab: BrowserTab) -> List<Text> {
   tab.click("My shifts")
@@ -108,6 +116,11 @@ pub fn listed(tab: BrowserTab) -> List<Text> {
 // Reading the map
 
 pub fn open_doors(tab: BrowserTab) -> List<Text> { tab.texts(css(".door.open .tag")) }
+
+pub fn hinted_doors(tab: BrowserTab) -> List<Text> { tab.texts(css(".door.hinted .tag")) }
+
+// The points of a refusal's or a loss's line.
+pub fn drawn_path(tab: BrowserTab) -> Text? { tab.attribute(css(".danger-path .casing"), "points") }
 
 // The rooms that the map draws with this class, such as "dusty".
 pub fn rooms(tab: BrowserTab, class: Str) -> List<Text> { tab.texts(css(".room.{class} .name")) }
@@ -151,9 +164,14 @@ pub fn is_held_back(tab: BrowserTab) -> Bool {
 
 // What's saved
 
+pub const save_warning = "Your changes couldn't be saved on this device. Dismiss"
+
 pub fn all_saved(tab: BrowserTab) -> List<(Text, Text?)> {
   tab.stored_keys(:local).map(name => (copy name, tab.stored(:local, name)))
 }
+
+// The text that's kept under "scores", given its members, such as `"Thin Air":6`.
+pub fn saved_scores(members: Str) -> Text { "\{\"fewest_changes\":\{{members}}}" }
 
 pub fn saved_draft(shift: Shift) -> Text {
   "\{\"title\":\"{shift.title}\",\"code\":\"{link.code_of(Design.of(shift).puzzle)}\"}"

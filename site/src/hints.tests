@@ -1,6 +1,8 @@
 // Page tests of the hints.
 import test_tabs { BrowserTab, css, wait }
-import ./helpers { FakeSpeaker, message, open_shift, press_doors }
+import ./helpers {
+  FakeSpeaker, changes, hinted_doors, message, open_shift, press_doors, result_stars,
+}
 import ./sound { Speaker }
 
 with test_tabs, Speaker = FakeSpeaker {}
@@ -10,7 +12,7 @@ test "a hint marks the next door of a best way, and costs no change" {
   tab.click("Hint")
   wait(1s)
   expect message(tab) == ["Try door C.", "The best way from here takes 3 more changes."]
-  expect tab.texts(css(".door.hinted .tag")) == ["C"] and tab.texts(css(".score dd"))[0] == "0"
+  expect hinted_doors(tab) == ["C"] and changes(tab) == "0"
   press_doors(tab, "ca")
   expect tab.count(css(".door.hinted")) == 0
   tab.press("t")
@@ -23,10 +25,10 @@ test "following the hints completes a shift in par" {
   for _ in 0..6 {
     tab.click("Hint")
     wait(1s)
-    press_doors(tab, tab.texts(css(".door.hinted .tag"))[0])
+    press_doors(tab, hinted_doors(tab)[0])
   }
 
-  expect tab.count(css(".result .earned")) == 3 and tab.is_disabled("Hint")
+  expect result_stars(tab) == 3 and tab.is_disabled("Hint")
 }
 
 test "a hint says when the shift can't be finished" {

@@ -1,13 +1,12 @@
 // Page tests of leaving a shift and coming back to it.
 import test_tabs { BrowserTab, css, open_tab, role, wait }
 import ./helpers {
-  FakeSpeaker, changes, duties, message, open_doors, open_shift, position, press_doors, rooms,
+  FakeSpeaker, changes, drawn_path, duties, message, open_doors, open_shift, picker_stars, position,
+  press_doors, rooms, save_warning, type_keys,
 }
 import ./sound { Speaker }
 
 with test_tabs, Speaker = FakeSpeaker {}
-
-fn stars(tab: BrowserTab) -> Int { tab.count(css(".picker .earned")) }
 
 fn changes_in(tab: BrowserTab, number: Int) -> Text {
   tab.click("Shift {number}")
@@ -30,7 +29,7 @@ test "each shift's game comes back as it was left, and a won one at its start" {
   press_doors(tab, "d")
   expect tab.texts(css(".result p")) == ["That took 3 changes, and it can't be done in fewer."]
   expect changes_in(tab, 2) == "1" and duties(tab)[0] == "Waiting: Hub"
-  expect changes_in(tab, 1) == "0" and tab.is_disabled("Undo") and stars(tab) == 3
+  expect changes_in(tab, 1) == "0" and tab.is_disabled("Undo") and picker_stars(tab) == 3
   expect message(tab)[0] == "Press a door to open or shut it."
 }
 
@@ -58,10 +57,10 @@ test "a lost game comes back with its reason and its path, and can be undone" {
       "The crop is lost.",
       "Dust spread Hub → Greenhouse. Your game was picked up where you left it.",
     ]
-  expect tab.attribute(css(".danger-path .casing"), "points") == "348,104 404,104 524,104 580,104"
+  expect drawn_path(tab) == "348,104 404,104 524,104 580,104"
   expect tab.count(css(".gust")) == 0
   tab.click("Undo")
-  expect changes(tab) == "2" and open_doors(tab) == ["C", "D"] and stars(tab) == 0
+  expect changes(tab) == "2" and open_doors(tab) == ["C", "D"] and picker_stars(tab) == 0
   expect rooms(tab, "dusty") == ["Hub", "Stores", "Corridor"]
 }
 
@@ -106,7 +105,7 @@ test "tabs keep each other's shifts, and a damaged game costs only its own" {
     ),
   )
   fourth = open_tab("/")
-  expect changes_in(fourth, 1) == "0" and fourth.is_disabled("Undo") and stars(fourth) == 0
+  expect changes_in(fourth, 1) == "0" and fourth.is_disabled("Undo") and picker_stars(fourth) == 0
   expect changes_in(fourth, 2) == "1" and changes(one) == "2"
   expect changes_in(fourth, 1) == "0"
   press_doors(fourth, "b")
@@ -121,7 +120,7 @@ test "of two tabs on one shift, each shows its own game, and the last to change 
   expect open_doors(one) == ["D"] and open_doors(other) == ["E"]
 
   // A refusal, a hint, a Redo with nothing to redo and leaving aren't changes, but an Undo is.
-  for key in ["c", "t", "y"] { one.press(key) }
+  type_keys(one, "cty")
   expect changes_in(one, 1) == "0" and changes_in(one, 4) == "1" and open_doors(one) == ["E"]
   press_doors(other, "f")
   one.press("z")
@@ -134,7 +133,7 @@ test "if the browser can't save, the player is told, and the tab keeps the games
   expect tab.count(role(:alert)) == 0
   tab.set_storage_full(true)
   press_doors(tab, "a")
-  expect tab.texts(role(:alert)) == ["Your changes couldn't be saved on this device. Dismiss"]
+  expect tab.texts(role(:alert)) == [save_warning]
   expect changes_in(tab, 2) == "0" and changes_in(tab, 1) == "2"
   tab.set_storage_full(false)
   press_doors(tab, "b")

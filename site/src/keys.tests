@@ -1,6 +1,6 @@
 // Page tests of what the keyboard does to the control that has the focus.
 import test_tabs { BrowserTab, css, open_blank_tab, wait }
-import ./helpers { FakeSpeaker }
+import ./helpers { FakeSpeaker, type_keys }
 import ./sound { Speaker }
 
 with test_tabs, Speaker = FakeSpeaker {}
@@ -9,7 +9,7 @@ test "with reduced motion, Enter on the last door leaves the result showing" {
   tab = open_blank_tab()
   tab.set_reduced_motion(true)
   tab.visit("/")
-  for key in ["c", "a"] { tab.press(key) }
+  type_keys(tab, "ca")
   tab.press_in("Door D", "enter")
   wait(1s)
   expect tab.texts(css("h2")) == ["First Light", "Everyone's at work"]
@@ -19,7 +19,7 @@ test "Space that's held on the last door leaves the result showing" {
   tab = open_blank_tab()
   tab.set_reduced_motion(true)
   tab.visit("/")
-  for key in ["c", "a"] { tab.press(key) }
+  type_keys(tab, "ca")
   tab.focus("Door D")
   tab.key_down("space")
   wait(500ms)
@@ -60,7 +60,7 @@ test "the key press that wins never answers the result too, and the next one doe
   expect tab.bounding_box("Door D").width > 0.0
   for finisher in Finisher.all {
     for is_held in [false, true] {
-      for letter in finisher.keys_before.chars { tab.press("{letter}") }
+      type_keys(tab, finisher.keys_before)
       tab.focus(finisher.label)
       if is_held { hold(tab, key) } else { tab.press(key) }
       wait(3s)

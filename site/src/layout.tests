@@ -1,7 +1,8 @@
 // Page tests that nothing is out of reach in a small window.
 import test_tabs { BoundingBox, BrowserTab, css, open_blank_tab, open_tab, wait }
 import ./helpers {
-  FakeSpeaker, holds, open_window, too_wide, type_keys, visit_made, win_with_finale,
+  FakeSpeaker, changes, duties, holds, open_window, result_stars, too_wide, type_keys, visit_made,
+  win_with_finale,
 }
 import ./shifts/campaign { shifts, solutions }
 import ./shifts/places { Person, Place }
@@ -39,7 +40,7 @@ test "in a window of any width, only a finger ever has to scroll sideways, and o
     for index in [0, 6, 11] {
       tab.click("Shift {index + 1}")
       expect too_wide(tab) == expected
-      for letter in solutions[index].chars { tab.press("{letter}") }
+      type_keys(tab, solutions[index])
       expect tab.is_visible(css(".result")) and too_wide(tab) == expected
     }
 
@@ -108,7 +109,7 @@ test "a full list of changes fits any window, and moves neither the map nor the 
   type_keys(tab, "b".repeat(24))
   expect tab.bounding_boxes(css(".stage, .controls")) == before and too_wide(tab) == []
   for place in [25, 5] { tab.click("Take out change {place}, door B") }
-  expect tab.texts(css(".score dd"))[0] == "23"
+  expect changes(tab) == "23"
 }
 
 test "at 390 by 700, the four controls show whole at every shift's start" {
@@ -151,7 +152,7 @@ test "a phone leaves out the names only in a room that's too crowded, and a wide
   tab = open_window(390, 700, true)
   tab.click("Shift 13")
   type_keys(tab, "bcdef")
-  expect tab.texts(css(".duties small")).count(it => it.starts_with("Waiting: Hub")) == 4
+  expect duties(tab).count(it => it.starts_with("Waiting: Hub")) == 4
   expect tab.count(css(".walker text")) == 5
   check_names(tab)
 
@@ -179,7 +180,7 @@ test "on a laptop, or a phone on its side, the result covers no room in any shif
   (width, height) = each((1366, 768), (844, 390))
   tab = open_window(width, height, width == 844)
   type_keys(tab, "cad")
-  expect tab.count(css(".result .earned")) == 3 and tab.count(css(".room")) == 5
+  expect result_stars(tab) == 3 and tab.count(css(".room")) == 5
   expect tab.is_visible("Play again") and tab.is_visible("Next shift")
   check_card(tab, width, height)
   for index in 1..shifts.size {

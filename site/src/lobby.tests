@@ -1,7 +1,8 @@
 // Page tests of coming to a shift by a link.
 import test_tabs { BrowserTab, css, open_tab, wait }
 import ./helpers {
-  FakeSpeaker, address_of, all_saved, heading, listed, press_doors, visit_made, wait_for_check,
+  FakeSpeaker, address_of, all_saved, heading, hinted_doors, listed, picker_stars, press_doors,
+  result_stars, visit_made, wait_for_check,
 }
 import ./made/faults { dusted, opened, tiny_with }
 import ./made/link { tiny_link }
@@ -33,10 +34,10 @@ test "a made shift has hints and stars, but no next shift, and starts afresh onc
   tab = open_tab(address_of(tiny))
   tab.click("Hint")
   wait(1s)
-  expect tab.texts(css(".door.hinted .tag")) == ["A"]
+  expect hinted_doors(tab) == ["A"]
   press_doors(tab, "abcc")
   expect tab.texts(css(".result p")) == ["That took 4 changes. It can be done in 3."]
-  expect tab.count(css(".result .earned")) == 2
+  expect result_stars(tab) == 2
   expect tab.texts(css(".result footer button")) == ["Try for par"]
   visit_made(tab, tiny)
   expect heading(tab) == ["Tiny", "0", "3"]
@@ -48,7 +49,7 @@ test "a copy of a numbered shift shares neither its game nor its stars" {
   visit_made(tab, shifts[0])
   expect heading(tab) == ["First Light", "0", "3"]
   press_doors(tab, "cad")
-  expect tab.count(css(".result .earned")) == 3 and tab.count(css(".picker .earned")) == 0
+  expect result_stars(tab) == 3 and picker_stars(tab) == 0
   tab.click("Shift 1")
   expect heading(tab) == ["First Light", "1", "3"]
 }
@@ -71,7 +72,7 @@ test "a link that's cut short anywhere gets a message, and the 13 can still be p
   }
 
   press_doors(tab, "cad")
-  expect tab.count(css(".picker .earned")) == 3
+  expect picker_stars(tab) == 3
 }
 
 test "a link that ends a sentence opens its shift, and is shared without the punctuation" {

@@ -1,6 +1,8 @@
 // Page tests of what a made shift can have, and none of the 13 does.
 import test_tabs { BrowserTab, css, open_blank_tab, open_tab, wait }
-import ./helpers { FakeSpeaker, address_of, heading, message, position, press_doors, visit_made }
+import ./helpers {
+  FakeSpeaker, address_of, duties, heading, message, position, press_doors, visit_made,
+}
 import ./shifts/plan
 import ./shifts/samples { endless, tiny }
 import ./shifts/shift { Hand, Shift }
@@ -18,7 +20,7 @@ test "nobody walks until the first change, which may win" {
   }))
 
   wait(4s)
-  expect tab.texts(css(".duties small"))[0] == "Waiting: Quarters"
+  expect duties(tab)[0] == "Waiting: Quarters"
   expect tab.is_visible("No door is on one.")
   press_doors(tab, "b")
   expect tab.texts(css(".result p")) == ["That took 1 change, and it can't be done in fewer."]

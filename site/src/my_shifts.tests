@@ -1,6 +1,9 @@
 // Page tests of the list of made shifts.
 import test_tabs { BrowserTab, css, open_tab, role, wait }
-import ./helpers { FakeSpeaker, address_of, all_saved, heading, listed, press_doors, visit_made }
+import ./helpers {
+  FakeSpeaker, address_of, all_saved, heading, listed, press_doors, save_warning, type_keys,
+  visit_made,
+}
 import ./made/faults { dusted, opened, tiny_with }
 import ./shifts/campaign { shifts }
 import ./shifts/samples { tiny }
@@ -39,7 +42,7 @@ test "what players have saved is still found" {
 
 test "removing the shift in hand asks first, deletes its stars and its game, and leaves it" {
   tab = open_tab(address_of(tiny))
-  for key in "acbra".chars { tab.press("{key}") }
+  type_keys(tab, "acbra")
   before = all_saved(tab)
   for label in ["My shifts", "Remove Tiny", "Cancel"] { tab.click(label) }
   expect all_saved(tab) == before
@@ -123,8 +126,8 @@ test "if the browser can't save, the player is told, and the tab keeps the entry
   tab = open_tab("/")
   tab.set_storage_full(true)
   visit_made(tab, tiny)
-  for key in "acbra".chars { tab.press("{key}") }
-  expect tab.texts(role(:alert)) == ["Your changes couldn't be saved on this device. Dismiss"]
+  type_keys(tab, "acbra")
+  expect tab.texts(role(:alert)) == [save_warning]
   tab.click("Shift 2")
   expect listed(tab) == ["Tiny 3"]
   for label in ["My shifts", "Play Tiny"] { tab.click(label) }

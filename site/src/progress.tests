@@ -1,5 +1,7 @@
 import test_tabs { BrowserTab, css, open_blank_tab, open_tab, wait }
-import ./helpers { FakeSpeaker, open_shift, press_doors, stars_for }
+import ./helpers {
+  FakeSpeaker, open_shift, picker_stars, press_doors, result_stars, saved_scores, stars_for,
+}
 import ./shifts/campaign { solutions }
 import ./sound { Speaker }
 
@@ -12,7 +14,7 @@ test "a shift done in par gets three stars, once the crew have arrived" {
   expect tab.count(css(".result")) == 0
   wait(4s)
   expect tab.texts(css(".result p")) == ["That took 3 changes, and it can't be done in fewer."]
-  expect tab.count(css(".result .earned")) == 3 and stars_for(tab, 1) == 3
+  expect result_stars(tab) == 3 and stars_for(tab, 1) == 3
   tab.click("Next shift")
   expect tab.texts(css("h2")) == ["Shut It Behind You"]
   expect tab.texts(css(".score dd")) == ["0", "6"] and tab.is_disabled("Undo")
@@ -27,7 +29,7 @@ test "the best score is the one that's kept" {
   press_doors(tab, "cad")
   tab.click("Play again")
   press_doors(tab, "bbbcad")
-  expect tab.count(css(".result .earned")) == 1 and stars_for(tab, 1) == 3
+  expect result_stars(tab) == 1 and stars_for(tab, 1) == 3
   expect tab.attribute("Shift 1", "data-tip") == "First Light: best 3, par 3"
 }
 
@@ -40,7 +42,7 @@ test "a lost or unfinished shift earns nothing, even when Undo or Redo brings th
   expect stars_for(tab, 3) == 0 and tab.stored(:local, "scores") is none
   tab.click("Restart")
   press_doors(tab, solutions[2])
-  expect tab.stored(:local, "scores") == `{"fewest_changes":{"Dirty Boots":6}}`
+  expect tab.stored(:local, "scores") == saved_scores(`"Dirty Boots":6`)
 }
 
 test "a quick loss doesn't replace the score of a win" {
@@ -117,7 +119,7 @@ test "the whole campaign can be played through the page" {
 test "the campaign ends with whichever shift is done last, and the stars add up" {
   tab = open_tab("/")
   one_over = shifts[1..].map(shift => "\"{shift.title}\": {shift.par + 1}").join(", ")
-  tab.store(:local, "scores", "\{\"fewest_changes\": \{{one_over}}}")
+  tab.store(:local, "scores", saved_scores(one_over))
   tab.reload()
   press_doors(tab, "cad")
   expect tab.texts(css(".finale")) == ["Every shift is done. You have 27 of 39 stars."]
@@ -135,15 +137,15 @@ test "the scores that players have already saved are all still found" {
   tab = open_blank_tab()
   tab.store(:local, "scores", saved)
   tab.visit("/")
-  expect tab.count(css(".picker .earned")) == 39
+  expect picker_stars(tab) == 39
 }
 
 test "a score under par counts as none until a win replaces it, and the others stay" {
   tab = open_blank_tab()
   others = `"Shut It Behind You":5,"Dirty Boots":7`
-  tab.store(:local, "scores", "\{\"fewest_changes\":\{\"First Light\":-5,{others}}}")
+  tab.store(:local, "scores", saved_scores("\"First Light\":-5,{others}"))
   tab.visit("/")
-  expect tab.count(css(".picker .earned")) == 2 and stars_for(tab, 3) == 2
+  expect picker_stars(tab) == 2 and stars_for(tab, 3) == 2
   expect tab.attribute("Shift 1", "data-tip") == "First Light"
   expect tab.attribute("Shift 2", "aria-description") == "0 stars"
   press_doors(tab, "bcad")
@@ -153,13 +155,13 @@ test "a score under par counts as none until a win replaces it, and the others s
     tab.reload()
   }
 
-  expect tab.stored(:local, "scores") == "\{\"fewest_changes\":\{\"First Light\":4,{others}}}"
+  expect tab.stored(:local, "scores") == saved_scores("\"First Light\":4,{others}")
 }
 
 test "a shift whose score is under par is still to be done" {
   tab = open_blank_tab()
   bests = shifts.map(it => "\"{it.title}\": {if it.title == "Thin Air" { 5 } else { it.par }}")
-  tab.store(:local, "scores", "\{\"fewest_changes\": \{{bests.join(", ")}}}")
+  tab.store(:local, "scores", saved_scores(bests.join(", ")))
   tab.visit("/")
   tab.click("Shift 13")
   press_doors(tab, solutions[12])
@@ -171,11 +173,7 @@ test "a shift whose score is under par is still to be done" {
 test "a score that isn't a whole number counts as none, and the others stay" {
   tab = open_blank_tab()
   damaged = each(`"x"`, "null", "3.5")
-  tab.store(
-    :local,
-    "scores",
-    "\{\"fewest_changes\":\{\"First Light\":{damaged},\"Dirty Boots\":7}}",
-  )
+  tab.store(:local, "scores", saved_scores("\"First Light\":{damaged},\"Dirty Boots\":7"))
   tab.visit("/")
   expect stars_for(tab, 1) == 0 and stars_for(tab, 3) == 2
   press_doors(tab, "cad")

@@ -2,7 +2,9 @@
 import json
 import random
 import test_tabs { BrowserTab, css, open_tab, wait }
-import ./helpers { FakeSpeaker, rooms }
+import ./helpers {
+  FakeSpeaker, changes, duties, hinted_doors, message, open_doors, rooms, saved_scores,
+}
 import ./rules/model { model_changes_left, model_switch, model_verdict }
 import ./rules/station { State }
 import ./shifts/campaign { shifts }
@@ -113,15 +115,15 @@ fn press(tab: BrowserTab, edit model: Model, door: Size) {
 fn check_hint(tab: BrowserTab, model: Model) {
   tab.press("t")
   wait(1s)
-  (hinted, message) = (tab.texts(css(".door.hinted .tag")), tab.texts(css(".message > *")))
+  (hinted, words) = (hinted_doors(tab), message(tab))
   if not model.is_going() {
     expect hinted == [] and tab.is_disabled("Hint")
   } else if model.best_doors() is some((left, doors)) {
     expect doors.any(door => hinted == [shifts[model.index].door_name(door)])
-    expect message[0] == "Try door {hinted[0]}."
-    expect message[1].starts_with("The best way from here takes {left} more")
+    expect words[0] == "Try door {hinted[0]}."
+    expect words[1].starts_with("The best way from here takes {left} more")
   } else {
-    expect hinted == [] and message[0] == "There's no way to finish from here."
+    expect hinted == [] and words[0] == "There's no way to finish from here."
   }
 }
 
@@ -173,14 +175,14 @@ Saved is json.Json
 fn check_page(tab: BrowserTab, model: Model) {
   (shift, state) = (shifts[model.index], model.now().state)
   expect tab.texts(css(".briefing h2")) == [shift.title]
-  expect tab.texts(css(".score dd"))[0] == "{model.now().doors.size}"
+  expect changes(tab) == "{model.now().doors.size}"
   letters = model.now().doors.map(door => shift.door_name(door))
   expect tab.texts(css(".changes button")) == letters[max(0, letters.size - 20)..]
-  expect tab.texts(css(".door.open .tag")) == flagged(state.open).map(it => shift.door_name(it))
+  expect open_doors(tab) == flagged(state.open).map(it => shift.door_name(it))
   expect rooms(tab, "dusty") == flagged(state.is_dusty).map(it => shift.room_name(it))
   expect rooms(tab, "airless")
     == flagged(state.has_air.map(it => not it)).map(it => shift.room_name(it))
-  expect tab.texts(css(".duties small"))[..state.crew.size] == state.crew.map(member => {
+  expect duties(tab)[..state.crew.size] == state.crew.map(member => {
     place = if member.room == member.post {
       "At work"
     } else {
@@ -192,7 +194,7 @@ fn check_page(tab: BrowserTab, model: Model) {
 
   expect tab.is_enabled("Undo") == (model.at > 0)
   expect tab.is_enabled("Redo") == (model.at + 1 < model.line.size)
-  saved = tab.stored(:local, "scores") else `{"fewest_changes":{}}`
+  saved = tab.stored(:local, "scores") else saved_scores("")
   expect json.decode<Saved>(saved).fewest_changes == model.best
 }
 

@@ -2,7 +2,7 @@
 // should be saved, and of what each tab should have.
 import random
 import test_tabs { BrowserTab, css, open_tab, role }
-import ./helpers { FakeSpeaker, saved_draft, stars_for, wait_for_check }
+import ./helpers { FakeSpeaker, saved_draft, stars_for, type_keys, wait_for_check }
 import ./shifts/samples { tiny }
 import ./sound { Speaker }
 
@@ -81,7 +81,7 @@ fn take_step(tabs: [BrowserTab], edit model: Model, who: Size, step: Step) {
     }
     :win(goal, stars) => {
       pick(tab, goal)
-      for key in "r{goal.spare.repeat(6 - 2 * stars)}{goal.solution}".chars { tab.press("{key}") }
+      type_keys(tab, "r{goal.spare.repeat(6 - 2 * stars)}{goal.solution}")
       expect tab.has_text(css(".message"), "The shift is complete.")
       model.play(who, goal, stars)
       if model.saved.stars_of(goal) < stars { expect tab.count(role(:alert)) == 1 }

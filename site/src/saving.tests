@@ -1,8 +1,8 @@
 // Page tests of what's saved after the browser has refused a save.
 import test_tabs { BrowserTab, css, open_tab, role }
 import ./helpers {
-  FakeSpeaker, all_saved, copy_current, heading, listed, open_shift, press_doors, saved_draft,
-  stars_for,
+  FakeSpeaker, all_saved, copy_current, heading, listed, open_shift, press_doors, save_warning,
+  saved_draft, saved_scores, stars_for, type_keys,
 }
 import ./shifts/campaign { shifts }
 import ./shifts/shift { Shift }
@@ -16,7 +16,7 @@ fn is_warned(tab: BrowserTab) -> Bool { tab.count(role(:alert)) > 0 }
 fn while_full(tab: BrowserTab, steps: fn()) {
   tab.set_storage_full(true)
   steps()
-  expect tab.texts(role(:alert)) == ["Your changes couldn't be saved on this device. Dismiss"]
+  expect tab.texts(role(:alert)) == [save_warning]
   tab.click("Dismiss")
   tab.set_storage_full(false)
 }
@@ -40,9 +40,7 @@ test "a tab whose save failed shows another tab's stars, and goes on saving its 
 
 test "each win that can't be saved is warned of, though the last warning was dismissed" {
   tab = open_tab("/")
-  for _ in 0..3 {
-    while_full(tab, () => for key in "rcad".chars { tab.press("{key}") })
-  }
+  for _ in 0..3 { while_full(tab, () => type_keys(tab, "rcad")) }
 }
 
 test "a tab whose draft failed to save takes another tab's, and edits that" {
@@ -99,7 +97,7 @@ test "a draft that failed to save doesn't come back when another tab undoes its 
 test "a win is added to scores that the tab hasn't heard of" {
   tab = open_tab("/")
   while_full(tab, () => press_doors(tab, "cad"))
-  tab.store(:local, "scores", `{"fewest_changes":{"Dirty Boots":7}}`, is_heard: false)
+  tab.store(:local, "scores", saved_scores(`"Dirty Boots":7`), is_heard: false)
   tab.click("Shift 2")
   press_doors(tab, "aedbce")
   tab.reload()
@@ -158,7 +156,7 @@ test "a draft that failed to save is saved by copying the same shift again" {
 test "a win that failed to save is saved when Undo or Redo brings it back" {
   tab = open_tab("/")
   while_full(tab, () => press_doors(tab, "cad"))
-  for key in each("zy", "rz").chars { tab.press("{key}") }
+  type_keys(tab, each("zy", "rz"))
   tab.reload()
   expect stars_for(tab, 1) == 3
 }

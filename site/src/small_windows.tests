@@ -1,7 +1,10 @@
 // Page tests that everything can be reached and read in any window from 320 by 256.
 import random
 import test_tabs { BoundingBox, BrowserTab, css }
-import ./helpers { FakeSpeaker, heading, holds, open_window, too_wide, type_keys, win_with_finale }
+import ./helpers {
+  FakeSpeaker, click_or_tap, copy_current, heading, holds, open_window, too_wide, type_keys,
+  win_with_finale,
+}
 import ./sound { Speaker }
 
 with test_tabs, Speaker = FakeSpeaker {}
@@ -10,19 +13,18 @@ test "in half of a phone's screen, a shift is picked, a refusal is read and the 
   (width, height, has_touch) = each((360, 340, true), (320, 256, false))
   tab = open_window(width, height, has_touch)
   expect holds(tab.bounding_box(css(".picker")), tab.bounding_box("Shift 4"))
-  for label in ["Shift 4", "Door C"] { press(tab, label, has_touch) }
+  for label in ["Shift 4", "Door C"] { click_or_tap(tab, label, has_touch) }
   expect tab.is_visible("Door C refused: Ume and Ravi have no suits.")
   bar = tab.bounding_box(css(".message-bar"))
   expect tab.bounding_boxes(css(".message > *")).all(words => holds(bar, words))
   expect not tab.bounding_boxes(css(".briefing, .readouts, .stage")).any(it => it.overlaps(bar))
-  for label in ["Make a shift", "Copy current shift", "Close"] { press(tab, label, has_touch) }
-  expect tab.count(css(".editor")) == 0
-  press(tab, "Shift 13", has_touch)
-  expect heading(tab)[0] == "Lucky Thirteen"
-}
+  for label in ["Make a shift", "Copy current shift", "Close"] {
+    click_or_tap(tab, label, has_touch)
+  }
 
-fn press(tab: BrowserTab, label: Str, has_touch: Bool) {
-  if has_touch { tab.tap(label) } else { tab.click(label) }
+  expect tab.count(css(".editor")) == 0
+  click_or_tap(tab, "Shift 13", has_touch)
+  expect heading(tab)[0] == "Lucky Thirteen"
 }
 
 // These are on both sides of each size where the styles change.
@@ -92,8 +94,10 @@ fn set_up(tab: BrowserTab, scene: Scene) {
       tab.click("Take out change 1, door A")
     }
     :win => win_with_finale(tab, 1)
-    :editor => for label in ["Shift 13", "Make a shift", "Copy current shift", "Edit the Hub"] {
-      tab.click(label)
+    :editor => {
+      tab.click("Shift 13")
+      copy_current(tab)
+      tab.click("Edit the Hub")
     }
   }
 }

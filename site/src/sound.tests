@@ -1,9 +1,9 @@
 import test_tabs { css, open_tab, wait }
-import ./helpers { FakeSpeaker, press_doors }
+import ./helpers { FakeSpeaker, press_doors, type_keys }
 
 test "the fanfare waits for the crew to arrive" with test_tabs, Speaker = FakeSpeaker {} {
   tab = open_tab("/")
-  for key in ["c", "a", "d"] { tab.press(key) }
+  type_keys(tab, "cad")
   expect Speaker.heard == [:slide, :slide, :slam, :slide, :slam]
   wait(4s)
   expect Speaker.heard[5..] == [:fanfare]

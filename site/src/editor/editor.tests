@@ -1,7 +1,7 @@
 import test_tabs { BrowserTab, becomes_true, css, open_tab, role, wait }
 import ../helpers {
-  FakeSpeaker, heading, is_held_back, listed, open_draft, press_doors, saved_draft, thinking, told,
-  told_at_last, visit_made, with_par,
+  FakeSpeaker, copy_current, heading, is_held_back, listed, open_draft, picker_stars, press_doors,
+  saved_draft, thinking, told, told_at_last, type_keys, visit_made, with_par,
 }
 import ../shifts/campaign { shifts, solutions }
 import ../shifts/samples { endless, sprawl, tiny }
@@ -17,17 +17,18 @@ test "copies of the 13 shifts get their pars, even from the middle of a game" {
   tab.set_frame_rate(4)
   for i, par in [3, 6, 6, 7, 6, 7, 8, 7, 8, 9, 10, 10, 13] {
     tab.click("Shift {i + 1}")
-    for letter in solutions[i][..2].chars { tab.press("{letter}") }
-    for label in ["Make a shift", "Copy current shift"] { tab.click(label) }
+    type_keys(tab, solutions[i][..2])
+    copy_current(tab)
     expect told_at_last(tab) == with_par(par) and tab.value("Title") == shifts[i].title
   }
 }
 
 test "shift 1's copy has stars of its own" {
   tab = open_tab("/")
-  for label in ["Make a shift", "Copy current shift", "Play"] { tab.click(label) }
+  copy_current(tab)
+  tab.click("Play")
   press_doors(tab, "cad")
-  expect listed(tab) == ["First Light 3"] and tab.count(css(".picker .earned")) == 0
+  expect listed(tab) == ["First Light 3"] and picker_stars(tab) == 0
 }
 
 test "Undo takes back a clearing, a copy and a burst of typing, and the keys leave the game alone" {
@@ -41,7 +42,7 @@ test "Undo takes back a clearing, a copy and a burst of typing, and the keys lea
   }
 
   expect tab.is_disabled("Undo") and tab.stored(:local, "draft") == saved_draft(tiny)
-  for key in ["y", "c"] { tab.press(key) }
+  type_keys(tab, "yc")
   expect tab.value("Title") == "Small"
   tab.click("Close")
   expect heading(tab) == ["First Light", "0", "3"]

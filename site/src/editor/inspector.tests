@@ -1,8 +1,8 @@
 // Page tests of building and changing a draft.
 import test_tabs { BrowserTab, css, open_blank_tab, open_tab, wait }
 import ../helpers {
-  FakeSpeaker, heading, is_held_back, listed, open_draft, press_doors, saved_draft, tab_to, told,
-  told_at_last, with_par,
+  FakeSpeaker, click_or_tap, duties, heading, is_held_back, listed, open_draft, picker_stars,
+  press_doors, result_stars, saved_draft, tab_to, told, told_at_last, with_par,
 }
 import ../shifts/campaign { shifts }
 import ../shifts/samples { sprawl, tiny }
@@ -37,11 +37,11 @@ fn check_tiny(tab: BrowserTab) {
   expect told(tab) == with_par(3)
   tab.click("Play")
   press_doors(tab, "abcc")
-  expect tab.count(css(".result .earned")) == 2 and heading(tab) == ["Tiny", "4", "3"]
+  expect result_stars(tab) == 2 and heading(tab) == ["Tiny", "4", "3"]
   expect tab.texts(css(".result footer button")) == ["Try for par"]
   tab.click("Try for par")
   press_doors(tab, "acb")
-  expect tab.count(css(".result .earned")) == 3 and tab.count(css(".picker .earned")) == 0
+  expect result_stars(tab) == 3 and picker_stars(tab) == 0
 }
 
 test "Tiny is built by mouse or by finger on a phone, and played" {
@@ -51,7 +51,7 @@ test "Tiny is built by mouse or by finger on a phone, and played" {
   tab.resize(390, 700)
   tab.visit("/")
   for label in labels("Make a shift | Copy current shift | Clear | {tiny_script}") {
-    if has_touch { tab.tap(label) } else { tab.click(label) }
+    click_or_tap(tab, label, has_touch)
     expect not tab.overflows_horizontally(css("html"))
   }
 
@@ -177,11 +177,11 @@ test "ties go by reading order, whatever order the rooms were placed in, and how
     """)
   expect told(tab) == with_par(2)
   click_all(tab, "Play | Door F | Door E")
-  expect tab.texts(css(".duties small"))[0] == "Waiting: Airlock"
+  expect duties(tab)[0] == "Waiting: Airlock"
   expect tab.texts(css(".message strong")) == ["Door E refused: Petra has no suit."]
   tab.click("Restart")
   press_doors(tab, "ae")
-  expect tab.count(css(".result .earned")) == 3
+  expect result_stars(tab) == 3
 }
 
 test "a tenth door or a sixth person can't be added" {

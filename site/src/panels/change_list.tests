@@ -1,16 +1,14 @@
 // Page tests of taking a change out.
 import test_tabs { BrowserTab, css, open_blank_tab, open_tab, wait }
 import ../helpers {
-  FakeSpeaker, changes, duties, listed, message, open_doors, open_shift, position, press_doors,
-  rooms, stars_for, tab_to, wait_for_check,
+  FakeSpeaker, changes, drawn_path, duties, listed, message, open_doors, open_shift, position,
+  press_doors, result_stars, rooms, stars_for, tab_to, type_keys, wait_for_check,
 }
 import ../sound { Speaker }
 
 with test_tabs, Speaker = FakeSpeaker {}
 
-pub fn letters(tab: BrowserTab) -> Text { tab.texts(css(".changes button")).join(" ") }
-
-fn result_stars(tab: BrowserTab) -> Int { tab.count(css(".result .earned")) }
+fn letters(tab: BrowserTab) -> Text { tab.texts(css(".changes button")).join(" ") }
 
 test "a wasted change comes out of a win, and Undo costs no stars" {
   tab = open_tab("/")
@@ -31,7 +29,7 @@ test "a wasted change comes out of a win, and Undo costs no stars" {
 test "changes come out by keyboard alone, down to an empty list, and Undo brings them back" {
   tab = open_tab("/")
   key = each("enter", "space")
-  for letter in ["c", "a"] { tab.press(letter) }
+  type_keys(tab, "ca")
   tab_to(tab, "Take out change 1, door C")
   tab.press(key)
   expect changes(tab) == "1" and open_doors(tab) == ["A"]
@@ -90,7 +88,7 @@ test "taking a change out can lose the crop, whose path is drawn and named" {
   press_doors(tab, "cadb")
   tab.click("Take out change 2, door A")
   expect message(tab) == ["The crop is lost.", "Dust spread Hub → Greenhouse. Took out door A."]
-  expect tab.attribute(css(".danger-path .casing"), "points") == "348,104 404,104 524,104 580,104"
+  expect drawn_path(tab) == "348,104 404,104 524,104 580,104"
   expect letters(tab) == "C D B" and tab.count(css(".gust")) == 0
   tab.click("Undo")
   expect duties(tab)[3] == "Clean, but not sealed" and tab.count(css(".danger-path")) == 0
@@ -144,14 +142,12 @@ test "taking a needed change out of a win costs no stars" {
 
 test "no walk or door's sound is replayed, even by Redo, and a walk that's under way ends" {
   tab = open_tab("/")
-  for key in ["b", "c", "a"] { tab.press(key) }
+  type_keys(tab, "bca")
   wait(500ms)
   expect tab.count(css(".walking")) == 1
   heard = Speaker.heard.size
   tab.click("Take out change 1, door B")
-  if each(false, true) {
-    for key in ["z", "y"] { tab.press(key) }
-  }
+  if each(false, true) { type_keys(tab, "zy") }
 
   for _ in 0..3 {
     expect position(tab, "[data-person=chemist]") == (348, 104) and tab.count(css(".walking")) == 0
@@ -173,7 +169,7 @@ test "a win that comes of it is shown, though the last one's card was put away" 
 
 // The path, the rings and the door's mark.
 fn refusal_drawn(tab: BrowserTab) -> (Text?, Int, List<Text>) {
-  path = tab.attribute(css(".danger-path .casing"), "points")
+  path = drawn_path(tab)
   (path, tab.count(css(".target")), tab.texts(css(".door.refused .tag")))
 }
 
@@ -212,13 +208,13 @@ test "a win part of the way through is scored there, and Undo brings back the do
 test "a loss part of the way through has the path of the door that caused it" {
   tab = open_shift(7)
   press_doors(tab, "bf")
-  by_hand = tab.attribute(css(".danger-path .casing"), "points")
+  by_hand = drawn_path(tab)
   tab.click("Restart")
   press_doors(tab, "beffd")
   tab.click("Take out change 2, door E")
   for i in 0..2 {
     if i == 1 { tab.reload() }
     expect letters(tab) == "B F" and message(tab)[0] == "The crop is lost."
-    expect tab.attribute(css(".danger-path .casing"), "points") == by_hand
+    expect drawn_path(tab) == by_hand
   }
 }

@@ -1,5 +1,7 @@
 import test_tabs { BrowserTab, css, open_tab }
-import ../helpers { FakeSpeaker, address_of, heading, listed, open_draft, press_doors }
+import ../helpers {
+  FakeSpeaker, address_of, copy_current, heading, listed, open_draft, press_doors,
+}
 import ../shifts/samples { tiny }
 import ../sound { Speaker }
 
@@ -25,7 +27,7 @@ test "a friend gets the draft that was shared, with its title as plain text" {
   friend.click("Shift 2")
   friend.visit(address)
   expect heading(friend) == [title, "1", "3"] and listed(friend) == ["{title} 0"]
-  for label in ["Make a shift", "Copy current shift"] { friend.click(label) }
+  copy_current(friend)
   expect friend.stored(:local, "draft") == tab.stored(:local, "draft")
 }
 
