@@ -92,6 +92,9 @@ pub fn message(tab: BrowserTab) -> List<Text> { tab.texts(css(".message > *")) }
 // How each line of the To do list stands.
 pub fn duties(tab: BrowserTab) -> List<Text> { tab.texts(css(".duties small")) }
 
+// The letters in "Your changes", such as "C A".
+pub fn your_changes(tab: BrowserTab) -> Text { tab.texts(css(".changes button")).join(" ") }
+
 pub fn stars_for(tab: BrowserTab, number: Int) -> Int {
   tab.count(css("[aria-label='Shift {number}'] .earned"))
 }

@@ -1,6 +1,6 @@
-// Page tests of what the keyboard does to the control that has the focus.
+// Page tests of the keyboard, and what it does to the control that has the focus.
 import test_tabs { BrowserTab, css, open_blank_tab, wait }
-import ./helpers { FakeSpeaker, type_keys }
+import ./helpers { FakeSpeaker, copy_current, open_shift, press_doors, type_keys, your_changes }
 import ./sound { Speaker }
 
 with test_tabs, Speaker = FakeSpeaker {}
@@ -70,4 +70,21 @@ test "the key press that wins never answers the result too, and the next one doe
       tab.click("Shift 1")
     }
   }
+}
+
+test "Ctrl+Z and Ctrl+Shift+Z undo and redo the game, or in the editor only the draft" {
+  tab = open_shift(1)
+  press_doors(tab, "ca")
+  tab.press("ctrl+z")
+  expect your_changes(tab) == "C"
+  tab.press("ctrl+shift+z")
+  expect your_changes(tab) == "C A"
+  copy_current(tab)
+  tab.click("Clear")
+  tab.press("ctrl+z")
+  expect tab.value("Title") == "First Light"
+  tab.press("ctrl+shift+z")
+  expect tab.value("Title") == ""
+  tab.click("Close")
+  expect your_changes(tab) == "C A"
 }

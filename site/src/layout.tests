@@ -260,3 +260,25 @@ test "the editor, My shifts and a shared link fit a window of any width" {
     expect too_wide(tab) == []
   }
 }
+
+test "the map goes beside the panel, and is turned, at just the sizes that the layouts have" {
+  cases: List<(Int, Int, Bool, Bool)> = [
+    (559, 400, false, false),
+    (560, 400, true, false),
+    (800, 801, false, true),
+    (801, 802, true, false),
+  ]
+  (width, height, is_beside, is_turned) = cases[each(0..cases.size)]
+  tab = open_window(width, height, false)
+  (stage, panel) = (tab.bounding_box(css(".stage")), tab.bounding_box(css(".briefing")))
+  expect stage.x == if is_beside { panel.width } else { 0.0 }
+  expect stage.x + stage.width == tab.bounding_box(css("html")).width
+  expect tab.attribute(css(".map"), "viewBox")
+    == if is_turned { "0 0 464 832" } else { "0 0 928 416" }
+}
+
+test "the map has less furniture in a window that's at most 480 wide or high" {
+  (width, height, bunks) = each((480, 900, 0), (900, 480, 0), (481, 900, 2), (900, 481, 2))
+  tab = open_window(width, height, false)
+  expect tab.count(css(".at-quarters .fixtures .body")) == bunks
+}

@@ -2,9 +2,10 @@
 import test_tabs { BrowserTab, css, open_tab, role, wait }
 import ./helpers {
   FakeSpeaker, address_of, all_saved, heading, listed, press_doors, save_warning, type_keys,
-  visit_made,
+  visit_made, wait_for_check,
 }
 import ./made/faults { dusted, opened, tiny_with }
+import ./made/link { tiny_link }
 import ./shifts/campaign { shifts }
 import ./shifts/samples { tiny }
 import ./shifts/shift { Shift }
@@ -132,4 +133,38 @@ test "if the browser can't save, the player is told, and the tab keeps the entry
   expect listed(tab) == ["Tiny 3"]
   for label in ["My shifts", "Play Tiny"] { tab.click(label) }
   expect heading(tab) == ["Tiny", "1", "3"]
+}
+
+test "a win that Redo brings back lists a shift that another tab has removed, with its stars" {
+  one = open_tab("/#{tiny_link}")
+  press_doors(one, "acb")
+  one.click("Undo")
+  other = open_tab("/")
+  for label in ["My shifts", "Remove Tiny", "Remove", "Close"] { other.click(label) }
+  expect listed(other) == []
+  one.click("Redo")
+  expect listed(other) == ["Tiny 3"]
+  one.reload()
+  expect listed(one) == ["Tiny 3"]
+}
+
+test "entries are in the order of their titles, whatever the case, and say what they contain" {
+  tab = open_tab("/")
+  links: List<Text> = [
+    "/#shift=Y2hlcnJ5.UQAASEQAS4gAR1UA.AAAEAQAEAQAF.S1EAR1EA.end",
+    "/#shift=QmFuYW5h.UQAASEQAS4gAR1UA.AAAEAQAEAQAF.R1EAS1EA.end",
+    "/#shift=YXBwbGU.UQAASEQAS4gAR1UA.AAAEAQAEAQAF.S1EA.end",
+  ]
+  for address in links {
+    tab.visit(address)
+    wait_for_check(tab)
+  }
+
+  expect listed(tab) == ["apple 0", "Banana 0", "cherry 0"]
+  tab.click("My shifts")
+  expect tab.texts(css(".entries small")) == [
+    "Par 2. 4 rooms, 3 doors, 1 person.",
+    "Par 3. 4 rooms, 3 doors, 2 people.",
+    "Par 3. 4 rooms, 3 doors, 2 people.",
+  ]
 }

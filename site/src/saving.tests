@@ -1,9 +1,10 @@
 // Page tests of what's saved after the browser has refused a save.
-import test_tabs { BrowserTab, css, open_tab, role }
+import test_tabs { BrowserTab, css, open_blank_tab, open_tab, role }
 import ./helpers {
   FakeSpeaker, all_saved, copy_current, heading, listed, open_shift, press_doors, save_warning,
-  saved_draft, saved_scores, stars_for, type_keys,
+  saved_draft, saved_scores, stars_for, type_keys, wait_for_check,
 }
+import ./made/link { tiny_link }
 import ./shifts/campaign { shifts }
 import ./shifts/shift { Shift }
 import ./sound { Speaker }
@@ -159,4 +160,31 @@ test "a win that failed to save is saved when Undo or Redo brings it back" {
   type_keys(tab, each("zy", "rz"))
   tab.reload()
   expect stars_for(tab, 1) == 3
+}
+
+test "an unreadable setting or draft is set aside when it's replaced, and a damaged entry isn't" {
+  tab = open_blank_tab()
+  tab.store(:local, "sound", "maybe")
+  tab.store(:local, "draft", "[nonsense")
+  tab.store(:local, "made/UQAASEQAS4gAR1UA.AAAEAQAEAQAF.S1EAR1EA", `{"title":`)
+  tab.visit("/")
+  expect tab.attribute("Sound", "aria-pressed") == "true" and listed(tab) == ["A damaged entry 0"]
+  tab.click("Sound")
+  copy_current(tab)
+  tab.visit("/#{tiny_link}")
+  wait_for_check(tab)
+  expect listed(tab) == ["Tiny 0"]
+  unread: List<(Text, Text?)> = [("draft.unread", "[nonsense"), ("sound.unread", "maybe")]
+  expect all_saved(tab).filter(it => it.0.ends_with(".unread")) == unread
+}
+
+test "removing an entry takes its unsaved stars, in any tab, and leaves those of the 13" {
+  (tab, other) = (open_tab("/"), open_tab("/"))
+  while_full(tab, () => press_doors(tab, "cad"))
+  play_copy(tab)
+  while_full(tab, () => press_doors(tab, "cad"))
+  remover = if each(true, false) { tab } else { other }
+  for label in ["My shifts", "Remove First Light", "Remove", "Close"] { remover.click(label) }
+  for label in ["Make a shift", "Play"] { tab.click(label) }
+  expect listed(tab) == ["First Light 0"] and stars_for(tab, 1) == 3
 }
