@@ -5,6 +5,7 @@ import ./editor/draft
 import ./editor/editor { Editor }
 import ./kept_games
 import ./keys
+import ./last_played
 import ./lobby
 import ./map/base_map { BaseMap }
 import ./motion
@@ -24,11 +25,11 @@ import ./synth { Synth }
 claim never uses Storage.set except [
   draft.save,
   kept_games.keep,
+  last_played.remember,
   my_shifts.add_or_rename,
   my_shifts.keep_listed,
   my_shifts.remove,
   progress.record,
-  progress.remember_playing,
   saving.try_again,
   sound.toggle,
 ]

@@ -2,15 +2,15 @@
 import router
 import widgets/dialog
 import ./checker
+import ./last_played
 import ./made/link
 import ./made/wording
 import ./my_shifts { Entry }
 import ./pick { Pick }
 import ./play
-import ./progress
 
 // The made shift that was last picked, until it has been checked again.
-var returning_to = my_shifts.design_named(progress.last_played_name())
+var returning_to = my_shifts.design_named(last_played.saved_name())
 
 pub var is_editing = false
 
@@ -25,7 +25,7 @@ pub live shows_game = not @is_checking and not @is_editing
 
 pub fn enter(pick: Pick) {
   if pick is :made(made) { my_shifts.add_or_rename(made) }
-  progress.remember_playing(pick)
+  last_played.remember(pick)
   play.go_to(pick)
   @returning_to = none
   close_editor()

@@ -1,6 +1,7 @@
 // The shift that's being played, and all that the player can do to it.
 import ./events { Event }
 import ./kept_games
+import ./last_played
 import ./motion
 import ./my_shifts
 import ./pick { Pick }
@@ -10,7 +11,7 @@ import ./screen
 import ./session { Session }
 import ./shifts/campaign { shifts }
 
-var session = pick_up(:numbered(progress.last_shift_index()))
+var session = pick_up(:numbered(last_played.shift_index()))
 pub var event = arrival(@session)
 
 // Counts the events, so that the map plays its animations afresh even for one that's repeated.
