@@ -20,6 +20,7 @@ import ./progress
 import ./saving
 import ./sound { Speaker }
 import ./synth { Synth }
+import ./unsaved
 
 // No handler saves anything but by these, so none can go around what `record` requires.
 claim never uses Storage.set except [
@@ -30,12 +31,12 @@ claim never uses Storage.set except [
   my_shifts.keep_listed,
   my_shifts.remove,
   progress.record,
-  saving.try_again,
   sound.toggle,
+  unsaved.try_again,
 ]
 
 // Everything is saved in one way, which goes on working after the browser has refused a save.
-claim never uses Storage.set except [saving.remove, saving.set, saving.set_aside, saving.try_again]
+claim never uses Storage.set except [saving.remove, saving.set, saving.set_aside, unsaved.try_again]
 
 // Stars and games are only deleted once the player has said yes.
 claim before my_shifts.remove(_) { dialog.confirm returned true }
@@ -51,7 +52,7 @@ view Page() {
     <SharedLink/>
     <dialog.ConfirmDialog/>
     <tooltips.Tooltips/>
-    <saving.Savers/>
+    <unsaved.Warnings/>
   </div>
 }
 

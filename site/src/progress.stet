@@ -7,13 +7,10 @@ import ./saving
 import ./scores { Scores }
 import ./shifts/campaign { shifts }
 import ./shifts/shift { Shift }
+import ./unsaved
 
-live stored = saving.setting("scores", Scores {}, scores.read)
-
-// These are kept apart, so that they outlast whatever another tab saves.
-var unsaved_wins = Scores {}
-
-live best_scores = @stored.value.with_wins(@unsaved_wins)
+live stored = saving.setting(scores.name, Scores {}, scores.read)
+live best_scores = unsaved.join_scores(@stored.value)
 
 pub live total_stars = shifts.sum(shift => stars_of(shift))
 pub live is_all_done = shifts.all(shift => best_of(shift) is not none)
@@ -29,13 +26,8 @@ pub fn stars_of(shift: Shift) -> Int {
 pub fn record(pick: Pick, game: Game) {
   proved require game.station.status() == :complete and game.start == pick.shift().start()
 
-  shift = pick.shift()
-  match pick {
-    :numbered(_) => {
-      @unsaved_wins.keep_best(shift.title, shift.par, game.changes)
-      is_saved = @stored.save(@stored.newest().with_wins(@unsaved_wins))
-      if is_saved { @unsaved_wins = Scores {} } else { saving.warn_again() }
-    }
-    :made(made) => my_shifts.record(made, game.changes)
-  }
+  unsaved.hold_win(pick.saved_name(), pick.shift().par, game.changes, () => match pick {
+    :numbered(_) => @stored.save(unsaved.join_scores(@stored.newest()))
+    :made(made) => my_shifts.save_score(made)
+  })
 }

@@ -5,6 +5,9 @@ import ./salvage
 import ./shifts/campaign { shifts }
 import ./shifts/shift { Shift }
 
+// What the 13 shifts' scores are saved under.
+pub const name = "scores"
+
 // Shifts are saved by title, so that adding one doesn't move anyone's scores.
 pub data Scores { fewest_changes: Map<Text, Int> = Map() }
 Scores is Json { is_saved = true }

@@ -6,7 +6,6 @@ import ../lobby
 import ../made/check { Made }
 import ../made/wording
 import ../my_shifts { Entry }
-import ../rules/stars
 import ./links
 import ./ratings { Stars }
 
@@ -51,8 +50,7 @@ view Row(entry: Entry, on.play) {
       </small>
     </div>
     if @verdict is some(:fit(made)) {
-      best = stars.believed(entry.fewest_changes, made.par)
-      <Stars count={best.map(changes => stars.earned(changes, made.par)) else 0}/>
+      <Stars count={entry.stars(made.par)}/>
       <button
         aria-label="Play {@title}"
         on.click={
