@@ -1,18 +1,24 @@
 // Which sounds go with an event.
-import ./events { Event }
+import ./events { Event, Report }
 import ./rules/station { Station }
 
 pub type Cue = slide | slam | drain | fill | alarm | wilt | fanfare
 
 // The fanfare isn't among these, since it waits for the crew to arrive.
 pub fn of(event: Event, station: Station) -> List<Cue> {
-  if event is :refused(_, _) { return [:alarm] }
-  if event is :took_out(removal) {
-    if station.status() is :spoiled(_, _) { return [:wilt] }
-    if removal.last is some(:refused(_, _)) { return [:alarm] }
+  shown = event.aftermath(station)
+  if shown.is_silent { return [] }
+  var heard = if shown.acted_out is some(report) { of_change(report, station) } else { List<Cue>() }
+  match shown.setback {
+    some(:refusal(_, _)) => heard.push(:alarm)
+    some(:loss(_)) => heard.push(:wilt)
+    none => {}
   }
 
-  :changed(report) = event else return []
+  heard
+}
+
+fn of_change(report: Report, station: Station) -> List<Cue> {
   is_open = station.state.open[report.door]
   flows = report.flows(station)
 
@@ -21,6 +27,5 @@ pub fn of(event: Event, station: Station) -> List<Cue> {
   if not is_open or not report.slammed(station).is_empty() { heard.push(:slam) }
   if flows.any(flow => flow.element == :vacuum) { heard.push(:drain) }
   if flows.any(flow => flow.element == :air) { heard.push(:fill) }
-  if station.status() is :spoiled(_, _) { heard.push(:wilt) }
   heard
 }

@@ -15,6 +15,12 @@ expect heard(4, "c") == [:alarm]
 expect heard(5, "ab") == [:slide, :slam, :fill]
 expect heard(13, "bd") == [:slide, :drain]
 
+test "a lost game is picked up in silence" {
+  (event, station) = replay(shifts[2], "dcb")
+  :changed(report) = event else panic("the change was refused")
+  expect of(:resumed(report), station) == []
+}
+
 fn heard_without(number: Int, letters: Str, place: Int) -> List<Cue> {
   turn = taken_out(number, letters, place).turn
   of(turn.cause, turn.game.station)

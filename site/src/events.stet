@@ -31,6 +31,32 @@ pub type Event =
   | stuck
   | gave_up
 
+// What went wrong. Its path is drawn on the map, and named in the message.
+pub type Setback = refusal(door: Size, exposure: Exposure) | loss(Flow)
+
+// What an event shows, which the map, the message and the sounds all follow. `acted_out` is a
+// change whose walks, gusts and doors are played.
+pub data Aftermath { acted_out: Report? = none, setback: Setback? = none, is_silent: Bool = false }
+
+pub fn Event.aftermath(self, after: Station) -> Aftermath {
+  match self {
+    :changed(report) => Aftermath { acted_out: report, setback: report.loss(after) }
+    :refused(door, exposure) => Aftermath { setback: :refusal(door, exposure) }
+    :resumed(last) => Aftermath { setback: last.loss(after), is_silent: true }
+    :took_out(removal) => Aftermath { setback: removal.last?.setback(after) }
+    :began | :undone | :thinking | :hinted(_, _) | :stuck | :gave_up => Aftermath {}
+  }
+}
+
+fn Press.setback(self, after: Station) -> Setback? {
+  match self {
+    :made(report) => report.loss(after)
+    :refused(door, exposure) => :refusal(door, exposure)
+  }
+}
+
+fn Report.loss(self, after: Station) -> Setback? { :loss(try @blight(after)) }
+
 pub type Element = air | vacuum | dust
 
 // Something got into the last room of `route`, from the first.
@@ -124,9 +150,4 @@ pub fn Report.slammed(self, after: Station) -> List<Int> {
   List
     .filled_by(@before.open.size, door => door)
     .filter(door => door != @door and @before.open[door] and not after.state.open[door])
-}
-
-// The flow that ruined the crop, if pressing the doors again did.
-pub fn Removal.blight(self, after: Station) -> Flow? {
-  if @last is some(:made(report)) { report.blight(after) } else { none }
 }

@@ -10,12 +10,12 @@ const for_good = 3600.0
 pub var seconds = 0.0
 
 // Each person's walk, if the last event was a change.
-pub live trails = match play.event {
-  :changed(report) => List.filled_by(
+pub live trails = match play.aftermath.acted_out {
+  some(report) => List.filled_by(
     report.walks.size,
     i => Trail(play.plan, report.before.crew, play.station.state.crew, i, report.walks[i]),
   )
-  else => List<Trail>()
+  none => List<Trail>()
 }
 
 live ends_at = @trails.map(walk => walk.ends_at()).max() else 0.0

@@ -24,6 +24,7 @@ pub live current = @session.turn.pick
 pub live shift = @current.shift()
 pub live game = @session.turn.game
 pub live station = @game.station
+pub live aftermath = @event.aftermath(@station)
 pub live has_won = @game.is_won()
 pub live can_undo = @session.can_undo()
 pub live can_redo = @session.can_redo()
@@ -136,11 +137,7 @@ pub fn eye(door: Size?) { @eyed_door = door }
 
 // Whether this door's refusal is being shown.
 pub fn is_refused(door: Size) -> Bool {
-  match @event {
-    :refused(refused, _) => refused == door
-    :took_out(removal) => removal.last is some(:refused(refused, _)) and refused == door
-    else => false
-  }
+  @aftermath.setback is some(:refusal(refused, _)) and refused == door
 }
 
 // Whether pressing the door that's being looked at would slam this one. A press that would be

@@ -1,5 +1,5 @@
 // Says in words what the last change did.
-import ./events { Element, Event, Flow, Removal, Report }
+import ./events { Element, Event, Flow, Removal, Report, Setback }
 import ./rules/solver
 import ./rules/station { Exposure, Station }
 import ./shifts/shift { Shift }
@@ -12,18 +12,14 @@ const picked_up = "Your game was picked up where you left it."
 const completed = "The shift is complete."
 
 pub fn tell(shift: Shift, station: Station, event: Event) -> Message {
+  setback = event.aftermath(station).setback
+  if setback is some(:loss(flow)) { return loss(shift, flow, event) }
   match event {
     :began => Message {
       headline: "Press a door to open or shut it.",
       detail: "Get everyone to their post, with the greenhouse sealed and clean.",
     }
-    :resumed(last) => match last.blight(station) {
-      some(flow) => {
-        lost = loss(shift, flow)
-        Message { ..lost, detail: "{lost.detail} {picked_up}" }
-      }
-      none => Message { headline: picked_up, detail: standing(station) }
-    }
+    :resumed(_) => Message { headline: picked_up, detail: standing(station) }
     :undone => Message { headline: "Undone.", detail: standing(station) }
     :thinking => Message { headline: "Thinking…", detail: "Mission control is trying every door." }
     :hinted(door, changes_left) => Message {
@@ -40,14 +36,11 @@ pub fn tell(shift: Shift, station: Station, event: Event) -> Message {
       detail: "It tried {solver.most_positions.with_commas()} positions. There may still be a way, so play on or undo, and ask again.",
     }
     :refused(door, exposure) => refusal(shift, door, exposure)
-    :took_out(removal) => removal_news(shift, station, removal)
-    :changed(report) => match report.blight(station) {
-      some(flow) => loss(shift, flow)
-      none => Message {
-        tone: if station.status() == :complete { :success } else { :calm },
-        headline: door_news(shift, station, report),
-        detail: effects(shift, station, report),
-      }
+    :took_out(removal) => removal_news(shift, station, removal, setback)
+    :changed(report) => Message {
+      tone: if station.status() == :complete { :success } else { :calm },
+      headline: door_news(shift, station, report),
+      detail: effects(shift, station, report),
     }
   }
 }
@@ -67,23 +60,28 @@ fn refusal(shift: Shift, door: Size, exposure: Exposure) -> Message {
   }
 }
 
-fn loss(shift: Shift, flow: Flow) -> Message {
+// A loss takes the headline, so the event's own news comes after the path.
+fn loss(shift: Shift, flow: Flow, event: Event) -> Message {
   culprit = if flow.element == :dust { "Dust" } else { "Vacuum" }
+  news: List<Text> = match event {
+    :resumed(_) => [picked_up]
+    :took_out(removal) => [took_out(shift, removal)] + left_out(shift, removal, :loss(flow))
+    else => []
+  }
+
   Message {
     tone: :alarm,
     headline: "The crop is lost.",
-    detail: "{culprit} spread {route_text(shift, flow.route)}.",
+    detail: (["{culprit} spread {route_text(shift, flow.route)}."] + news).join(" "),
   }
 }
 
-fn removal_news(shift: Shift, station: Station, removal: Removal) -> Message {
-  headline = "Took out door {shift.door_name(removal.door)}."
-  notes = left_out(shift, removal)
-  if removal.blight(station) is some(flow) {
-    lost = loss(shift, flow)
-    return Message { ..lost, detail: ([lost.detail, headline] + notes).join(" ") }
-  }
+fn took_out(shift: Shift, removal: Removal) -> Text {
+  "Took out door {shift.door_name(removal.door)}."
+}
 
+fn removal_news(shift: Shift, station: Station, removal: Removal, setback: Setback?) -> Message {
+  (headline, notes) = (took_out(shift, removal), left_out(shift, removal, setback))
   if station.status() == :complete {
     return Message { tone: :success, headline, detail: (notes + [completed]).join(" ") }
   }
@@ -92,7 +90,7 @@ fn removal_news(shift: Shift, station: Station, removal: Removal) -> Message {
   Message { tone: :alarm, headline, detail: notes.join(" ") }
 }
 
-fn left_out(shift: Shift, removal: Removal) -> List<Text> {
+fn left_out(shift: Shift, removal: Removal, setback: Setback?) -> List<Text> {
   var notes = List<Text>()
   if not removal.refused.is_empty() {
     members = Set.of(removal.exposed).keys().sorted()
@@ -101,7 +99,7 @@ fn left_out(shift: Shift, removal: Removal) -> List<Text> {
     notes.push("Left out {doors_text(shift, removal.refused)}, refused as {listed(names)} {lack}.")
   }
 
-  if removal.last is some(:refused(_, exposure)) {
+  if setback is some(:refusal(_, exposure)) {
     notes.push("Vacuum would spread {route_text(shift, exposure.route)}.")
   }
 

@@ -38,24 +38,19 @@ pub view BaseMap() {
         <doorways.Wires from={door}/>
       }
       for i, doorway in play.plan.doorways key i { <doorways.Hatch index={i} doorway={doorway}/> }
-      <Aftermath key={play.event_count}/>
+      <Paths key={play.event_count}/>
       for i in 0..@state.crew.size { <people.Walker index={i}/> }
     </svg>
   </div>
 }
 
-view Aftermath() {
-  match play.event {
-    :refused(_, exposure) => <flows.Refusal exposure={exposure}/>
-    :changed(report) => {
-      for i, flow in report.flows(play.station) key i { <flows.Gust flow={flow}/> }
-      if report.blight(play.station) is some(flow) { <flows.Blight flow={flow}/> }
-    }
-    :resumed(last) => if last.blight(play.station) is some(flow) { <flows.Blight flow={flow}/> }
-    :took_out(removal) => {
-      if removal.last is some(:refused(_, exposure)) { <flows.Refusal exposure={exposure}/> }
-      if removal.blight(play.station) is some(flow) { <flows.Blight flow={flow}/> }
-    }
-    else => {}
+view Paths() {
+  if play.aftermath.acted_out is some(report) {
+    for i, flow in report.flows(play.station) key i { <flows.Gust flow={flow}/> }
+  }
+  match play.aftermath.setback {
+    some(:refusal(_, exposure)) => <flows.Refusal exposure={exposure}/>
+    some(:loss(flow)) => <flows.Blight flow={flow}/>
+    none => {}
   }
 }

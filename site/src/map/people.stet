@@ -75,7 +75,7 @@ fn pose_of(member: Size) -> Pose {
 
 // A new suit shows once its wearer has crossed the suit room, and not from the start of the walk.
 fn wears_suit(member: Size, pose: Pose) -> Bool {
-  :changed(report) = play.event else return play.station.state.crew[member].has_suit
+  report = play.aftermath.acted_out else return play.station.state.crew[member].has_suit
   crossed = report.walks[member][..pose.rooms_crossed]
   report.before.crew[member].has_suit
     or crossed.any(room => play.station.base.rooms[room] == :suit_room)
