@@ -1,5 +1,4 @@
 @import "stet/look";
-@import "./styles/layout.css";
 @import "./styles/map.css";
 @import "./styles/crew.css";
 @import "./styles/fixtures.css";
@@ -7,8 +6,8 @@
 @import "./styles/ratings.css";
 @import "./styles/help.css";
 @import "./styles/made.css";
-@import "./styles/narrow.css";
 @import "./styles/editor.css";
+@import "./styles/layout.css";
 
 @palette { color: #ffb938; gray: cool }
 
@@ -43,3 +42,7 @@
 .at-workshop { --job: #e8574a }
 .at-landing_pad { --job: #dd6cf0 }
 .at-solar_field { --job: #f7d93e }
+
+@media (prefers-reduced-motion: reduce) {
+  .app * { animation: none !important; transition: none !important }
+}

@@ -1,18 +1,18 @@
-// The shape of the window.
+// What the map needs to know of the window. The top of styles/layout.css has every layout's name
+// and sizes, including these two.
 
-// This has to match the query for an upright phone, in styles/narrow.css.
-const upright_query = "(max-width: 50rem) and (orientation: portrait)"
+const upright_query = "(width <= 50rem) and (orientation: portrait)"
 
-// A phone, either way up, draws the map so small that the crew's names have to be larger on it.
-const phone_query = "(max-width: 30rem), (max-height: 30rem) and (orientation: landscape)"
+// The map is then drawn so small that the crew's names have to be larger on it.
+const small_map_query = "(width <= 30rem), (height <= 30rem)"
 
 pub var is_upright = Window.matches_media(upright_query)
-pub var is_phone = Window.matches_media(phone_query)
+pub var has_small_map = Window.matches_media(small_map_query)
 
 task follow_window {
   loop {
     await Window.wait_for(["resize"])
     @is_upright = Window.matches_media(upright_query)
-    @is_phone = Window.matches_media(phone_query)
+    @has_small_map = Window.matches_media(small_map_query)
   }
 }

@@ -21,8 +21,8 @@
   text-anchor: middle;
 }
 
-/* A phone's map is some 0.42 pixels to the unit. src/map/trail.stet leaves room for this size. */
-.on-phone .walker text { font-size: 22px; stroke-width: 5; translate: 0 8px }
+/* The small map is some 0.42 pixels to the unit. src/map/trail.stet leaves room for this size. */
+.small-map .walker text { font-size: 22px; stroke-width: 5; translate: 0 8px }
 
 .walker.in-vacuum text { fill: var(--chalk); stroke: #10141f }
 

@@ -1,8 +1,6 @@
 /* The editor has the game's layout, with its own panels. */
 
-.top > button[aria-current] { background: var(--panel); box-shadow: inset 0 0 0 1.5px var(--gold) }
-
-.heading { grid-area: briefing; display: grid; gap: 0.5rem; padding: 1rem 1.25rem 0.75rem }
+.heading { display: grid; gap: 0.5rem; padding: 1rem 1.25rem 0.75rem }
 .heading label { display: flex; align-items: center; gap: 0.6rem }
 .heading input { flex: 1; width: 0 }
 .heading .row { --gap: 0.3rem }
@@ -39,23 +37,3 @@
 .spot .full { opacity: 0.3 }
 
 .fault { fill: #ff5d5d30; stroke: #f0343f; stroke-width: 7; pointer-events: none }
-
-@media (max-width: 50rem), (max-height: 30rem) {
-  .heading { gap: 0.3rem; padding: 0.4rem 0.75rem }
-  .heading button { font-size: 0.85rem }
-}
-
-@media (max-width: 50rem) and (orientation: portrait), (width < 35rem) {
-  .layout.editor { display: flex; flex-direction: column }
-  .editor .stage { height: min(67vw, 100svh - 3rem) }
-  .editor .message-bar { min-height: 0 }
-  .inspector { flex: 1 0 auto }
-}
-
-/* On an upright phone that has room for it, the panel scrolls between the map and the verdict. */
-@media (max-width: 50rem) and (orientation: portrait) and (height > 30rem) {
-  :root:has(.editor) { --map-height: min(67vw, 38svh); scroll-padding-block: var(--map-height) 8rem }
-  .editor .stage { position: sticky; top: 0; z-index: 1; height: var(--map-height) }
-  .editor .message-bar { position: sticky; bottom: 0 }
-  .editor .message { max-height: 15svh; overflow-y: auto }
-}

@@ -1,3 +1,25 @@
+/* The top bar */
+
+.top {
+  display: flex;
+  align-items: center;
+  gap: 0.25rem;
+  padding: 0.6rem 1.25rem;
+}
+
+.top > button[aria-pressed]:not(:hover) { background: none; color: inherit }
+.top > button[aria-current] { background: var(--panel); box-shadow: inset 0 0 0 1.5px var(--gold) }
+
+.top h1 {
+  flex: none;
+  display: flex;
+  align-items: center;
+  gap: 0.5rem;
+  margin: 0;
+  font-size: 1.15rem;
+  white-space: nowrap;
+}
+
 /* The message bar has room for most messages, so that the map seldom moves as the words change. */
 
 .message-bar {

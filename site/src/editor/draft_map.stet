@@ -26,7 +26,7 @@ pub view DraftMap() {
     <surface.Surface seed={surface.made_seed}/>
     <svg
       class="map"
-      class.on-phone={screen.is_phone}
+      class.small-map={screen.has_small_map}
       viewBox={geometry.view_box(puzzle.columns, puzzle.rows)}
       role="group"
       aria-label="Map of the draft"

@@ -17,7 +17,7 @@ pub view BaseMap() {
     />
     <svg
       class="map"
-      class.on-phone={screen.is_phone}
+      class.small-map={screen.has_small_map}
       viewBox={geometry.view_box(play.plan.columns(), play.plan.rows())}
       role="group"
       aria-label="Map of the base"

@@ -41,11 +41,11 @@ table props_in(place: Place) -> [Prop; 2] {
   :solar_field              => [:panel, :panel]
 }
 
-// On a phone, the front of each room is cleared for the crew's larger names. In a tall room, that's
-// all but its top cell.
+// On the small map, the front of each room is cleared for the crew's larger names. In a tall room,
+// that's all but its top cell.
 pub view Fixtures(place: Place, width: F64, room_height: F64) {
-  height = if screen.is_phone { geometry.least_room_height } else { room_height }
-  middle = "translate({width / 2.0} {height / 2.0 - if screen.is_phone { 10.0 } else { 0.0 }})"
+  height = if screen.has_small_map { geometry.least_room_height } else { room_height }
+  middle = "translate({width / 2.0} {height / 2.0 - if screen.has_small_map { 10.0 } else { 0.0 }})"
 
   <g class="fixtures">
     match place {
@@ -55,12 +55,12 @@ pub view Fixtures(place: Place, width: F64, room_height: F64) {
         transform={middle}
         d="M-44-6l17-8l-3-14l19 6l14-10l9 14l24-4l-6 16l16 12l-20 7l-2 17l-19-8l-15 13l-7-16l-21 1l6-14z"
       />
-      :landing_pad if not screen.is_phone => <circle class="pad" transform={middle} r="52"/>
+      :landing_pad if not screen.has_small_map => <circle class="pad" transform={middle} r="52"/>
       else => {}
     }
     if place == :greenhouse {
       <Beds width={width} height={height}/>
-    } else if not screen.is_phone {
+    } else if not screen.has_small_map {
       for i, prop in props_in(place) key i {
         <g transform="translate({if i == 0 { 10.0 } else { width - 54.0 }} {height - 49.0})">
           <path class="body" d={prop.body}/>
@@ -85,7 +85,7 @@ view Fan() {
 // The crop grows in two rows on each side of the greenhouse, and wilts if the room is spoiled.
 view Beds(width: F64, height: F64) {
   for side, x in [10.0, width - 58.0] key side {
-    for row, y in [height - 70.0, height - 30.0] if row == 0 or not screen.is_phone key row {
+    for row, y in [height - 70.0, height - 30.0] if row == 0 or not screen.has_small_map key row {
       <g transform="translate({x} {y})">
         <rect class="soil" width="48" height="11" rx="4"/>
         for offset in [9, 24, 39] {

@@ -13,14 +13,14 @@ const stagger = 0.14
 
 const elbow_room = 50.0
 
-// On a phone, a person and their name take up this much of the floor.
+// On the small map, a person and their name take up this much of the floor.
 const named_width = 80.0
 const named_height = 96.0
 
 // The room's sign and its condition take this much of its height.
 const sign_height = 48.0
 
-// How many rows the people in a room need for a phone's large names, or none if those don't fit.
+// How many rows the people in a room need for large names, or none if those don't fit.
 fn named_rows(plan: Plan, crew: [Member], room: Size) -> Int? {
   frame = geometry.room_frame(plan.rooms[room])
   count = crew.count(other => other.room == room)
@@ -33,17 +33,17 @@ fn named_rows(plan: Plan, crew: [Member], room: Size) -> Int? {
 }
 
 pub fn shows_names(plan: Plan, crew: [Member], room: Size) -> Bool {
-  not screen.is_phone or named_rows(plan, crew, room) is not none
+  not screen.has_small_map or named_rows(plan, crew, room) is not none
 }
 
-// People who share a room stand in a row across its middle. On a phone they spread out, in several
-// rows if need be, when that makes room for their names.
+// People who share a room stand in a row across its middle. On the small map they spread out, in
+// several rows if need be, when that makes room for their names.
 pub fn spot(plan: Plan, crew: [Member], member: Size) -> Point {
   room = crew[member].room
   frame = geometry.room_frame(plan.rooms[room])
   count = crew.count(other => other.room == room)
   place = crew[..member].count(other => other.room == room)
-  if screen.is_phone and named_rows(plan, crew, room) is some(rows) {
+  if screen.has_small_map and named_rows(plan, crew, room) is some(rows) {
     across = count.ceil_div(rows)
     row = place / across
     return Point {
