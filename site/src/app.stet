@@ -11,8 +11,8 @@ import ./map/base_map { BaseMap }
 import ./motion
 import ./my_shifts
 import ./panels/briefing { Briefing, Readouts }
+import ./panels/game_bar { GameBar }
 import ./panels/links { Checking, LinkTrouble, SharedLink }
-import ./panels/message_bar { MessageBar }
 import ./panels/ratings { Result }
 import ./panels/top_bar { TopBar }
 import ./play
@@ -62,7 +62,7 @@ view Board() {
     <BaseMap/>
     // One win can follow straight on another, and each has its own card.
     if play.has_won and motion.has_ended { <Result key={play.event_count}/> }
-    <MessageBar/>
+    <GameBar/>
     <Readouts/>
   </main>
 }

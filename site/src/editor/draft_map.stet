@@ -5,10 +5,10 @@ import ../map/doorways
 import ../map/geometry
 import ../map/people
 import ../map/rooms
+import ../map/stage { Stage }
 import ../map/surface
 import ../map/trail
 import ../rules/crew { Member }
-import ../screen
 import ./draft
 import ./spot_buttons { SpotButton }
 
@@ -22,46 +22,37 @@ pub view DraftMap() {
   live has_air = draft.puzzle.sites.map(site => not site.is_empty)
   live is_dusty = draft.puzzle.sites.map(site => site.is_dusty)
 
-  <div class="stage">
-    <surface.Surface seed={surface.made_seed}/>
-    <svg
-      class="map"
-      class.small-map={screen.has_small_map}
-      viewBox={geometry.view_box(puzzle.columns, puzzle.rows)}
-      role="group"
-      aria-label="Map of the draft"
-    >
-      <rooms.Patterns/>
-      for site in draft.puzzle.sites key site.room.place {
-        <rooms.Module
-          room={site.room}
-          has_air={not site.is_empty}
-          is_dusty={site.is_dusty}
-          is_post={draft.puzzle.crew.any(hand => hand.person.post == site.room.place)}
-        />
-      }
-      for i, doorway in draft.plan.doorways key i {
-        <doorways.Tunnel doorway={doorway} has_air={@has_air} is_dusty={@is_dusty}/>
-      }
-      for spot in draft.all_spots key spot.id() { <SpotButton spot={spot}/> }
-      if draft.verdict is :faulty(found) {
-        for i, fault in found key i { <Marks fault={fault}/> }
-      }
-      for i, hand in draft.puzzle.crew key hand.person {
-        <g
-          class="walker"
-          class.in-vacuum={not @has_air[@standing[i].room]}
-          data-person={hand.person.name}
-          transform={trail.spot(draft.plan, @standing, i).translation()}
-        >
-          <people.Figure person={hand.person} has_suit={hand.has_suit}/>
-          if trail.shows_names(draft.plan, @standing, @standing[i].room) {
-            <text y="40">{hand.person.called}</text>
-          }
-        </g>
-      }
-    </svg>
-  </div>
+  <Stage
+    label="Map of the draft"
+    seed={surface.made_seed}
+    columns={puzzle.columns}
+    rows={puzzle.rows}
+  >
+    for site in draft.puzzle.sites key site.room.place {
+      <rooms.Module
+        room={site.room}
+        has_air={not site.is_empty}
+        is_dusty={site.is_dusty}
+        is_post={draft.puzzle.crew.any(hand => hand.person.post == site.room.place)}
+      />
+    }
+    for i, doorway in draft.plan.doorways key i {
+      <doorways.Tunnel doorway={doorway} has_air={@has_air} is_dusty={@is_dusty}/>
+    }
+    for spot in draft.all_spots key spot.id() { <SpotButton spot={spot}/> }
+    if draft.verdict is :faulty(found) {
+      for i, fault in found key i { <Marks fault={fault}/> }
+    }
+    for i, hand in draft.puzzle.crew key hand.person {
+      <people.Token
+        person={hand.person}
+        has_suit={hand.has_suit}
+        point={trail.spot(draft.plan, @standing, i)}
+        is_in_vacuum={not @has_air[@standing[i].room]}
+        shows_name={trail.shows_names(draft.plan, @standing, @standing[i].room)}
+      />
+    }
+  </Stage>
 }
 
 view Marks(fault: Fault) {
@@ -90,7 +81,7 @@ view DoorMark(door: Size) {
 
   <circle
     class="fault"
-    data-on={doorway.letter.upper_ascii()}
+    data-on={doorway.name()}
     r="33"
     transform={geometry.door_point(doorway).translation()}
   />

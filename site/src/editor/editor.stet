@@ -5,6 +5,7 @@ import ../lobby
 import ../made/puzzle { Design }
 import ../made/wording
 import ../panels/links
+import ../panels/message_bar { MessageBar, UndoAndRedo }
 import ../play
 import ../story { Message }
 import ./draft
@@ -70,31 +71,25 @@ fn message() -> Message {
 view VerdictBar() {
   live told = message()
 
-  <div class="message-bar tone-{@told.tone.name}">
-    <p class="message" role="status">
-      <strong>{@told.headline}</strong>
-      <span>{@told.detail}</span>
-    </p>
-    <div class="controls" role="group" aria-label="Controls">
-      <button disabled={not draft.can_undo} on.click={draft.step_back()}>
-        <Icon name={icons.undo_2}/>"Undo"
-      </button>
-      <button disabled={not draft.can_redo} on.click={draft.step_forward()}>
-        <Icon name={icons.redo_2}/>"Redo"
-      </button>
-      <button
-        disabled={draft.verdict is not :fit(_)}
-        on.click={if draft.verdict is :fit(made) { links.share(made) }}
-      >
-        <Icon name={icons.share_2}/>"Share"
-      </button>
-      <button
-        class="primary"
-        disabled={draft.verdict is not :fit(_)}
-        on.click={if draft.verdict is :fit(made) { lobby.enter(:made(made)) }}
-      >
-        <Icon name={icons.play}/>"Play"
-      </button>
-    </div>
-  </div>
+  <MessageBar message={@told}>
+    <UndoAndRedo
+      can_undo={draft.can_undo}
+      can_redo={draft.can_redo}
+      on.undo={draft.step_back()}
+      on.redo={draft.step_forward()}
+    />
+    <button
+      disabled={draft.verdict is not :fit(_)}
+      on.click={if draft.verdict is :fit(made) { links.share(made) }}
+    >
+      <Icon name={icons.share_2}/>"Share"
+    </button>
+    <button
+      class="primary"
+      disabled={draft.verdict is not :fit(_)}
+      on.click={if draft.verdict is :fit(made) { lobby.enter(:made(made)) }}
+    >
+      <Icon name={icons.play}/>"Play"
+    </button>
+  </MessageBar>
 }

@@ -2,8 +2,8 @@
 import icons { Icon }
 import ../made/edits { Edit, Wall }
 import ../made/puzzle { Gap, Gate, Site, most_crew, most_doors }
-import ../map/people
 import ../map/symbols
+import ../panels/portrait { Portrait }
 import ../rules/doors { Interlock }
 import ../shifts/places { Person, Place }
 import ../shifts/shift { Hand }
@@ -141,7 +141,7 @@ view Walls(site: Site, verb: Str, cells: Int) {
 view DoorTools(gap: Gap) {
   if draft.door_in(gap) is some(door) {
     gate = draft.puzzle.gates[door]
-    <h3>"Door {draft.plan.doorways[door].letter.upper_ascii()}: {draft.rooms_beside(gap)}"</h3>
+    <h3>"Door {draft.plan.doorways[door].name()}: {draft.rooms_beside(gap)}"</h3>
     <label>
       <input
         type="checkbox"
@@ -183,13 +183,7 @@ view CrewRow(hand: Hand) {
   person = hand.person
 
   <li>
-    <svg class="portrait" viewBox="-22 -33 44 60" aria-hidden="true">
-      <people.Figure person={person} has_suit={hand.has_suit}/>
-    </svg>
-    <div>
-      <b>"{person.called} to the {person.post.title}"</b>
-      <small>"Starts: {hand.starts_in.title}"</small>
-    </div>
+    <Portrait person={person} has_suit={hand.has_suit}>"Starts: {hand.starts_in.title}"</Portrait>
     <label>
       <input
         type="checkbox"

@@ -68,7 +68,7 @@ fn label(spot: Spot) -> Text {
     :free(column, row) => "Row {row + 1}, column {column + 1}"
     :room(place) => "Edit the {place.title}"
     :gap(gap) => match draft.door_in(gap) {
-      some(door) => "Edit door {draft.plan.doorways[door].letter.upper_ascii()}"
+      some(door) => "Edit door {draft.plan.doorways[door].name()}"
       none => "Add a door: {draft.rooms_beside(gap)}"
     }
   }

@@ -1,47 +1,40 @@
 // The whole base seen from above, drawn from the ground up.
 import ../play
-import ../screen
 import ./doorways
 import ./flows
-import ./geometry
 import ./people
 import ./rooms
+import ./stage { Stage }
 import ./surface
 
 pub view BaseMap() {
   live state = play.station.state
 
-  <div class="stage" key={play.current.saved_name()}>
-    <surface.Surface
-      seed={if play.current is :numbered(index) { index } else { surface.made_seed }}
-    />
-    <svg
-      class="map"
-      class.small-map={screen.has_small_map}
-      viewBox={geometry.view_box(play.plan.columns(), play.plan.rows())}
-      role="group"
-      aria-label="Map of the base"
-    >
-      <rooms.Patterns/>
-      for i, room in play.plan.rooms key i {
-        <rooms.Module
-          room={room}
-          has_air={@state.has_air[i]}
-          is_dusty={@state.is_dusty[i]}
-          is_post={@state.crew.any(member => member.post == i)}
-        />
-      }
-      for i, doorway in play.plan.doorways key i {
-        <doorways.Tunnel doorway={doorway} has_air={@state.has_air} is_dusty={@state.is_dusty}/>
-      }
-      if play.eyed_door is some(door) and not play.is_refused(door) {
-        <doorways.Wires from={door}/>
-      }
-      for i, doorway in play.plan.doorways key i { <doorways.Hatch index={i} doorway={doorway}/> }
-      <Paths key={play.event_count}/>
-      for i in 0..@state.crew.size { <people.Walker index={i}/> }
-    </svg>
-  </div>
+  <Stage
+    key={play.current.saved_name()}
+    label="Map of the base"
+    seed={if play.current is :numbered(index) { index } else { surface.made_seed }}
+    columns={play.plan.columns()}
+    rows={play.plan.rows()}
+  >
+    for i, room in play.plan.rooms key i {
+      <rooms.Module
+        room={room}
+        has_air={@state.has_air[i]}
+        is_dusty={@state.is_dusty[i]}
+        is_post={@state.crew.any(member => member.post == i)}
+      />
+    }
+    for i, doorway in play.plan.doorways key i {
+      <doorways.Tunnel doorway={doorway} has_air={@state.has_air} is_dusty={@state.is_dusty}/>
+    }
+    if play.eyed_door is some(door) and not play.is_refused(door) {
+      <doorways.Wires from={door}/>
+    }
+    for i, doorway in play.plan.doorways key i { <doorways.Hatch index={i} doorway={doorway}/> }
+    <Paths key={play.event_count}/>
+    for i in 0..@state.crew.size { <people.Walker index={i}/> }
+  </Stage>
 }
 
 view Paths() {

@@ -44,7 +44,7 @@ pub view Leaves(doorway: Doorway, door: Door) {
     if door.interlocks is [_, middle, _] {
       <path class="wired-{middle.name}" d="M 14.8 6 A 16 16 0 0 1 -14.8 6"/>
     }
-    <text y="6">{doorway.letter.upper_ascii()}</text>
+    <text y="6">{doorway.name()}</text>
   </g>
 }
 

@@ -3,6 +3,7 @@ import icons { Icon }
 import ../motion
 import ../play
 import ../shifts/places { Person }
+import ./geometry { Point }
 import ./symbols
 import ./trail { Pose }
 
@@ -40,31 +41,53 @@ pub view Figure(person: Person, has_suit: Bool) {
   </g>
 }
 
+// Someone on the game's map or the editor's, with their name. The children are drawn over them.
+pub view Token(
+  person: Person,
+  has_suit: Bool,
+  point: Point,
+  is_in_vacuum: Bool,
+  shows_name: Bool,
+  has_shadow: Bool = false,
+  children: view(),
+  ...g,
+) {
+  <g
+    class="walker"
+    class.in-vacuum={is_in_vacuum}
+    data-person={person.name}
+    transform={point.translation()}
+    ...
+  >
+    if has_shadow { <ellipse class="shadow" cy="24" rx="15" ry="4.5"/> }
+    <Figure person={person} has_suit={has_suit}/>
+    if shows_name { <text y="40">{person.called}</text> }
+    children()
+  </g>
+}
+
 pub view Walker(index: Size) {
   live person = play.shift.crew[index].person
   live member = play.station.state.crew[index]
   live pose = pose_of(index)
   live is_at_work = @member.is_at_post() and not motion.is_on_the_way(index)
 
-  <g
-    class="walker"
+  <Token
     class.walking={@pose.is_walking}
-    class.in-vacuum={not play.station.state.has_air[@member.room]}
-    data-person={@person.name}
-    transform={@pose.point.translation()}
+    person={@person}
+    has_suit={wears_suit(index, @pose)}
+    point={@pose.point}
+    is_in_vacuum={not play.station.state.has_air[@member.room]}
+    shows_name={trail.shows_names(play.plan, play.station.state.crew, @member.room)}
+    has_shadow={true}
   >
-    <ellipse class="shadow" cy="24" rx="15" ry="4.5"/>
-    <Figure person={@person} has_suit={wears_suit(index, @pose)}/>
-    if trail.shows_names(play.plan, play.station.state.crew, @member.room) {
-      <text y="40">{@person.called}</text>
-    }
     if @is_at_work {
       <g class="tick" transform="translate(14 -26)">
         <circle r="8"/>
         <path d="M -3.5 0 l 2.5 3 l 4.5 -5.5"/>
       </g>
     }
-  </g>
+  </Token>
 }
 
 fn pose_of(member: Size) -> Pose {

@@ -1,10 +1,10 @@
 // The panel beside the map: what this shift is about, and how it's going.
 import icons { Icon }
-import ../map/people
 import ../play
 import ../rules/doors { Interlock }
 import ../shifts/campaign { shifts }
 import ./change_list { ChangeList }
+import ./portrait { Portrait }
 
 pub view Briefing() {
   <section class="briefing">
@@ -50,16 +50,10 @@ view Duty(index: Size) {
   member = play.station.state.crew[index]
 
   <li class.done={member.is_at_post()}>
-    <svg class="portrait" viewBox="-22 -33 44 60" aria-hidden="true">
-      <people.Figure person={person} has_suit={member.has_suit}/>
-    </svg>
-    <div>
-      <b>"{person.called} to the {person.post.title}"</b>
-      <small>
-        if member.is_at_post() { "At work" } else { "Waiting: {play.shift.room_name(member.room)}" }
-        if member.has_suit { ", in a suit" }
-      </small>
-    </div>
+    <Portrait person={person} has_suit={member.has_suit}>
+      if member.is_at_post() { "At work" } else { "Waiting: {play.shift.room_name(member.room)}" }
+      if member.has_suit { ", in a suit" }
+    </Portrait>
     <Icon class="mark" name={if member.is_at_post() { icons.circle_check } else { icons.circle }}/>
   </li>
 }

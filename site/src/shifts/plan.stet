@@ -29,6 +29,9 @@ pub data Doorway {
   second_room: Size,
 }
 
+// What the player knows its door by.
+pub fn Doorway.name(self) -> Text { @letter.upper_ascii() }
+
 // Rooms and doorways are both in reading order.
 pub data Plan { rooms: List<Room>, doorways: List<Doorway> }
 

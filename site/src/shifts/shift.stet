@@ -59,4 +59,4 @@ fn Shift.interlocks_of(self, letter: Str) -> List<Interlock> {
 
 pub fn Shift.room_name(self, room: Int) -> Text { @plan.rooms[room].place.title }
 
-pub fn Shift.door_name(self, door: Int) -> Text { @plan.doorways[door].letter.upper_ascii() }
+pub fn Shift.door_name(self, door: Int) -> Text { @plan.doorways[door].name() }
