@@ -4,6 +4,8 @@
 @import "./styles/fixtures.css";
 @import "./styles/panels.css";
 @import "./styles/ratings.css";
+@import "./styles/shift_picker.css";
+@import "./styles/result.css";
 @import "./styles/help.css";
 @import "./styles/made.css";
 @import "./styles/editor.css";

@@ -13,7 +13,7 @@ import ./my_shifts
 import ./panels/briefing { Briefing, Readouts }
 import ./panels/game_bar { GameBar }
 import ./panels/links { Checking, LinkTrouble, SharedLink }
-import ./panels/ratings { Result }
+import ./panels/result { Result }
 import ./panels/top_bar { TopBar }
 import ./play
 import ./progress

@@ -1,93 +1,9 @@
-// Stars, the row of numbered shifts, and the card at the end of a shift.
+// A score, drawn as stars.
 import icons { Icon }
-import ../lobby
-import ../play
-import ../progress
 import ../rules/stars
-import ../shifts/campaign { shifts }
 
 pub view Stars(count: Int) {
   <span class="stars" role="img" aria-label={count.with_noun("star", "stars")}>
     for i in 0..stars.most { <Icon name={icons.star} class.earned={i < count}/> }
   </span>
-}
-
-pub view ShiftPicker() {
-  // On a phone the list scrolls, and the current shift may be off its end.
-  task show_current {
-    restart on play.current
-
-    :numbered(index) = play.current else return
-    await next_draw()
-    Window.scroll_into_view("shift-{index}")
-  }
-
-  <nav class="picker" aria-label="Shifts">
-    for i, shift in shifts key i {
-      <button
-        id="shift-{i}"
-        class="plain"
-        aria-label="Shift {i + 1}"
-        aria-description={progress.stars_of(shift).with_noun("star", "stars")}
-        aria-current={if play.current == :numbered(i) and lobby.shows_game { "step" }}
-        data-tip={tip(i)}
-        on.click={lobby.enter(:numbered(i))}
-      >
-        <b>{i + 1}</b>
-        <Stars count={progress.stars_of(shift)}/>
-      </button>
-    }
-  </nav>
-}
-
-fn tip(index: Size) -> Text {
-  shift = shifts[index]
-  best = progress.best_of(shift) else return shift.title
-  "{shift.title}: best {best}, par {shift.par}"
-}
-
-// A phone has no room for the card without covering something, so it can be put away.
-pub view Result() {
-  var is_put_away = false
-
-  if not @is_put_away { <ResultCard on.close={@is_put_away = true}/> }
-}
-
-view ResultCard(on.close) {
-  (changes, par) = (play.game.changes, play.shift.par)
-
-  // The card takes the focus, perhaps while the key that won is still held down.
-  <section
-    class="result"
-    aria-label="Result"
-    on.keydown={if event.repeat and event.key == " " { event.prevent_default() }}
-  >
-    <Stars count={stars.earned(changes, par)}/>
-    <h2>"Everyone's at work"</h2>
-    <p>
-      if changes > par {
-        "That took {changes} changes. It can be done in {par}."
-      } else {
-        "That took {changes.with_noun("change", "changes")}, and it can't be done in fewer."
-      }
-    </p>
-    if progress.is_all_done {
-      <p class="finale">
-        "Every shift is done. You have {progress.total_stars} of {shifts.size * stars.most} stars."
-      </p>
-    }
-    <footer>
-      <button on.click={play.start_over()}>
-        if changes > par { "Try for par" } else { "Play again" }
-      </button>
-      if play.next_shift is some(next) {
-        <button class="primary" autofocus on.click={lobby.enter(:numbered(next))}>
-          "Next shift"<Icon name={icons.arrow_right}/>
-        </button>
-      }
-    </footer>
-    <button class="ghost icon put-away" aria-label="Put the result away" on.click={on.close()}>
-      <Icon name={icons.x}/>
-    </button>
-  </section>
 }

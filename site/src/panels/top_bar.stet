@@ -4,7 +4,7 @@ import ../lobby
 import ../sound
 import ./help { Help }
 import ./made_list { MadeList }
-import ./ratings { ShiftPicker }
+import ./shift_picker { ShiftPicker }
 
 pub view TopBar() {
   var shows_help = false
