@@ -1,4 +1,4 @@
-import test_tabs { BrowserTab, css, open_blank_tab, open_tab, wait }
+import test_tabs { css, open_blank_tab, open_tab, wait }
 import ./helpers { FakeSpeaker, changes, duties, message, open_doors, position, press_doors }
 
 with test_tabs, Speaker = FakeSpeaker {}

@@ -1,5 +1,5 @@
 // Page tests of what the map shows of air, dust and danger.
-import test_tabs { BrowserTab, css, wait }
+import test_tabs { css, wait }
 import ./helpers {
   FakeSpeaker, changes, drawn_path, duties, message, open_doors, open_shift, position, press_doors,
   rooms,

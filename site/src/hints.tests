@@ -1,5 +1,5 @@
 // Page tests of the hints.
-import test_tabs { BrowserTab, css, wait }
+import test_tabs { css, wait }
 import ./helpers {
   FakeSpeaker, changes, hinted_doors, message, open_shift, press_doors, result_stars,
 }

@@ -1,5 +1,5 @@
 // Page tests of what a made shift can have, and none of the 13 does.
-import test_tabs { BrowserTab, css, open_blank_tab, open_tab, wait }
+import test_tabs { css, open_blank_tab, open_tab, wait }
 import ./helpers {
   FakeSpeaker, address_of, duties, heading, message, position, press_doors, visit_made,
 }

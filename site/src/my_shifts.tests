@@ -1,5 +1,5 @@
 // Page tests of the list of made shifts.
-import test_tabs { BrowserTab, css, open_tab, role, wait }
+import test_tabs { css, open_tab, role }
 import ./helpers {
   FakeSpeaker, address_of, all_saved, heading, listed, press_doors, save_warning, type_keys,
   visit_made, wait_for_check,

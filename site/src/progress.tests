@@ -1,4 +1,4 @@
-import test_tabs { BrowserTab, css, open_blank_tab, open_tab, wait }
+import test_tabs { css, open_blank_tab, open_tab, wait }
 import ./helpers {
   FakeSpeaker, open_shift, picker_stars, press_doors, result_stars, saved_scores, stars_for,
 }

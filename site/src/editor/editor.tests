@@ -1,4 +1,4 @@
-import test_tabs { BrowserTab, becomes_true, css, open_tab, role, wait }
+import test_tabs { css, open_tab, role, wait }
 import ../helpers {
   FakeSpeaker, copy_current, heading, is_held_back, listed, open_draft, picker_stars, press_doors,
   saved_draft, thinking, told, told_at_last, type_keys, visit_made, with_par,

@@ -1,5 +1,5 @@
 // Page tests of building and changing a draft.
-import test_tabs { BrowserTab, css, open_blank_tab, open_tab, wait }
+import test_tabs { BrowserTab, css, open_blank_tab, open_tab }
 import ../helpers {
   FakeSpeaker, click_or_tap, duties, heading, is_held_back, listed, open_draft, picker_stars,
   press_doors, result_stars, saved_draft, tab_to, told, told_at_last, with_par,

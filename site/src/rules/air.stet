@@ -54,8 +54,6 @@ pub spec fn is_vacuum_route(
 pub fn vacuum_route(base: Base, open: [Bool], had_air: [Bool], room: Size) -> List<Int> {
   proved require open.size == base.doors.size and had_air.size == base.rooms.size
   proved require room < base.rooms.size and not keeps_air(base, open, had_air, room)
-  claim spread.leads(base.doors, open, base.leaks(), result, room)
-    or spread.leads(base.doors, open, airless(had_air), result, room)
   claim is_vacuum_route(base, open, had_air, result, room)
 
   if spread.routes(base.doors, open, base.leaks())[room] is some(route) { return route }

@@ -109,7 +109,7 @@ test "every door and room that a shift starts open, dusty or empty is on its pla
   }
 }
 
-test "no door is on more interlocks than its two leaves can show" {
+test "none of the 13 has a door on all three interlocks, though a made shift may" {
   for shift in shifts {
     expect shift.start().base.doors.all(door => door.interlocks.size <= 2)
   }

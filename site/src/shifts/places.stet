@@ -24,14 +24,14 @@ pub table Place | letter: Str | title: Str    | role: Role {
 }
 
 // Everyone has the same post on every shift.
-pub table Person | called: Str | job: Str         | post: Place {
-  botanist       | "Ume"       | "botanist"       | :greenhouse
-  cook           | "Tomás"     | "cook"           | :galley
-  chemist        | "Nadia"     | "chemist"        | :lab
-  doctor         | "Wen"       | "doctor"         | :medbay
-  astronomer     | "Oona"      | "astronomer"     | :observatory
-  operator       | "Ravi"      | "radio operator" | :radio_room
-  mechanic       | "Sefa"      | "mechanic"       | :workshop
-  pilot          | "Petra"     | "pilot"          | :landing_pad
-  electrician    | "Zuri"      | "electrician"    | :solar_field
+pub table Person | called: Str | post: Place {
+  botanist       | "Ume"       | :greenhouse
+  cook           | "Tomás"     | :galley
+  chemist        | "Nadia"     | :lab
+  doctor         | "Wen"       | :medbay
+  astronomer     | "Oona"      | :observatory
+  operator       | "Ravi"      | :radio_room
+  mechanic       | "Sefa"      | :workshop
+  pilot          | "Petra"     | :landing_pad
+  electrician    | "Zuri"      | :solar_field
 }
